@@ -1,0 +1,59 @@
+// One month of the calendar, with what has been written on it.
+import ./calendar { Month, Reader }
+
+// A day that has no letter yet holds this, which is in no word.
+pub const blank: u8 = '_'
+
+pub type Letter = u8 where 'A' <= it <= 'Z'
+pub type Cell = u8 where it == blank or 'A' <= it <= 'Z'
+
+pub type Sheet { pub readonly month: Month, pub readonly cells: List<Cell> }
+  // Every day holds one letter or none, and there's never a letter beyond the month's end.
+  claim @cells.size == @month.days
+
+pub fn Sheet.new(month: Month) -> Sheet { Sheet { month, cells: List.filled(month.days, blank) } }
+
+pub fn Sheet.at(self, day: Int) -> Cell {
+  require @month.has_day(day)
+
+  @cells[day - 1]
+}
+
+pub fn Sheet.set(edit self, day: Int, cell: Cell) {
+  require @month.has_day(day)
+  claim @month == old @month and @at(day) == cell
+
+  // Writing on one day never moves another day's letter on or off a Monday.
+  claim every other in 1..=@month.days { other == day or @at(other) == (old self).at(other) }
+
+  @cells[day - 1] = cell
+}
+
+pub fn Sheet.text_for(self, reader: Reader) -> List<u8> {
+  claim if reader == :writer { result == @cells }
+
+  // The traveler's text is exactly the original with the Monday letters removed.
+  claim if reader == :traveler {
+    result
+      == range_list(1, @cells.size + 1)
+        .filter(day => (day - @month.first_monday) % 7 != 0)
+        .map(day => @cells[day - 1])
+  }
+
+  @month.days_seen_by(reader).map(day => @at(day))
+}
+
+// The letters that the traveler skips.
+pub fn Sheet.monday_text(self) -> List<u8> {
+  claim result
+    == range_list(1, @cells.size + 1)
+      .filter(day => (day - @month.first_monday) % 7 == 0)
+      .map(day => @cells[day - 1])
+
+  @month.mondays().map(day => @at(day))
+}
+
+// Whatever the rule says, no letter is lost or doubled between the traveler and the Mondays.
+pub proof fn every_letter_goes_one_way(sheet: Sheet) {
+  claim sheet.text_for(:traveler).size + sheet.monday_text().size == sheet.month.days
+}
