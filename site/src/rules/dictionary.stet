@@ -1,0 +1,27 @@
+// The listed words, in capitals.
+
+// When a text divides in several ways, the reading with the lowest total cost is shown.
+pub table Familiarity | cost: Int {
+  everyday            | 4
+  headword            | 6
+  inflected           | 7
+}
+
+pub type Dictionary { pub readonly entries: Map<List<u8>, Familiarity> }
+
+pub fn Dictionary.new() -> Dictionary { Dictionary { entries: Map() } }
+
+pub fn Dictionary.of(words: Str) -> Dictionary {
+  var dictionary = Dictionary()
+  for word in words.words() { dictionary.add(word, :headword) }
+  dictionary
+}
+
+// A word that's listed twice keeps the familiarity that it was first given.
+pub fn Dictionary.add(edit self, word: Str, familiarity: Familiarity) {
+  _ = @entries.get_or_insert(word.bytes.upper_ascii(), familiarity)
+}
+
+pub fn Dictionary.has(self, word: [u8]) -> Bool { @entries.has(word) }
+
+pub fn Dictionary.familiarity(self, word: [u8]) -> Familiarity? { @entries.get(word) }
