@@ -7,11 +7,22 @@ pub const blank: u8 = '_'
 pub type Letter = u8 where 'A' <= it <= 'Z'
 pub type Cell = u8 where it == blank or 'A' <= it <= 'Z'
 
-pub type Sheet { pub readonly month: Month, pub readonly cells: List<Cell> }
+pub type Sheet {
+  pub readonly month: Month,
+  pub readonly cells: List<Cell>,
+  // A space takes no day. It only notes that the writer meant a word to begin on this one.
+  follows_space: List<Bool>,
+}
   // Every day holds one letter or none, and there's never a letter beyond the month's end.
-  claim @cells.size == @month.days
+  claim @cells.size == @month.days and @follows_space.size == @month.days
 
-pub fn Sheet.new(month: Month) -> Sheet { Sheet { month, cells: List.filled(month.days, blank) } }
+pub fn Sheet.new(month: Month) -> Sheet {
+  Sheet {
+    month,
+    cells: List.filled(month.days, blank),
+    follows_space: List.filled(month.days, false),
+  }
+}
 
 pub fn Sheet.at(self, day: Int) -> Cell {
   require @month.has_day(day)
@@ -19,7 +30,7 @@ pub fn Sheet.at(self, day: Int) -> Cell {
   @cells[day - 1]
 }
 
-pub fn Sheet.set(edit self, day: Int, cell: Cell) {
+pub fn Sheet.set(edit self, day: Int, cell: Cell, follows_space: Bool = false) {
   require @month.has_day(day)
   claim @month == old @month and @at(day) == cell
 
@@ -27,6 +38,47 @@ pub fn Sheet.set(edit self, day: Int, cell: Cell) {
   claim every other in 1..=@month.days { other == day or @at(other) == (old self).at(other) }
 
   @cells[day - 1] = cell
+  @follows_space[day - 1] = follows_space
+}
+
+pub fn Sheet.is_empty(self) -> Bool { @cells.all(cell => cell == blank) }
+
+pub fn Sheet.first_blank_day(self) -> Int? { @cells.find(blank).map(index => index + 1) }
+
+// Counts the letters that come before each space.
+pub fn Sheet.spaces(self) -> List<Int> {
+  @month.all_days().filter(day => @follows_space[day - 1]).map(day => day - 1)
+}
+
+// This is how a sheet is saved and sent, as in "HELLO-FRIEND__M". A hyphen stands for a space.
+pub fn Sheet.encode(self) -> Text {
+  var text = ""
+  for index, cell in @cells {
+    if @follows_space[index] { text.push('-') }
+    text.push(cell)
+  }
+
+  while text.ends_with("_") { text.truncate(text.size - 1) }
+  text
+}
+
+pub fn Sheet.decode(month: Month, text: Str) -> Sheet? {
+  claim if result is some(sheet) { sheet.month == month }
+
+  var sheet = Sheet(month), day = 1
+  for byte in text.bytes {
+    invariant sheet.month == month and day >= 1
+
+    if day > month.days { return none }
+    if byte == '-' {
+      sheet.follows_space[day - 1] = true
+    } else {
+      sheet.cells[day - 1] = try Cell.of(byte)
+      day += 1
+    }
+  }
+
+  sheet
 }
 
 pub fn Sheet.text_for(self, reader: Reader) -> List<u8> {

@@ -1,0 +1,63 @@
+// What one reader makes of a sheet.
+import ./calendar { Reader }
+import ./dictionary { Dictionary }
+import ./division { Taste, divide, is_division }
+import ./sheet { Sheet, blank }
+
+pub type Reading {
+  pub readonly text: List<u8>,
+  // These are the days that the letters of the text were written on.
+  pub readonly days: List<Int>,
+  pub readonly cuts: List<Int>,
+}
+  claim @days.size == @text.size and @cuts.size > 0
+
+pub data Word { text: Text, days: List<Int> }
+
+pub spec fn divides_completely(text: [u8], dictionary: Dictionary) -> Bool {
+  any cuts: List<Int> {
+    is_division(cuts, text, dictionary) and cuts[cuts.size - 1] == text.size
+  }
+}
+
+pub fn Reading.new(sheet: Sheet, reader: Reader, dictionary: Dictionary, taste: Taste) -> Reading {
+  spec text = sheet.text_for(reader)
+  spec days = sheet.month.days_seen_by(reader)
+  claim result.text == text and result.days == days
+  claim is_division(result.cuts, text, dictionary)
+  claim result.is_whole() == divides_completely(text, dictionary)
+
+  // The marked day is where the last of its words ends, and no division has a later one.
+  claim result.farthest_day()
+    == if result.reach() == 0 { none } else { days.get(result.reach() - 1) }
+  claim every cuts: List<Int> {
+    if is_division(cuts, text, dictionary) { cuts[cuts.size - 1] <= result.reach() }
+  }
+
+  letters = sheet.text_for(reader)
+  Reading {
+    text: letters,
+    days: sheet.month.days_seen_by(reader),
+    cuts: divide(letters, dictionary, taste),
+  }
+}
+
+// Counts the letters that whole words cover.
+pub fn Reading.reach(self) -> Int { @cuts[@cuts.size - 1] }
+
+pub fn Reading.is_whole(self) -> Bool { @reach() == @text.size }
+
+pub fn Reading.farthest_day(self) -> Int? { @days.get(@reach() - 1) }
+
+pub fn Reading.words(self) -> List<Word> {
+  List.filled_by(@cuts.size - 1, index => @word(@cuts[index], @cuts[index + 1]))
+}
+
+// These are the letters after the last whole word, up to the first blank day.
+pub fn Reading.leftover(self) -> Word {
+  @word(@reach(), @reach() + (@text[@reach()..].find(blank) else (@text.size - @reach())))
+}
+
+fn Reading.word(self, from: Int, to: Int) -> Word {
+  Word { text: @text[from..to].utf8_lossy(), days: @days[from..to] }
+}
