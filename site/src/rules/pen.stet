@@ -1,0 +1,81 @@
+// Where the next letter goes, and what each key does to the sheet.
+import ./calendar { Month }
+import ./sheet { Letter, Sheet, blank }
+
+// Writing `down` goes from one week to the next, which is how to plan the Monday word.
+pub table Direction | stride: Int {
+  across            | 1
+  down              | 7
+}
+
+pub type Keystroke = letter(Letter) | space | backspace | delete
+
+pub fn Keystroke.of(character: Char) -> Keystroke? {
+  match character {
+    ' ' => :space
+    'A'..='Z' => :letter(Letter(Int(character)))
+    'a'..='z' => :letter(Letter(Int(character) - 32))
+    else => none
+  }
+}
+
+pub type Pen {
+  // This is past the end of the month once the last day has been written.
+  pub readonly day: Int,
+  pub readonly direction: Direction,
+  previous: Keystroke? = none,
+}
+
+pub fn Pen.new(day: Int, direction: Direction = :across) -> Pen { Pen { day, direction } }
+
+pub fn Pen.at_first_blank(sheet: Sheet) -> Pen {
+  Pen(sheet.first_blank_day() else (sheet.month.days + 1))
+}
+
+pub fn Pen.move_by(edit self, days: Int, month: Month) {
+  target = if month.has_day(@day) { @day + days } else { @last_written_day() }
+  if month.has_day(target) { self = Pen(target) }
+}
+
+fn Pen.last_written_day(self) -> Int { @day - @direction.stride }
+
+pub fn Pen.strike(edit self, keystroke: Keystroke, edit sheet: Sheet) {
+  claim sheet.month == old sheet.month
+
+  // A letter goes on the pen's day, and every other day stays as it was.
+  claim if keystroke is :letter(letter) {
+    every day in 1..=sheet.month.days {
+      sheet.at(day) == if day == old @day { letter } else { (old sheet).at(day) }
+    }
+  }
+
+  claim if keystroke is :space { sheet.cells == old sheet.cells }
+
+  is_on_sheet = sheet.month.has_day(@day)
+  match keystroke {
+    :letter(letter) if is_on_sheet => {
+      sheet.set(@day, letter, follows_space: @previous == :space)
+      @day += @direction.stride
+    }
+    :space if is_on_sheet => sheet.set(@day, sheet.at(@day), follows_space: true)
+    :delete if is_on_sheet => sheet.set(@day, blank)
+    :backspace => @rub_out(edit sheet)
+    else => {}
+  }
+
+  @previous = keystroke
+}
+
+// A pen that was put on a letter rubs that out. Otherwise it takes back the one before it, so that
+// a letter that was planned farther on is left alone.
+fn Pen.rub_out(edit self, edit sheet: Sheet) {
+  is_on_sheet = sheet.month.has_day(@day)
+  if is_on_sheet and @previous == :space {
+    sheet.set(@day, sheet.at(@day))
+  } else if is_on_sheet and @previous is none and sheet.at(@day) != blank {
+    sheet.set(@day, blank)
+  } else if sheet.month.has_day(@last_written_day()) {
+    @day = @last_written_day()
+    sheet.set(@day, blank)
+  }
+}

@@ -1,0 +1,51 @@
+import ./samples { sheet_of }
+
+// In `keys`, < is Backspace and > is Delete. This gives the sheet and the pen's day.
+fn after(start: Str, take pen: Pen, keys: Str) -> (Text, Int) {
+  var sheet = sheet_of(:february, start)
+  for character in keys.chars {
+    keystroke: Keystroke = match character {
+      '<' => :backspace
+      '>' => :delete
+      else => Keystroke.of(character) else continue
+    }
+
+    pen.strike(keystroke, edit sheet)
+  }
+
+  (sheet.encode(), pen.day)
+}
+
+expect after("", Pen(1), "Hi, you 2!") == ("HI-YOU-", 6)
+expect after("HEAT", Pen(2), "O") == ("HOAT", 3)
+expect after("", Pen(4, direction: :down), "ABC<D") == ("___A______B______D", 25)
+
+test "Backspace takes back what was just typed, and spares a letter that's planned ahead" {
+  expect after("___R", Pen(1), "HEA<") == ("HE_R", 3)
+  expect after("", Pen(1), "HI <") == ("HI", 3)
+  expect after("", Pen(1), "HI YO<<<<<<") == ("", 1)
+}
+
+test "a pen that's put on a letter rubs out that one, and the rest keep their days" {
+  expect after("HEART", Pen(3), "<") == ("HE_RT", 3)
+  expect after("HEART", Pen(3), "<<") == ("H__RT", 2)
+  expect after("HEART", Pen(3), ">>") == ("HE_RT", 3)
+}
+
+test "letters past the end of the month are dropped" {
+  gap = "_".repeat(26)
+  expect after("", Pen(27), "ABC D>") == ("{gap}AB", 29)
+  expect after("", Pen(27), "ABCD<") == ("{gap}A", 28)
+}
+
+test "the arrows stay in the month, and bring back a pen that has run off its end" {
+  var pen = Pen(3)
+  pen.move_by(-7, :february)
+  expect pen.day == 3
+  pen.move_by(7, :february)
+  expect pen.day == 10
+
+  pen = Pen(32, direction: :down)
+  pen.move_by(-7, :february)
+  expect pen == Pen(25)
+}

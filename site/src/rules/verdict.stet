@@ -1,0 +1,52 @@
+// Judges a sheet: how it reads to each of them, and which stamps it earns.
+import ./dictionary { Dictionary }
+import ./division { Taste }
+import ./reading { Reading, divides_completely }
+import ./requests { wanted_word }
+import ./sheet { Sheet }
+
+pub type Stamp = delivered | monday_word | secret_word
+
+// The inventor's word is `given_away` if she reads it, but it's there for the writer to see too.
+pub type Secret = missing | given_away | hidden
+
+pub data Verdict { writer: Reading, traveler: Reading, spells_monday_word: Bool, secret: Secret }
+
+pub fn judge(sheet: Sheet, dictionary: Dictionary) -> Verdict {
+  spec is_readable = divides_completely(sheet.text_for(:writer), dictionary)
+    and divides_completely(sheet.text_for(:traveler), dictionary)
+  claim result.earns(:delivered) == is_readable
+  claim result.earns(:monday_word) == (is_readable and dictionary.has(sheet.monday_text()))
+
+  // Nothing is ever awarded for a message that one of them can't read.
+  claim every stamp: Stamp {
+    if result.earns(stamp) { is_readable }
+  }
+
+  wanted = wanted_word(sheet.month)
+  writer = Reading(sheet, :writer, dictionary, Taste { intended_cuts: sheet.spaces() })
+  traveler = Reading(sheet, :traveler, dictionary, Taste { wanted: wanted.bytes })
+  Verdict {
+    writer,
+    traveler,
+    spells_monday_word: dictionary.has(sheet.monday_text()),
+    secret: find_secret(wanted, writer, traveler),
+  }
+}
+
+fn find_secret(wanted: Str, writer: Reading, traveler: Reading) -> Secret {
+  if not traveler.words().any(word => word.text == wanted) { return :missing }
+  if writer.text.contains(wanted) { :given_away } else { :hidden }
+}
+
+pub fn Verdict.is_delivered(self) -> Bool { @writer.is_whole() and @traveler.is_whole() }
+
+pub fn Verdict.earns(self, stamp: Stamp) -> Bool {
+  @is_delivered() and match stamp {
+    :delivered => true
+    :monday_word => @spells_monday_word
+    :secret_word => @secret == :hidden
+  }
+}
+
+pub fn Verdict.stamps(self) -> List<Stamp> { Stamp.all.filter(stamp => @earns(stamp)) }
