@@ -1,0 +1,40 @@
+.page {
+  display: grid;
+  grid-template-columns: minmax(0, 1fr);
+  gap: 0.8rem;
+  max-width: 68rem;
+  margin: 0 auto;
+  padding: 1rem 1.2rem 2rem;
+  color: var(--on-desk);
+  background: none;
+}
+
+.masthead {
+  display: flex;
+  gap: 0.2rem 1.5rem;
+  align-items: center;
+}
+
+h1 {
+  font-size: 2.3rem;
+  font-weight: 400;
+  line-height: 1.1;
+  white-space: nowrap;
+}
+
+h1 span {
+  color: var(--gold);
+  font-style: italic;
+}
+
+.masthead p {
+  max-width: 26rem;
+  line-height: 1.25;
+}
+
+.desk {
+  display: grid;
+  grid-template-columns: minmax(0, 8fr) minmax(0, 5fr);
+  gap: 1rem;
+  align-items: start;
+}

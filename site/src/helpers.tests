@@ -1,0 +1,15 @@
+// These read back what the page shows.
+import test_tabs { BrowserTab, css }
+
+pub fn words_of(tab: BrowserTab, reader: Str) -> Text {
+  tab.texts(css(".reading.{reader} .word")).join(" ")
+}
+
+pub fn reaches(tab: BrowserTab) -> List<Text> { tab.texts(css(".reach")) }
+
+// Lists the days of the calendar that have something drawn on them.
+pub fn days_with(tab: BrowserTab, selector: Str) -> List<Int> {
+  List
+    .filled_by(31, index => index + 1)
+    .filter(day => tab.count(css("[data-day='{day}'] {selector}")) > 0)
+}

@@ -1,0 +1,50 @@
+svg {
+  display: block;
+  width: 100%;
+  user-select: none;
+}
+
+.weekday {
+  fill: var(--faded);
+  font-size: 15px;
+  font-weight: 700;
+  letter-spacing: 2px;
+  text-anchor: middle;
+  text-transform: uppercase;
+}
+
+.tile { fill: #fffbf0; stroke: var(--rule) }
+.date { fill: var(--faded); font-size: 14px }
+.monday .tile { fill: var(--pale-plum) }
+.monday text { fill: var(--plum) }
+
+.letter {
+  fill: var(--pen);
+  font: 700 38px var(--font-letters);
+  text-anchor: middle;
+  transform-origin: 50px 44px;
+  animation: strike 140ms ease-out;
+}
+
+.ribbon { fill: var(--ribbon) }
+
+.line, .hop {
+  fill: none;
+  stroke: var(--teal);
+  stroke-width: 5;
+  stroke-linecap: round;
+}
+
+.hop { stroke-width: 4; stroke-dasharray: 0.1 8.4 }
+
+.flag {
+  fill: var(--reader);
+  stroke: var(--reader);
+  stroke-width: 2;
+  stroke-linecap: round;
+  stroke-linejoin: round;
+}
+
+@keyframes strike {
+  from { opacity: 0; transform: scale(1.6) }
+}

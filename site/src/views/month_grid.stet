@@ -1,0 +1,97 @@
+// Draws a month. The writer's words are ribbons behind the letters, and the traveler's are a line
+// beneath them that hops over each Monday.
+import ../rules/calendar { Month, Reader }
+import ../rules/reading { Reading }
+import ../rules/sheet { Sheet, blank }
+import ../rules/verdict { Verdict }
+
+const day_width = 100
+const day_height = 88
+const heading_height = 30
+const weekday_names: [Str; 7] = ["Sun", "Mon", "Tue", "Wed", "Thu", "Fri", "Sat"]
+
+// A word is drawn one day at a time, so that it can wrap from Saturday to Sunday.
+table Piece | ribbon: Literal                                    | line: Literal {
+  alone     | "M36 20h28a23 23 0 0 1 0 46h-28a23 23 0 0 1 0-46z" | "M22 76H78"
+  first     | "M36 20H101v46H36a23 23 0 0 1 0-46z"               | "M22 76H100"
+  middle    | "M-1 20H101v46H-1z"                                | "M0 76H100"
+  last      | "M-1 20H64a23 23 0 0 1 0 46H-1z"                   | "M0 76H78"
+}
+
+fn piece_on(day: Int, reading: Reading) -> Piece? {
+  index = try reading.days.find(day)
+  if index >= reading.reach() { return none }
+  match (reading.cuts.has(index), reading.cuts.has(index + 1)) {
+    (true, true) => :alone
+    (true, false) => :first
+    (false, false) => :middle
+    (false, true) => :last
+  }
+}
+
+pub view MonthGrid(sheet: Sheet, verdict: Verdict) {
+  month = sheet.month
+
+  <svg
+    viewBox="-2 0 {7 * day_width + 4} {heading_height + month.weeks() * day_height + 2}"
+    role="img"
+    aria-label="The calendar for {month.title}"
+  >
+    for weekday, name in weekday_names key weekday {
+      <Place weekday={weekday} y={0}><text class="weekday" x="50" y="19">{name}</text></Place>
+    }
+    for day in month.all_days() {
+      <DayPlace month={month} day={day}>
+        <rect class="tile" width={day_width} height={day_height}/>
+        <text class="date" x="6" y="16">{day}</text>
+      </DayPlace>
+    }
+    // The words come after all the tiles, so that no tile's edge is drawn across a ribbon.
+    for day in month.all_days() {
+      <DayPlace month={month} day={day}>
+        <Writing day={day} sheet={sheet} verdict={verdict}/>
+      </DayPlace>
+    }
+  </svg>
+}
+
+view DayPlace(month: Month, day: Int, children: view()) {
+  <Place weekday={month.weekday(day)} y={heading_height + month.week(day) * day_height}>
+    children()
+  </Place>
+}
+
+view Place(weekday: Int, y: Int, children: view()) {
+  <g transform="translate({weekday * day_width} {y})">
+    <g class="place" class.monday={weekday == 1}>children()</g>
+  </g>
+}
+
+view Writing(day: Int, sheet: Sheet, verdict: Verdict) {
+  <g class="writing" data-day={day}>
+    if piece_on(day, verdict.writer) is some(piece) {
+      <path class="ribbon writer {piece.name}" d={piece.ribbon}/>
+    }
+    if piece_on(day, verdict.traveler) is some(piece) {
+      <path class="line {piece.name}" d={piece.line}/>
+    } else if sheet.month.is_monday(day)
+        and piece_on(day - 1, verdict.traveler) is some(:first | :middle) {
+      <path class="hop" d="M0 76Q50 60 100 76"/>
+    }
+    if sheet.at(day) != blank {
+      <text class="letter" key={sheet.at(day)} x="50" y="55">"{Char(sheet.at(day))}"</text>
+    }
+    <Flag day={day} reader={:writer} reading={verdict.writer}/>
+    <Flag day={day} reader={:traveler} reading={verdict.traveler}/>
+  </g>
+}
+
+// Marks the farthest day that whole words reach, unless they reach the end.
+view Flag(day: Int, reader: Reader, reading: Reading) {
+  if reading.farthest_day() == day and not reading.is_whole() {
+    <path
+      class="flag {reader.name}"
+      d={if reader == :writer { "M84 30V4l15 6-15 6" } else { "M84 84V58l15 6-15 6" }}
+    />
+  }
+}
