@@ -31,6 +31,8 @@ body {
   background: radial-gradient(120% 70% at 50% 0, #24474f, transparent) no-repeat var(--desk);
 }
 
+h1, h2, p { margin: 0 }
+
 .paper {
   padding: 1rem 1.2rem;
   border-radius: 4px;

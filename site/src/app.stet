@@ -1,12 +1,13 @@
 import site
 import ./game
-import ./views/month_grid { MonthGrid }
+import ./keys
+import ./views/board { Board }
 import ./views/readings { Readings }
 
 const config = site.Config { base: "./" }
 
 view Page() {
-  <div class="page light">
+  <div class="page light" on.keydown={keys.press(event)} on.paste={game.write(event.text)}>
     <header class="masthead">
       <h1>"Never on a " <span>"Monday"</span></h1>
       <p>
@@ -15,8 +16,12 @@ view Page() {
       </p>
     </header>
     <main class="desk">
-      <section class="paper"><MonthGrid sheet={game.sheet} verdict={game.verdict}/></section>
-      <Readings sheet={game.sheet} verdict={game.verdict}/>
+      <Board/>
+      <Readings
+        sheet={game.sheet}
+        verdict={game.verdict}
+        on.pick_monday={game.place_pen(value, :down)}
+      />
     </main>
   </div>
 }

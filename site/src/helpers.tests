@@ -1,6 +1,16 @@
 // These read back what the page shows.
 import test_tabs { BrowserTab, css }
 
+pub fn type_keys(tab: BrowserTab, text: Str) {
+  for character in text.chars {
+    tab.press(if character == ' ' { "space" } else { "{character}" })
+  }
+}
+
+pub fn pick_day(tab: BrowserTab, day: Int) { tab.click(css("[data-tile='{day}']")) }
+
+pub fn letters(tab: BrowserTab) -> Text { tab.texts(css(".letter")).join("") }
+
 pub fn words_of(tab: BrowserTab, reader: Str) -> Text {
   tab.texts(css(".reading.{reader} .word")).join(" ")
 }

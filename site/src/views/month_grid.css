@@ -1,6 +1,7 @@
 svg {
   display: block;
   width: 100%;
+  overflow: visible;
   user-select: none;
 }
 
@@ -17,6 +18,11 @@ svg {
 .date { fill: var(--faded); font-size: 14px }
 .monday .tile { fill: var(--pale-plum) }
 .monday text { fill: var(--plum) }
+
+.writing, .date { pointer-events: none }
+.pen, .caret { fill: none; stroke: var(--pen); stroke-width: 2 }
+.caret { stroke-width: 3 }
+.pointer { fill: var(--pen) }
 
 .letter {
   fill: var(--pen);

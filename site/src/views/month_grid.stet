@@ -1,6 +1,7 @@
 // Draws a month. The writer's words are ribbons behind the letters, and the traveler's are a line
 // beneath them that hops over each Monday.
 import ../rules/calendar { Month, Reader }
+import ../rules/pen { Pen }
 import ../rules/reading { Reading }
 import ../rules/sheet { Sheet, blank }
 import ../rules/verdict { Verdict }
@@ -29,7 +30,7 @@ fn piece_on(day: Int, reading: Reading) -> Piece? {
   }
 }
 
-pub view MonthGrid(sheet: Sheet, verdict: Verdict) {
+pub view MonthGrid(sheet: Sheet, verdict: Verdict, pen: Pen?, on.pick: Int) {
   month = sheet.month
 
   <svg
@@ -42,7 +43,13 @@ pub view MonthGrid(sheet: Sheet, verdict: Verdict) {
     }
     for day in month.all_days() {
       <DayPlace month={month} day={day}>
-        <rect class="tile" width={day_width} height={day_height}/>
+        <rect
+          class="tile"
+          data-tile={day}
+          width={day_width}
+          height={day_height}
+          on.click={on.pick(day)}
+        />
         <text class="date" x="6" y="16">{day}</text>
       </DayPlace>
     }
@@ -51,6 +58,9 @@ pub view MonthGrid(sheet: Sheet, verdict: Verdict) {
       <DayPlace month={month} day={day}>
         <Writing day={day} sheet={sheet} verdict={verdict}/>
       </DayPlace>
+    }
+    if pen is some(held) and month.has_day(held.day) {
+      <DayPlace month={month} day={held.day}><PenMark pen={held} sheet={sheet}/></DayPlace>
     }
   </svg>
 }
@@ -83,6 +93,14 @@ view Writing(day: Int, sheet: Sheet, verdict: Verdict) {
     }
     <Flag day={day} reader={:writer} reading={verdict.writer}/>
     <Flag day={day} reader={:traveler} reading={verdict.traveler}/>
+  </g>
+}
+
+view PenMark(pen: Pen, sheet: Sheet) {
+  <g class="writing" data-day={pen.day}>
+    <rect class="pen" x="1" y="1" width={day_width - 2} height={day_height - 2} rx="5"/>
+    if sheet.at(pen.day) == blank { <path class="caret" d="M37 58h26"/> }
+    if pen.direction == :down { <path class="pointer" d="M42 87h16l-8 9z"/> }
   </g>
 }
 

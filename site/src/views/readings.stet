@@ -5,11 +5,11 @@ import ../rules/reading { Reading, Word }
 import ../rules/sheet { Sheet, blank }
 import ../rules/verdict { Verdict }
 
-pub view Readings(sheet: Sheet, verdict: Verdict) {
+pub view Readings(sheet: Sheet, verdict: Verdict, on.pick_monday: Int) {
   <section class="paper readings" aria-label="How it reads">
     <ReadingRow month={sheet.month} reader={:writer} reading={verdict.writer}/>
     <ReadingRow month={sheet.month} reader={:traveler} reading={verdict.traveler}/>
-    <MondayRow sheet={sheet} is_word={verdict.spells_monday_word}/>
+    <MondayRow sheet={sheet} is_word={verdict.spells_monday_word} on.pick={on.pick_monday(value)}/>
   </section>
 }
 
@@ -46,7 +46,7 @@ view Letters(month: Month, word: Word) {
   }
 }
 
-view MondayRow(sheet: Sheet, is_word: Bool) {
+view MondayRow(sheet: Sheet, is_word: Bool, on.pick: Int) {
   <div class="reading mondays">
     <header>
       <h2 class="caption">"Mondays spell"</h2>
@@ -63,9 +63,13 @@ view MondayRow(sheet: Sheet, is_word: Bool) {
     </header>
     <p class="slots" class.is-word={is_word}>
       for day in sheet.month.mondays() {
-        <span class="slot">
+        <button
+          class="plain slot"
+          aria-label="Write down from Monday the {ordinal(day)}"
+          on.click={on.pick(day)}
+        >
           if sheet.at(day) != blank { "{Char(sheet.at(day))}" }
-        </span>
+        </button>
       }
     </p>
   </div>

@@ -1,0 +1,34 @@
+// The keys that work anywhere on the page. The arrows and Space belong to whatever has the focus.
+import widgets/shortcuts
+import ./game
+
+pub type Command = undo | redo
+
+pub live commands = [
+  shortcuts.Command { id: Command.undo, label: "Undo", keys: "mod+z" },
+  shortcuts.Command { id: Command.redo, label: "Redo", keys: "mod+shift+z" },
+]
+
+var listener = shortcuts.Listener()
+
+pub fn press(event: KeyEvent) {
+  if @listener.press(event, @commands) is some(command) {
+    match command {
+      :undo => game.step_back()
+      :redo => game.step_forward()
+    }
+
+    return
+  }
+
+  if event.ctrl or event.meta or event.alt { return }
+  match event.key {
+    "Backspace" => game.strike([:backspace])
+    "Delete" => game.strike([:delete])
+    key if key.size == 1 and key[0] is 'a'..='z' | 'A'..='Z' => game.write(key)
+    else => return
+  }
+
+  event.prevent_default()
+  Window.focus("calendar")
+}

@@ -1,0 +1,18 @@
+.board { display: grid; grid-template-columns: minmax(0, 1fr); gap: 0.4rem }
+
+header, footer { display: flex; gap: 0.3rem; align-items: center }
+header { justify-content: space-between }
+
+h2 { font-size: 2rem; font-weight: 400 }
+h2 span { color: var(--faded); font-style: italic }
+
+/* The pen shows the focus, by blinking. */
+#calendar { outline: none; cursor: pointer }
+#calendar:focus :global(.pen) { stroke-width: 4 }
+#calendar:focus :global(.caret) { animation: blink 1.1s steps(1) infinite }
+
+#pen { flex: 1; color: var(--faded); font-style: italic; line-height: 1.15 }
+
+@keyframes blink {
+  50% { opacity: 0 }
+}

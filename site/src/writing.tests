@@ -1,0 +1,65 @@
+import test_tabs { css, open_tab }
+import ./helpers { days_with, letters, pick_day, reaches, type_keys, words_of }
+
+with test_tabs
+
+test "typing fills one day at a time, and spaces and stray keys take none" {
+  tab = open_tab("/")
+  type_keys(tab, " a, 2 Spot")
+  expect letters(tab) == "HELLOFRIENDASPOT" and days_with(tab, ".pen") == [17]
+  expect words_of(tab, "writer") == "HELLO FRIEND A SPOT"
+  expect words_of(tab, "traveler") == "HELLO FIEND A SOT"
+}
+
+test "each reader's flag stays on the farthest day that their words reach" {
+  tab = open_tab("/")
+  type_keys(tab, " big dog")
+  expect words_of(tab, "traveler") == "HELLO FIEND BID"
+  expect tab.texts(css(".leftover")) == ["", "OG"]
+  expect days_with(tab, ".flag.writer") == [17] and days_with(tab, ".flag.traveler") == [15]
+  expect reaches(tab)[..2] == ["Words reach the 17th", "Words reach the 15th"]
+}
+
+test "a day is changed or rubbed out where it is" {
+  tab = open_tab("/")
+  pick_day(tab, 1)
+  type_keys(tab, "c")
+  expect words_of(tab, "writer") == "CELLO FRIEND"
+  tab.press("down")
+  tab.press("left")
+  tab.press("left")
+  expect tab.is_visible("Type a letter for Monday the 7th. She’ll skip it.")
+  tab.press("backspace")
+  expect words_of(tab, "writer") == "CELL OF" and words_of(tab, "traveler") == "CELLO FIEND"
+}
+
+test "the Monday word can be written first, down its column" {
+  tab = open_tab("/")
+  tab.click("Write down from Monday the 14th")
+  type_keys(tab, "osx")
+  expect reaches(tab)[2] == "Not a listed word"
+  tab.press("backspace")
+  type_keys(tab, "ezz")
+  expect tab.texts(css(".slot")) == ["R", "O", "S", "E"] and letters(tab) == "HELLOFRIENDOSE"
+  expect reaches(tab)[2] == "A word of their own"
+}
+
+test "a paste and a Clear are each one step for Undo" {
+  tab = open_tab("/")
+  expect tab.is_disabled("Undo")
+  tab.paste("Calendar", " it's")
+  tab.click("Clear")
+  expect letters(tab) == "" and reaches(tab)[..2] == ["No whole word yet", "No whole word yet"]
+  tab.click("Undo")
+  expect letters(tab) == "HELLOFRIENDITS" and days_with(tab, ".pen") == [15]
+  tab.press("ctrl+z")
+  expect letters(tab) == "HELLOFRIEND"
+  tab.press("ctrl+shift+z")
+  expect letters(tab) == "HELLOFRIENDITS"
+}
+
+test "the browser's own shortcuts write nothing" {
+  tab = open_tab("/")
+  tab.press("ctrl+c")
+  expect letters(tab) == "HELLOFRIEND"
+}
