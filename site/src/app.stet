@@ -1,7 +1,9 @@
 import site
+import widgets/tabs
 import ./game
 import ./keys
 import ./views/board { Board }
+import ./views/month_tabs { MonthTabs }
 import ./views/readings { Readings }
 
 const config = site.Config { base: "./" }
@@ -15,13 +17,16 @@ view Page() {
         "Write her one letter a day, in words that you can both read."
       </p>
     </header>
-    <main class="desk">
-      <Board/>
-      <Readings
-        sheet={game.sheet}
-        verdict={game.verdict}
-        on.pick_monday={game.place_pen(value, :down)}
-      />
+    <MonthTabs/>
+    <main>
+      <tabs.Panel id="months" class="desk">
+        <Board/>
+        <Readings
+          sheet={game.sheet}
+          verdict={game.verdict}
+          on.pick_monday={game.place_pen(value, :down)}
+        />
+      </tabs.Panel>
     </main>
   </div>
 }

@@ -1,5 +1,7 @@
 // The state of the game, and every way to change it.
 import extra/undo
+import ./almanac
+import ./rules/calendar { Month }
 import ./rules/pen { Direction, Keystroke, Pen }
 import ./rules/sheet { Sheet }
 import ./rules/verdict { judge }
@@ -12,12 +14,29 @@ fn Draft.new(take sheet: Sheet) -> Draft { Draft { pen: Pen.at_first_blank(sheet
 
 pub live dictionary = english()
 
-var draft = Draft(Sheet.decode(:january, "HELLO-FRIEND") else panic("the greeting fits January"))
+var draft = Draft(almanac.draft(almanac.last_opened()))
 pub var history = undo.History<Draft>.new()
 
 pub live sheet = @draft.sheet
 pub live pen = @draft.pen
 pub live verdict = judge(@sheet, @dictionary)
+
+pub fn open(month: Month) {
+  if month == @sheet.month { return }
+  start_from(almanac.draft(month))
+  almanac.note_opened(month)
+}
+
+// Takes up what another tab has written on this month, so that the next key doesn't erase it.
+pub fn follow_other_tab() {
+  saved = almanac.draft(@sheet.month)
+  if saved != @sheet { start_from(saved) }
+}
+
+fn start_from(take sheet: Sheet) {
+  @draft = Draft(sheet)
+  @history.clear()
+}
 
 // The keystrokes are one step for Undo.
 pub fn strike(keystrokes: [Keystroke]) {
@@ -39,13 +58,23 @@ pub fn write(text: Str) {
 pub fn clear() { change_to(Draft(Sheet(@sheet.month))) }
 
 fn change_to(take next: Draft) {
-  if next.sheet != @sheet { @history.record(@draft) }
-  @draft = next
+  if next.sheet == @sheet {
+    @draft = next
+  } else {
+    @history.record(replace(edit @draft, next))
+    save()
+  }
 }
 
-pub fn step_back() { @history.undo(edit @draft) }
+fn save() { almanac.save(@sheet, @verdict.stamps()) }
 
-pub fn step_forward() { @history.redo(edit @draft) }
+pub fn step_back() {
+  if @history.undo(edit @draft) { save() }
+}
+
+pub fn step_forward() {
+  if @history.redo(edit @draft) { save() }
+}
 
 pub fn place_pen(day: Int, direction: Direction) { @draft.pen = Pen(day, direction: direction) }
 

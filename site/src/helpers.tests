@@ -9,6 +9,8 @@ pub fn type_keys(tab: BrowserTab, text: Str) {
 
 pub fn pick_day(tab: BrowserTab, day: Int) { tab.click(css("[data-tile='{day}']")) }
 
+pub fn open_month(tab: BrowserTab, name: Str) { tab.click(css("[data-month='{name}']")) }
+
 pub fn letters(tab: BrowserTab) -> Text { tab.texts(css(".letter")).join("") }
 
 pub fn words_of(tab: BrowserTab, reader: Str) -> Text {

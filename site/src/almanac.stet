@@ -1,0 +1,40 @@
+// What the browser keeps between visits: each month's sheet as it was left, and its best.
+import storage
+import ./rules/calendar { Month }
+import ./rules/sheet { Sheet }
+import ./rules/verdict { Stamp, judge }
+import ./game
+
+// Each maps a month's name to an encoded sheet.
+live drafts = storage.slot("drafts", Map<Text, Text>(), on.outside_change: game.follow_other_tab())
+live bests = storage.slot("bests", Map<Text, Text>())
+live bookmark = storage.slot("month", "")
+
+// The stamps are worked out from the best sheets, so the two can't disagree.
+live stamps_by_month = Month.all.map(month => {
+  sheet = best(month) else return List<Stamp>()
+  judge(sheet, game.dictionary).stamps()
+})
+
+pub live stamp_count = @stamps_by_month.sum(stamps => stamps.size)
+
+pub fn stamps(month: Month) -> List<Stamp> { @stamps_by_month[Int(month)] }
+
+pub fn best(month: Month) -> Sheet? { Sheet.decode(month, try @bests.value.get(month.name)) }
+
+// January begins with a greeting, to show how the game goes.
+pub fn draft(month: Month) -> Sheet {
+  text = @drafts.value.get(month.name) else if month == :january { "HELLO-FRIEND" } else { "" }
+  Sheet.decode(month, text) else Sheet(month)
+}
+
+pub fn save(sheet: Sheet, earned: [Stamp]) {
+  @drafts.change(it => it[sheet.month.name] = sheet.encode())
+  if not earned.is_empty() and earned.size >= stamps(sheet.month).size {
+    @bests.change(it => it[sheet.month.name] = sheet.encode())
+  }
+}
+
+pub fn last_opened() -> Month { Month.from_name(@bookmark.value) else :january }
+
+pub fn note_opened(month: Month) { @bookmark.set(month.name) }

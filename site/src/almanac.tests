@@ -1,0 +1,63 @@
+import test_tabs { css, open_tab }
+import ./helpers { days_with, letters, open_month, type_keys, words_of }
+
+with test_tabs
+
+test "each month has its own sheet and its own Mondays, and a reload keeps them" {
+  tab = open_tab("/")
+  open_month(tab, "april")
+  type_keys(tab, "she met me at")
+  expect tab.texts(css(".monday .date")) == ["1", "8", "15", "22", "29"]
+  tab.reload()
+  expect tab.is_visible("April 1895") and words_of(tab, "writer") == "SHE MET ME AT"
+  expect days_with(tab, ".pen") == [11]
+  open_month(tab, "january")
+  expect letters(tab) == "HELLOFRIEND"
+}
+
+test "Undo is saved too, and doesn't reach into another month" {
+  tab = open_tab("/")
+  type_keys(tab, "so")
+  tab.click("Undo")
+  open_month(tab, "may")
+  expect tab.is_disabled("Undo")
+  open_month(tab, "january")
+  expect letters(tab) == "HELLOFRIENDS"
+}
+
+test "a cleared January stays clear" {
+  tab = open_tab("/")
+  tab.click("Clear")
+  tab.reload()
+  expect letters(tab) == ""
+}
+
+test "two tabs take turns on one month, and a third's month is left alone" {
+  (first, second, third) = (open_tab("/"), open_tab("/"), open_tab("/"))
+  open_month(third, "june")
+  type_keys(first, "i")
+  type_keys(third, "su")
+  type_keys(second, "a")
+  type_keys(first, "m")
+  type_keys(third, "n")
+  expect letters(first) == "HELLOFRIENDIAM" and letters(second) == "HELLOFRIENDIAM"
+  expect second.is_disabled("Undo")
+  open_month(first, "june")
+  expect letters(first) == "SUN" and third.is_enabled("Undo")
+}
+
+test "a damaged save gives a blank sheet" {
+  tab = open_tab("/")
+  tab.store(:local, "drafts", `{"january": "not letters!"}`)
+  tab.store(:local, "bests", "[")
+  tab.reload()
+  type_keys(tab, "hi")
+  expect letters(tab) == "HI"
+}
+
+test "the game goes on when nothing can be saved" {
+  tab = open_tab("/")
+  tab.set_storage_full(true)
+  type_keys(tab, "so")
+  expect letters(tab) == "HELLOFRIENDSO"
+}
