@@ -3,17 +3,17 @@ import storage
 import ./rules/calendar { Month }
 import ./rules/sheet { Sheet }
 import ./rules/verdict { Stamp, judge }
-import ./game
+import ./lexicon
 
 // Each maps a month's name to an encoded sheet.
-live drafts = storage.slot("drafts", Map<Text, Text>(), on.outside_change: game.follow_other_tab())
+live drafts = storage.slot("drafts", Map<Text, Text>())
 live bests = storage.slot("bests", Map<Text, Text>())
 live bookmark = storage.slot("month", "")
 
 // The stamps are worked out from the best sheets, so the two can't disagree.
 live stamps_by_month = Month.all.map(month => {
   sheet = best(month) else return List<Stamp>()
-  judge(sheet, game.dictionary).stamps()
+  judge(sheet, lexicon.dictionary).stamps()
 })
 
 pub live stamp_count = @stamps_by_month.sum(stamps => stamps.size)

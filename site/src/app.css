@@ -37,4 +37,8 @@ h1 span {
   grid-template-columns: minmax(0, 8fr) minmax(0, 5fr);
   gap: 1rem;
   align-items: start;
+  padding: 0;
 }
+
+.side { display: grid; grid-template-columns: minmax(0, 1fr); gap: 1rem }
+.tally { margin-inline-start: auto; color: var(--gold); white-space: nowrap }

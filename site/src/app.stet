@@ -1,8 +1,12 @@
 import site
 import widgets/tabs
+import ./almanac
 import ./game
 import ./keys
+import ./rules/calendar { Month }
+import ./rules/verdict { Stamp }
 import ./views/board { Board }
+import ./views/inventor_note { InventorNote }
 import ./views/month_tabs { MonthTabs }
 import ./views/readings { Readings }
 
@@ -16,16 +20,20 @@ view Page() {
         "Your friend’s time machine does nothing but skip Mondays. "
         "Write her one letter a day, in words that you can both read."
       </p>
+      <span class="tally">"{almanac.stamp_count} of {Month.all.size * Stamp.all.size} stamps"</span>
     </header>
     <MonthTabs/>
     <main>
       <tabs.Panel id="months" class="desk">
         <Board/>
-        <Readings
-          sheet={game.sheet}
-          verdict={game.verdict}
-          on.pick_monday={game.place_pen(value, :down)}
-        />
+        <div class="side">
+          <Readings
+            sheet={game.sheet}
+            verdict={game.verdict}
+            on.pick_monday={game.place_pen(value, :down)}
+          />
+          <InventorNote/>
+        </div>
       </tabs.Panel>
     </main>
   </div>

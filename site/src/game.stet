@@ -1,25 +1,25 @@
 // The state of the game, and every way to change it.
 import extra/undo
 import ./almanac
+import ./lexicon
 import ./rules/calendar { Month }
 import ./rules/pen { Direction, Keystroke, Pen }
 import ./rules/sheet { Sheet }
 import ./rules/verdict { judge }
-import ./words/english { english }
 
 // Undo brings the pen back along with the letters.
 pub data Draft { sheet: Sheet, pen: Pen }
 
 fn Draft.new(take sheet: Sheet) -> Draft { Draft { pen: Pen.at_first_blank(sheet), sheet } }
 
-pub live dictionary = english()
-
 var draft = Draft(almanac.draft(almanac.last_opened()))
 pub var history = undo.History<Draft>.new()
 
 pub live sheet = @draft.sheet
 pub live pen = @draft.pen
-pub live verdict = judge(@sheet, @dictionary)
+pub live verdict = judge(@sheet, lexicon.dictionary)
+
+live saved = almanac.draft(@sheet.month)
 
 pub fn open(month: Month) {
   if month == @sheet.month { return }
@@ -28,9 +28,10 @@ pub fn open(month: Month) {
 }
 
 // Takes up what another tab has written on this month, so that the next key doesn't erase it.
-pub fn follow_other_tab() {
-  saved = almanac.draft(@sheet.month)
-  if saved != @sheet { start_from(saved) }
+task follow_other_tabs {
+  restart on @saved
+
+  if @saved != @sheet { start_from(@saved) }
 }
 
 fn start_from(take sheet: Sheet) {
@@ -56,6 +57,10 @@ pub fn write(text: Str) {
 }
 
 pub fn clear() { change_to(Draft(Sheet(@sheet.month))) }
+
+pub fn restore_best() {
+  if almanac.best(@sheet.month) is some(best) { change_to(Draft(best)) }
+}
 
 fn change_to(take next: Draft) {
   if next.sheet == @sheet {

@@ -7,7 +7,7 @@ import ./sheet { Sheet }
 
 pub type Stamp = delivered | monday_word | secret_word
 
-// The inventor's word is `given_away` if she reads it, but it's there for the writer to see too.
+// The inventor's word is `given_away` if it's spelled out anywhere in the writer's text.
 pub type Secret = missing | given_away | hidden
 
 pub data Verdict { writer: Reading, traveler: Reading, spells_monday_word: Bool, secret: Secret }
@@ -35,8 +35,8 @@ pub fn judge(sheet: Sheet, dictionary: Dictionary) -> Verdict {
 }
 
 fn find_secret(wanted: Str, writer: Reading, traveler: Reading) -> Secret {
-  if not traveler.words().any(word => word.text == wanted) { return :missing }
-  if writer.text.contains(wanted) { :given_away } else { :hidden }
+  if writer.text.contains(wanted) { return :given_away }
+  if traveler.words().any(word => word.text == wanted) { :hidden } else { :missing }
 }
 
 pub fn Verdict.is_delivered(self) -> Bool { @writer.is_whole() and @traveler.is_whole() }

@@ -13,6 +13,8 @@ h2 span { color: var(--faded); font-style: italic }
 
 #pen { flex: 1; color: var(--faded); font-style: italic; line-height: 1.15 }
 
+#pen strong { color: var(--teal) }
+
 @keyframes blink {
   50% { opacity: 0 }
 }

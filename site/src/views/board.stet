@@ -49,7 +49,9 @@ view PenNote() {
   day = game.pen.day
 
   <p id="pen" role="status">
-    if not game.sheet.month.has_day(day) {
+    if game.verdict.is_delivered() {
+      <strong>"Delivered! You can both read every word."</strong>
+    } else if not game.sheet.month.has_day(day) {
       "That’s the end of the month. Pick a day to change it."
     } else if game.pen.direction == :down {
       "Type down the Mondays, from the {ordinal(day)}."

@@ -1,0 +1,64 @@
+import test_tabs { BrowserTab, css, open_tab }
+import ./helpers { days_with, letters, open_month, pick_day, reaches, type_keys, words_of }
+
+with test_tabs
+
+fn stamps(tab: BrowserTab) -> List<Text> { tab.texts(css(".stamps .earned strong")) }
+
+fn write_february(text: Str) -> BrowserTab {
+  tab = open_tab("/")
+  open_month(tab, "february")
+  tab.paste("Calendar", text)
+  tab
+}
+
+test "the last letter delivers the message and earns its stamps" {
+  tab = write_february("send the bread my heart dear hear")
+  expect stamps(tab) == [] and tab.is_visible("0 of 36 stamps")
+  expect tab.is_visible("She can read HEAT. Now finish the month.")
+
+  type_keys(tab, "t")
+  expect words_of(tab, "traveler") == "SENT HE BRED MY HEAT DEAR HART"
+  expect reaches(tab) == ["Words all the way", "Words all the way", "A word of their own"]
+  expect tab.texts(css(".slot")) == ["D", "A", "R", "E"] and days_with(tab, ".flag") == []
+  expect stamps(tab) == ["Delivered", "Monday word", "Her eyes only"]
+  expect tab.has_text(css(".message"), "HEAT! I can feel my fingers again.")
+  expect tab.is_visible("3 of 36 stamps") and tab.count(css("[data-month=february] .earned")) == 3
+
+  tab.click("On to March")
+  expect tab.is_visible("March 1895") and stamps(tab) == [] and letters(tab) == ""
+}
+
+test "a message can be delivered without the extra credit" {
+  tab = write_february("send the bread my coast dear paint")
+  expect words_of(tab, "traveler") == "SENT HE BRED MY COAT DEAR PINT"
+  expect stamps(tab) == ["Delivered"] and tab.is_visible("1 of 36 stamps")
+  expect tab.has_text(css(".message"), "I was still hoping for HEAT.")
+}
+
+test "a month that only the writer can read isn't delivered" {
+  tab = write_february("send the bread my heart dear chair")
+  expect reaches(tab)[..2] == ["Words all the way", "Words reach the 23rd"]
+  expect days_with(tab, ".flag") == [23] and stamps(tab) == []
+  expect not tab.is_visible("On to March")
+}
+
+test "writing her word out in full gives it away" {
+  tab = write_february("send heat")
+  expect tab.is_visible("You wrote HEAT yourself. Split it with a Monday’s letter.")
+}
+
+test "stamps outlast changes and a reload, and the best sheet can be brought back" {
+  tab = write_february("send the bread my heart dear heart")
+  expect not tab.is_visible("Bring back my best")
+  pick_day(tab, 24)
+  type_keys(tab, " spoon")
+  expect stamps(tab) == ["Delivered", "Her eyes only"]
+
+  tab.reload()
+  expect tab.is_visible("3 of 36 stamps")
+  tab.click("Bring back my best")
+  expect words_of(tab, "writer") == "SEND THE BREAD MY HEART DEAR HEART"
+  tab.click("Undo")
+  expect words_of(tab, "writer") == "SEND THE BREAD MY HEART DEAR SPOON"
+}

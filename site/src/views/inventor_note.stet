@@ -1,0 +1,45 @@
+// The inventor's request for this month, which gives way to her reply once a message is delivered.
+import icons { Icon }
+import ../almanac
+import ../game
+import ../rules/calendar { Month }
+import ../rules/requests { wanted_word }
+import ../story
+import ./stamps { Stamps }
+
+pub view InventorNote() {
+  month = game.sheet.month
+
+  <section class="paper note" aria-label="From the inventor">
+    <p class="message" role="status"><Message month={month}/></p>
+    if game.verdict.secret == :hidden and not game.verdict.is_delivered() {
+      <p class="aside">"She can read {wanted_word(month)}. Now finish the month."</p>
+    } else if game.verdict.secret == :given_away {
+      <p class="aside">
+        "You wrote {wanted_word(month)} yourself. Split it with a Monday’s letter."
+      </p>
+    }
+    <Stamps earned={game.verdict.stamps()} wanted={wanted_word(month)}/>
+    <div class="actions">
+      if game.verdict.is_delivered() and month.next() is some(next) {
+        <button class="primary small" on.click={game.open(next)}>
+          "On to {next.title}" <Icon name={icons.arrow_right}/>
+        </button>
+      }
+      if almanac.stamps(month).size > game.verdict.stamps().size {
+        <button class="small" on.click={game.restore_best()}>"Bring back my best"</button>
+      }
+    </div>
+  </section>
+}
+
+view Message(month: Month) {
+  if game.verdict.earns(:secret_word) {
+    "“" <b>{wanted_word(month)}</b> "! {story.thanks(month)}”"
+  } else if game.verdict.is_delivered() {
+    "“Your message came, and I could read every word! I was still hoping for "
+    <b>{wanted_word(month)}</b> ".”"
+  } else {
+    "“{story.note(month)} Send me the word " <b>{wanted_word(month)}</b> ", for my eyes only.”"
+  }
+}
