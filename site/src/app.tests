@@ -1,4 +1,4 @@
-import test_tabs { css, open_tab }
+import test_tabs { css, open_tab, wait }
 import ./helpers { days_with, reaches, words_of }
 
 with test_tabs
@@ -18,4 +18,20 @@ test "the calendar draws each word over its own days" {
   expect days_with(tab, ".line") == [1, 2, 3, 4, 5, 6, 8, 9, 10, 11]
   expect days_with(tab, ".hop") == [7]
   expect days_with(tab, ".flag.writer") == [11] and days_with(tab, ".flag.traveler") == [11]
+}
+
+test "the lever closes up the Mondays and shows her words, until someone writes" {
+  tab = open_tab("/")
+  tab.paste("Calendar", " hot meat")
+  tab.click("See it her way")
+  wait(1s)
+  expect days_with(tab, ".ribbon.first") == [1, 6, 12, 17]
+    and days_with(tab, ".ribbon.writer") == []
+  (sunday, tuesday) =
+    (tab.bounding_box(css("[data-tile='6']")), tab.bounding_box(css("[data-tile='8']")))
+  expect (sunday.x + sunday.width - tuesday.x).abs() < 2.0
+
+  tab.press("s")
+  expect days_with(tab, ".ribbon.writer.first") == [1, 6, 12, 15]
+    and tab.is_visible("See it her way")
 }

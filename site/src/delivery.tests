@@ -25,7 +25,10 @@ test "the last letter delivers the message and earns its stamps" {
   expect tab.has_text(css(".message"), "HEAT! I can feel my fingers again.")
   expect tab.is_visible("3 of 36 stamps") and tab.count(css("[data-month=february] .earned")) == 3
 
+  expect tab.count(css(".postmark")) == 1
+
   tab.click("On to March")
+  expect tab.count(css(".postmark")) == 0
   expect tab.is_visible("March 1895") and stamps(tab) == [] and letters(tab) == ""
 }
 

@@ -1,4 +1,5 @@
 // Judges a sheet: how it reads to each of them, and which stamps it earns.
+import ./calendar { Reader }
 import ./dictionary { Dictionary }
 import ./division { Taste }
 import ./reading { Reading, divides_completely }
@@ -37,6 +38,13 @@ pub fn judge(sheet: Sheet, dictionary: Dictionary) -> Verdict {
 fn find_secret(wanted: Str, writer: Reading, traveler: Reading) -> Secret {
   if writer.text.contains(wanted) { return :given_away }
   if traveler.words().any(word => word.text == wanted) { :hidden } else { :missing }
+}
+
+pub fn Verdict.reading(self, reader: Reader) -> read Reading {
+  match reader {
+    :writer => @writer
+    :traveler => @traveler
+  }
 }
 
 pub fn Verdict.is_delivered(self) -> Bool { @writer.is_whole() and @traveler.is_whole() }

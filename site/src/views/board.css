@@ -1,10 +1,6 @@
 .board { display: grid; grid-template-columns: minmax(0, 1fr); gap: 0.4rem }
 
-header, footer { display: flex; gap: 0.3rem; align-items: center }
-header { justify-content: space-between }
-
-h2 { font-size: 2rem; font-weight: 400 }
-h2 span { color: var(--faded); font-style: italic }
+footer { display: flex; gap: 0.3rem; align-items: center }
 
 /* The pen shows the focus, by blinking. */
 #calendar { outline: none; cursor: pointer }

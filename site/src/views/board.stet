@@ -1,14 +1,25 @@
 // The calendar that the player writes on, with its tools.
 import icons { Icon }
 import ../game
-import ../rules/calendar { ordinal, year }
+import ../rules/calendar { ordinal }
+import ./machine { Machine }
 import ./month_grid { MonthGrid }
+import ./month_heading { MonthHeading }
 
 pub view Board() {
+  var is_traveling = false
+
+  // Nobody should write on a Monday that they can't see, so any writing switches the machine off.
+  task stop_machine {
+    restart on game.pen, game.sheet
+
+    @is_traveling = false
+  }
+
   <section class="paper board">
-    <header>
-      <h2>"{game.sheet.month.title} " <span>{year}</span></h2>
-    </header>
+    <MonthHeading month={game.sheet.month} is_delivered={game.verdict.is_delivered()}>
+      <Machine is_running={edit @is_traveling}/>
+    </MonthHeading>
     <div
       id="calendar"
       role="application"
@@ -25,8 +36,12 @@ pub view Board() {
       <MonthGrid
         sheet={game.sheet}
         verdict={game.verdict}
-        pen={game.pen}
-        on.pick={game.place_pen(value, :across)}
+        viewer={if @is_traveling { :traveler } else { :writer }}
+        pen={if @is_traveling { none } else { game.pen }}
+        on.pick={
+          game.place_pen(value, :across)
+          @is_traveling = false
+        }
       />
     </div>
     <footer>

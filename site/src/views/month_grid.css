@@ -14,6 +14,11 @@ svg {
   text-transform: uppercase;
 }
 
+.place { transform-origin: 50px 0; transition: transform 700ms cubic-bezier(0.6, 0, 0.2, 1) }
+.folded .place { transform: translateX(-50px) }
+.folded .sunday { transform: translateX(50px) }
+.folded .monday { transform: scaleX(0) }
+
 .tile { fill: #fffbf0; stroke: var(--rule) }
 .date { fill: var(--faded); font-size: 14px }
 .monday .tile { fill: var(--pale-plum) }
@@ -32,7 +37,7 @@ svg {
   animation: strike 140ms ease-out;
 }
 
-.ribbon { fill: var(--ribbon) }
+.ribbon { fill: var(--ribbon); transition: fill 700ms }
 
 .line, .hop {
   fill: none;

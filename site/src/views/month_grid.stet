@@ -1,5 +1,6 @@
 // Draws a month. The writer's words are ribbons behind the letters, and the traveler's are a line
-// beneath them that hops over each Monday.
+// beneath them that hops over each Monday. When the traveler is the viewer, the Mondays fold away
+// and the ribbons are hers.
 import ../rules/calendar { Month, Reader }
 import ../rules/pen { Pen }
 import ../rules/reading { Reading }
@@ -30,11 +31,12 @@ fn piece_on(day: Int, reading: Reading) -> Piece? {
   }
 }
 
-pub view MonthGrid(sheet: Sheet, verdict: Verdict, pen: Pen?, on.pick: Int) {
+pub view MonthGrid(sheet: Sheet, verdict: Verdict, viewer: Reader, pen: Pen?, on.pick: Int) {
   month = sheet.month
 
   <svg
     viewBox="-2 0 {7 * day_width + 4} {heading_height + month.weeks() * day_height + 2}"
+    class.folded={viewer == :traveler}
     role="img"
     aria-label="The calendar for {month.title}"
   >
@@ -56,7 +58,7 @@ pub view MonthGrid(sheet: Sheet, verdict: Verdict, pen: Pen?, on.pick: Int) {
     // The words come after all the tiles, so that no tile's edge is drawn across a ribbon.
     for day in month.all_days() {
       <DayPlace month={month} day={day}>
-        <Writing day={day} sheet={sheet} verdict={verdict}/>
+        <Writing day={day} sheet={sheet} verdict={verdict} viewer={viewer}/>
       </DayPlace>
     }
     if pen is some(held) and month.has_day(held.day) {
@@ -73,14 +75,14 @@ view DayPlace(month: Month, day: Int, children: view()) {
 
 view Place(weekday: Int, y: Int, children: view()) {
   <g transform="translate({weekday * day_width} {y})">
-    <g class="place" class.monday={weekday == 1}>children()</g>
+    <g class="place" class.sunday={weekday == 0} class.monday={weekday == 1}>children()</g>
   </g>
 }
 
-view Writing(day: Int, sheet: Sheet, verdict: Verdict) {
+view Writing(day: Int, sheet: Sheet, verdict: Verdict, viewer: Reader) {
   <g class="writing" data-day={day}>
-    if piece_on(day, verdict.writer) is some(piece) {
-      <path class="ribbon writer {piece.name}" d={piece.ribbon}/>
+    if piece_on(day, verdict.reading(viewer)) is some(piece) {
+      <path class="ribbon {viewer.name} {piece.name}" d={piece.ribbon}/>
     }
     if piece_on(day, verdict.traveler) is some(piece) {
       <path class="line {piece.name}" d={piece.line}/>
@@ -91,7 +93,9 @@ view Writing(day: Int, sheet: Sheet, verdict: Verdict) {
     if sheet.at(day) != blank {
       <text class="letter" key={sheet.at(day)} x="50" y="55">"{Char(sheet.at(day))}"</text>
     }
-    <Flag day={day} reader={:writer} reading={verdict.writer}/>
+    if viewer == :writer {
+      <Flag day={day} reader={:writer} reading={verdict.writer}/>
+    }
     <Flag day={day} reader={:traveler} reading={verdict.traveler}/>
   </g>
 }
