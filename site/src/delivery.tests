@@ -41,7 +41,7 @@ test "a message can be delivered without the extra credit" {
 
 test "a month that only the writer can read isn't delivered" {
   tab = write_february("send the bread my heart dear chair")
-  expect reaches(tab)[..2] == ["Words all the way", "Words reach the 23rd"]
+  expect reaches(tab)[..2] == ["Words all the way", "Stuck after the 23rd"]
   expect days_with(tab, ".flag") == [23] and stamps(tab) == []
   expect not tab.is_visible("On to March")
 }

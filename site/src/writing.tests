@@ -20,6 +20,17 @@ test "each reader's flag stays on the farthest day that their words reach" {
   expect reaches(tab)[..2] == ["Words reach the 17th", "Words reach the 15th"]
 }
 
+test "a reader who is stuck is told apart from one who is partway through a word" {
+  tab = open_tab("/")
+  type_keys(tab, " quic")
+  expect reaches(tab)[..2] == ["Words reach the 11th", "Stuck after the 11th"]
+  expect days_with(tab, ".squiggle") == [12, 13, 15] and days_with(tab, ".blot") == []
+  expect tab.is_visible("You can read that, but without Mondays she can’t.")
+  type_keys(tab, "x")
+  expect reaches(tab)[0] == "Stuck after the 11th"
+    and days_with(tab, ".blot") == [12, 13, 14, 15, 16]
+}
+
 test "a day is changed or rubbed out where it is" {
   tab = open_tab("/")
   pick_day(tab, 1)

@@ -1,6 +1,7 @@
 // The calendar that the player writes on, with its tools.
 import icons { Icon }
 import ../game
+import ../lexicon
 import ../rules/calendar { ordinal }
 import ./machine { Machine }
 import ./month_grid { MonthGrid }
@@ -66,6 +67,10 @@ view PenNote() {
   <p id="pen" role="status">
     if game.verdict.is_delivered() {
       <strong>"Delivered! You can both read every word."</strong>
+    } else if lexicon.trie.is_stuck(game.verdict.writer) {
+      "Those letters don’t make listed words. Go back and change one."
+    } else if lexicon.trie.is_stuck(game.verdict.traveler) {
+      "You can read that, but without Mondays she can’t."
     } else if not game.sheet.month.has_day(day) {
       "That’s the end of the month. Pick a day to change it."
     } else if game.pen.direction == :down {

@@ -48,6 +48,9 @@ svg {
 
 .hop { stroke-width: 4; stroke-dasharray: 0.1 8.4 }
 
+.blot { fill: #b3261e14; stroke: var(--red); stroke-width: 1.5; stroke-dasharray: 5 4 }
+.squiggle { fill: none; stroke: var(--red); stroke-width: 2.5; stroke-linecap: round }
+
 .flag {
   fill: var(--reader);
   stroke: var(--reader);

@@ -1,6 +1,7 @@
 // Draws a month. The writer's words are ribbons behind the letters, and the traveler's are a line
 // beneath them that hops over each Monday. When the traveler is the viewer, the Mondays fold away
 // and the ribbons are hers.
+import ../lexicon
 import ../rules/calendar { Month, Reader }
 import ../rules/pen { Pen }
 import ../rules/reading { Reading }
@@ -29,6 +30,10 @@ fn piece_on(day: Int, reading: Reading) -> Piece? {
     (false, false) => :middle
     (false, true) => :last
   }
+}
+
+fn is_unreadable(day: Int, reading: Reading) -> Bool {
+  reading.leftover().days.has(day) and lexicon.trie.is_stuck(reading)
 }
 
 pub view MonthGrid(sheet: Sheet, verdict: Verdict, viewer: Reader, pen: Pen?, on.pick: Int) {
@@ -89,6 +94,10 @@ view Writing(day: Int, sheet: Sheet, verdict: Verdict, viewer: Reader) {
     } else if sheet.month.is_monday(day)
         and piece_on(day - 1, verdict.traveler) is some(:first | :middle) {
       <path class="hop" d="M0 76Q50 60 100 76"/>
+    }
+    if is_unreadable(day, verdict.reading(viewer)) { <path class="blot" d={Piece.alone.ribbon}/> }
+    if is_unreadable(day, verdict.traveler) {
+      <path class="squiggle" d="M14 76q6-7 12 0t12 0t12 0t12 0t12 0t12 0"/>
     }
     if sheet.at(day) != blank {
       <text class="letter" key={sheet.at(day)} x="50" y="55">"{Char(sheet.at(day))}"</text>

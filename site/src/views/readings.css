@@ -27,6 +27,8 @@ header {
 .writer .word { padding: 0.05em 0.3em; border-radius: 1em; background: var(--ribbon) }
 .traveler .word { margin-inline: 0.2em; border-bottom: 3px solid var(--teal) }
 .leftover { color: var(--faded); overflow-wrap: anywhere }
+.stuck .reach { color: var(--red) }
+.stuck .leftover { color: var(--red); text-decoration: underline wavy 1px; text-underline-offset: 0.25em }
 .skipped { color: var(--plum) }
 
 .slots { display: flex; gap: 0.3rem; margin-top: 0.25rem }

@@ -1,5 +1,6 @@
 // Spells out what each of them reads, and the letters that the traveler skips.
 import icons { Icon }
+import ../lexicon
 import ../rules/calendar { Month, Reader, ordinal }
 import ../rules/reading { Reading, Word }
 import ../rules/sheet { Sheet, blank }
@@ -14,14 +15,16 @@ pub view Readings(sheet: Sheet, verdict: Verdict, on.pick_monday: Int) {
 }
 
 view ReadingRow(month: Month, reader: Reader, reading: Reading) {
-  <div class="reading {reader.name}">
+  is_stuck = lexicon.trie.is_stuck(reading)
+
+  <div class="reading {reader.name}" class.stuck={is_stuck}>
     <header>
       <h2 class="caption">
         if reader == :writer { "You read" } else { "She reads" }
       </h2>
       <p class="reach">
         <Icon name={if reading.is_whole() { icons.check } else { icons.flag_triangle_right }}/>
-        {describe_reach(reading)}
+        {describe_reach(reading, is_stuck)}
       </p>
     </header>
     <p class="words">
@@ -34,10 +37,13 @@ view ReadingRow(month: Month, reader: Reader, reading: Reading) {
   </div>
 }
 
-fn describe_reach(reading: Reading) -> Text {
+fn describe_reach(reading: Reading, is_stuck: Bool) -> Text {
   if reading.is_whole() { return "Words all the way" }
-  day = reading.farthest_day() else return "No whole word yet"
-  "Words reach the {ordinal(day)}"
+  day = reading.farthest_day() else {
+    return if is_stuck { "Stuck from the start" } else { "No whole word yet" }
+  }
+
+  if is_stuck { "Stuck after the {ordinal(day)}" } else { "Words reach the {ordinal(day)}" }
 }
 
 view Letters(month: Month, word: Word) {
