@@ -44,6 +44,13 @@ pub fn Trie.child(self, node: Int, letter: u8) -> Int? {
   none
 }
 
+// Returns none if no word begins with these letters.
+pub fn Trie.find(self, letters: [u8]) -> Int? {
+  var node = root
+  for letter in letters { node = try @child(node, letter) }
+  node
+}
+
 pub fn Trie.familiarity(self, node: Int) -> Familiarity? { @nodes[node].familiarity }
 
 // Returns everywhere that a reader could be after one more letter.

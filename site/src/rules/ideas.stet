@@ -1,0 +1,99 @@
+// Suggests the writer's next word. Each idea leaves a way to finish the month for both readers.
+import ./dictionary { Familiarity }
+import ./lookahead { Lookahead, Position, fits, traveler_after }
+import ./pen { Pen }
+import ./sheet { Letter, Sheet }
+import ./trie { Trie, root }
+
+// The word covers the first blank day, and may begin with letters that are already there.
+pub type Idea {
+  pub readonly first_day: Int,
+  pub readonly word: List<u8>,
+  // This is everywhere that the traveler could be at the end of it.
+  traveler: List<Int>,
+}
+
+pub fn Idea.last_day(self) -> Int { @first_day + @word.size - 1 }
+
+pub fn Idea.written_on(self, take sheet: Sheet) -> Sheet {
+  var pen = Pen(@first_day)
+  if @first_day > 1 { pen.strike(:space, edit sheet) }
+  for letter in @word { pen.strike(:letter(Letter(letter)), edit sheet) }
+  pen.strike(:space, edit sheet)
+  sheet
+}
+
+// Returns the most promising ideas first.
+pub fn find_ideas(sheet: Sheet, trie: Trie, limit: Int) -> List<Idea> {
+  var candidates = List<(Int, Idea)>()
+  for (node, start) in beginnings(sheet, trie) {
+    collect_words(node, start, sheet, trie, edit candidates)
+  }
+
+  candidates.sort_by(((rank, _)) => rank)
+  var lookahead = Lookahead(), ideas = List<Idea>()
+  for (_, idea) in candidates {
+    if ideas.size == limit { break }
+    day = idea.last_day() + 1
+    leads_on = idea.traveler.any(traveler => {
+      lookahead.can_finish(Position { day, writer: root, traveler }, sheet, trie)
+    })
+
+    if leads_on and not ideas.any(other => other.word == idea.word) { ideas.push(idea) }
+  }
+
+  ideas
+}
+
+// Returns each way that the writer's next word could have begun, with its node in the trie.
+fn beginnings(sheet: Sheet, trie: Trie) -> List<(Int, Idea)> {
+  written = (sheet.first_blank_day() else return []) - 1
+  skipped = sheet.month.mondays().count(day => day <= written)
+  traveler = trie.follow(sheet.text_for(:traveler)[..written - skipped])
+
+  var found = List<(Int, Idea)>()
+  for cut in reverse 0..=written {
+    word = sheet.cells[cut..written]
+    if trie.follow(sheet.cells[..cut]).has(root) and trie.find(word) is some(node) {
+      found.push((node, Idea { first_day: cut + 1, word, traveler }))
+    }
+
+    // An idea only runs across one of the writer's spaces if nothing else will do.
+    if sheet.spaces().has(cut) and not found.is_empty() { break }
+  }
+
+  found
+}
+
+// Extends an idea by every letter that leaves the traveler something to read.
+fn collect_words(node: Int, idea: Idea, sheet: Sheet, trie: Trie, edit found: List<(Int, Idea)>) {
+  day = idea.last_day() + 1
+  for branch in trie.branches(node) {
+    if not fits(branch.letter, day, sheet) { continue }
+    traveler = traveler_after(idea.traveler, branch.letter, day, sheet, trie)
+    if traveler.is_empty() { continue }
+    longer = Idea { first_day: idea.first_day, word: idea.word + [branch.letter], traveler }
+    collect_words(branch.node, longer, sheet, trie, edit found)
+    if trie.familiarity(branch.node) is some(familiarity) {
+      found.push((rank(longer, familiarity, sheet), longer))
+    }
+  }
+}
+
+// The lowest rank is best. It goes to familiar words that get past the hard parts, which are
+// Mondays and the end of the month, and that leave the traveler between words too.
+fn rank(idea: Idea, familiarity: Familiarity, sheet: Sheet) -> Int {
+  var points = 2 * familiarity.cost
+  if sheet.month.mondays().any(day => idea.first_day <= day <= idea.last_day()) { points -= 3 }
+  if idea.last_day() == sheet.month.days { points -= 6 }
+  if not idea.traveler.has(root) { points += 5 }
+  if idea.word.size < 3 { points += 2 }
+  points * 10 + scatter(idea)
+}
+
+// This mixes ideas of about the same merit, so that they don't all begin with A.
+fn scatter(idea: Idea) -> Int {
+  var hash = idea.first_day
+  for letter in idea.word { hash = (hash * 131 + letter) % 1009 }
+  hash % 50
+}
