@@ -1,13 +1,17 @@
 // What the browser keeps between visits: each month's sheet as it was left, and its best.
+import json { Json }
 import storage
 import ./rules/calendar { Month }
 import ./rules/sheet { Sheet }
 import ./rules/verdict { Stamp, judge }
 import ./lexicon
 
-// Each maps a month's name to an encoded sheet.
-live drafts = storage.slot("drafts", Map<Text, Text>())
-live bests = storage.slot("bests", Map<Text, Text>())
+// This maps a month's name to an encoded sheet.
+data Sheets { by_month: Map<Text, Text> = Map() }
+Sheets is Json
+
+live drafts = storage.slot("drafts", Sheets {})
+live bests = storage.slot("bests", Sheets {})
 live bookmark = storage.slot("month", "")
 
 // The stamps are worked out from the best sheets, so the two can't disagree.
@@ -20,18 +24,21 @@ pub live stamp_count = @stamps_by_month.sum(stamps => stamps.size)
 
 pub fn stamps(month: Month) -> List<Stamp> { @stamps_by_month[Int(month)] }
 
-pub fn best(month: Month) -> Sheet? { Sheet.decode(month, try @bests.value.get(month.name)) }
+pub fn best(month: Month) -> Sheet? {
+  Sheet.decode(month, try @bests.value.by_month.get(month.name))
+}
 
 // January begins with a greeting, to show how the game goes.
 pub fn draft(month: Month) -> Sheet {
-  text = @drafts.value.get(month.name) else if month == :january { "HELLO-FRIEND" } else { "" }
+  text = @drafts.value.by_month.get(month.name)
+    else if month == :january { "HELLO-FRIEND" } else { "" }
   Sheet.decode(month, text) else Sheet(month)
 }
 
 pub fn save(sheet: Sheet, earned: [Stamp]) {
-  @drafts.change(it => it[sheet.month.name] = sheet.encode())
+  @drafts.change(it => it.by_month[sheet.month.name] = sheet.encode())
   if not earned.is_empty() and earned.size >= stamps(sheet.month).size {
-    @bests.change(it => it[sheet.month.name] = sheet.encode())
+    @bests.change(it => it.by_month[sheet.month.name] = sheet.encode())
   }
 }
 

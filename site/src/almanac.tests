@@ -48,7 +48,7 @@ test "two tabs take turns on one month, and a third's month is left alone" {
 
 test "a damaged save gives a blank sheet" {
   tab = open_tab("/")
-  tab.store(:local, "drafts", `{"january": "not letters!"}`)
+  tab.store(:local, "drafts", `{"by_month": {"january": "not letters!"}}`)
   tab.store(:local, "bests", "[")
   tab.reload()
   type_keys(tab, "hi")

@@ -3,6 +3,7 @@ import extra/undo
 import ./almanac
 import ./lexicon
 import ./rules/calendar { Month }
+import ./rules/ideas { Idea }
 import ./rules/pen { Direction, Keystroke, Pen }
 import ./rules/sheet { Sheet }
 import ./rules/verdict { judge }
@@ -57,6 +58,8 @@ pub fn write(text: Str) {
 }
 
 pub fn clear() { change_to(Draft(Sheet(@sheet.month))) }
+
+pub fn take_idea(idea: Idea) { change_to(Draft(idea.written_on(@sheet))) }
 
 pub fn restore_best() {
   if almanac.best(@sheet.month) is some(best) { change_to(Draft(best)) }

@@ -69,6 +69,14 @@ test "a paste and a Clear are each one step for Undo" {
   expect letters(tab) == "HELLOFRIENDITS"
 }
 
+test "Space after a click on a tool goes on writing, and doesn't press the tool again" {
+  tab = open_tab("/")
+  type_keys(tab, "so")
+  tab.click("Undo")
+  type_keys(tab, " i")
+  expect words_of(tab, "writer") == "HELLO FRIENDS I"
+}
+
 test "the browser's own shortcuts write nothing" {
   tab = open_tab("/")
   tab.press("ctrl+c")

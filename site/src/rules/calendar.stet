@@ -27,6 +27,8 @@ pub fn Month.weekday(self, day: Int) -> Int { (day - @first_monday + 1).floor_mo
 
 pub fn Month.is_monday(self, day: Int) -> Bool { @weekday(day) == 1 }
 
+pub fn Month.days_until_monday(self, day: Int) -> Int { (@first_monday - day).floor_mod(7) }
+
 // Counts from 0 for the row that holds the 1st.
 pub fn Month.week(self, day: Int) -> Int { (day - 1 + @weekday(1)) / 7 }
 

@@ -11,6 +11,7 @@ test "every month has the length and the weekdays that it had in 1895" (month: M
 }
 
 expect Month.january.mondays() == [7, 14, 21, 28]
+expect [1, 7, 8].map(day => Month.january.days_until_monday(day)) == [6, 0, 6]
 expect Month.april.mondays() == [1, 8, 15, 22, 29]
 expect Month.april.days_seen_by(:traveler)[..8] == [2, 3, 4, 5, 6, 7, 9, 10]
 

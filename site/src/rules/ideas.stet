@@ -1,8 +1,10 @@
 // Suggests the writer's next word. Each idea leaves a way to finish the month for both readers.
-import ./dictionary { Familiarity }
+import ./dictionary { Dictionary, Familiarity }
+import ./division { Taste }
 import ./lookahead { Lookahead, Position, fits, traveler_after }
 import ./pen { Pen }
-import ./sheet { Letter, Sheet }
+import ./reading { Reading }
+import ./sheet { Letter, Sheet, blank }
 import ./trie { Trie, root }
 
 // The word covers the first blank day, and may begin with letters that are already there.
@@ -21,6 +23,17 @@ pub fn Idea.written_on(self, take sheet: Sheet) -> Sheet {
   for letter in @word { pen.strike(:letter(Letter(letter)), edit sheet) }
   pen.strike(:space, edit sheet)
   sheet
+}
+
+// Gives her words on the idea's days, and an ellipsis after one that she hasn't finished.
+pub fn Idea.as_traveler_reads(self, sheet: Sheet, dictionary: Dictionary) -> Text {
+  var preview = @written_on(sheet)
+  for day in @last_day() + 1..=sheet.month.days { preview.set(day, blank) }
+  reading = Reading(preview, :traveler, dictionary, Taste {})
+  var words =
+    reading.words().filter(word => word.days.any(day => day >= @first_day)).map(word => word.text)
+  if not reading.leftover().days.is_empty() { words.push("{reading.leftover().text}…") }
+  words.join(" ")
 }
 
 // Returns the most promising ideas first.
@@ -45,21 +58,28 @@ pub fn find_ideas(sheet: Sheet, trie: Trie, limit: Int) -> List<Idea> {
   ideas
 }
 
-// Returns each way that the writer's next word could have begun, with its node in the trie.
+// Returns each way that the writer's next word could have begun, with its node in the trie. These
+// keep to the writer's latest space, unless that leaves no way on.
 fn beginnings(sheet: Sheet, trie: Trie) -> List<(Int, Idea)> {
   written = (sheet.first_blank_day() else return []) - 1
+  for space in reverse [0] + sheet.spaces() {
+    if space > written or not trie.divides(sheet.cells[..space]) { continue }
+    found = beginnings_between(space, written, sheet, trie)
+    if not found.is_empty() { return found }
+  }
+
+  []
+}
+
+fn beginnings_between(space: Int, written: Int, sheet: Sheet, trie: Trie) -> List<(Int, Idea)> {
   skipped = sheet.month.mondays().count(day => day <= written)
   traveler = trie.follow(sheet.text_for(:traveler)[..written - skipped])
-
   var found = List<(Int, Idea)>()
-  for cut in reverse 0..=written {
+  for cut in space..=written {
     word = sheet.cells[cut..written]
-    if trie.follow(sheet.cells[..cut]).has(root) and trie.find(word) is some(node) {
+    if trie.divides(sheet.cells[space..cut]) and trie.find(word) is some(node) {
       found.push((node, Idea { first_day: cut + 1, word, traveler }))
     }
-
-    // An idea only runs across one of the writer's spaces if nothing else will do.
-    if sheet.spaces().has(cut) and not found.is_empty() { break }
   }
 
   found
@@ -80,14 +100,15 @@ fn collect_words(node: Int, idea: Idea, sheet: Sheet, trie: Trie, edit found: Li
   }
 }
 
-// The lowest rank is best. It goes to familiar words that get past the hard parts, which are
+// The lowest rank is best. It goes to fresh, familiar words that get past the hard parts, which are
 // Mondays and the end of the month, and that leave the traveler between words too.
 fn rank(idea: Idea, familiarity: Familiarity, sheet: Sheet) -> Int {
   var points = 2 * familiarity.cost
-  if sheet.month.mondays().any(day => idea.first_day <= day <= idea.last_day()) { points -= 3 }
+  if sheet.month.days_until_monday(idea.first_day) < idea.word.size { points -= 3 }
   if idea.last_day() == sheet.month.days { points -= 6 }
   if not idea.traveler.has(root) { points += 5 }
   if idea.word.size < 3 { points += 2 }
+  if sheet.spells_out(idea.word) { points += 6 }
   points * 10 + scatter(idea)
 }
 

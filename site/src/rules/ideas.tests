@@ -1,8 +1,6 @@
 import ../words/english { english }
 import ./calendar { Month }
-import ./dictionary { Dictionary }
 import ./samples { sheet_of }
-import ./sheet { blank }
 import ./verdict { judge }
 
 // February has 28 days, and its last Monday is the 25th.

@@ -43,6 +43,11 @@ pub fn Sheet.set(edit self, day: Int, cell: Cell, follows_space: Bool = false) {
 
 pub fn Sheet.is_empty(self) -> Bool { @cells.all(cell => cell == blank) }
 
+pub fn Sheet.spells_out(self, word: [u8]) -> Bool {
+  letters: [u8] = @cells
+  letters.contains(word)
+}
+
 pub fn Sheet.first_blank_day(self) -> Int? { @cells.find(blank).map(index => index + 1) }
 
 // Counts the letters that come before each space.

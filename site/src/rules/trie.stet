@@ -67,6 +67,8 @@ pub fn Trie.follow(self, text: [u8]) -> List<Int> {
   nodes
 }
 
+pub fn Trie.divides(self, text: [u8]) -> Bool { @follow(text).has(root) }
+
 // A reader is stuck when the letters before their first blank day can't be the start of any words.
 pub fn Trie.is_stuck(self, reading: Reading) -> Bool {
   written = reading.text.find(blank) else return not reading.is_whole()

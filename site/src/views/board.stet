@@ -3,12 +3,14 @@ import icons { Icon }
 import ../game
 import ../lexicon
 import ../rules/calendar { ordinal }
+import ./idea_tray { IdeaTray }
 import ./machine { Machine }
 import ./month_grid { MonthGrid }
 import ./month_heading { MonthHeading }
 
 pub view Board() {
   var is_traveling = false
+  var shows_ideas = false
 
   // Nobody should write on a Monday that they can't see, so any writing switches the machine off.
   task stop_machine {
@@ -45,8 +47,12 @@ pub view Board() {
         }
       />
     </div>
-    <footer>
+    // A click on a tool leaves the focus where it was, or the next Space would press it again.
+    <footer role="presentation" on.mousedown.prevent={}>
       <PenNote/>
+      <button class="small" aria-pressed={@shows_ideas} on.click={@shows_ideas = not @shows_ideas}>
+        <Icon name={icons.lightbulb}/>"Ideas"
+      </button>
       <button
         class="ghost small"
         disabled={not game.history.can_undo()}
@@ -58,6 +64,7 @@ pub view Board() {
         <Icon name={icons.eraser}/>"Clear"
       </button>
     </footer>
+    if @shows_ideas and not game.verdict.is_delivered() { <IdeaTray/> }
   </section>
 }
 

@@ -20,7 +20,7 @@ pub view InventorNote() {
       </p>
     }
     <Stamps earned={game.verdict.stamps()} wanted={wanted_word(month)}/>
-    <div class="actions">
+    <div class="actions" role="presentation" on.mousedown.prevent={}>
       if game.verdict.is_delivered() and month.next() is some(next) {
         <button class="primary small" on.click={game.open(next)}>
           "On to {next.title}" <Icon name={icons.arrow_right}/>

@@ -3,6 +3,7 @@
 pub view Machine(edit is_running: Bool) {
   <button
     class="plain machine"
+    on.mousedown.prevent={}
     class.running={@is_running}
     on.click={@is_running = not @is_running}
   >

@@ -52,6 +52,7 @@ pub view MonthGrid(sheet: Sheet, verdict: Verdict, viewer: Reader, pen: Pen?, on
       <DayPlace month={month} day={day}>
         <rect
           class="tile"
+          role="presentation"
           data-tile={day}
           width={day_width}
           height={day_height}

@@ -1,0 +1,40 @@
+import test_tabs { css, open_tab }
+import ./helpers { letters, open_month, type_keys, words_of }
+
+with test_tabs
+
+test "an idea shows what she would read, and is written by a click" {
+  tab = open_tab("/")
+  expect tab.count(css(".idea")) == 0
+  tab.click("Ideas")
+  type_keys(tab, " spoo")
+  expect tab.texts(css(".mine")).all(word => word.starts_with("SPOO"))
+  expect tab.texts(css("[aria-label='Write SPOOKY'] .hers")) == ["FIENDS POKY"]
+  tab.click("Write SPOOKY")
+  expect words_of(tab, "writer") == "HELLO FRIEND SPOOKY"
+  expect words_of(tab, "traveler") == "HELLO FIENDS POKY" and tab.is_focused("Calendar")
+  tab.click("Undo")
+  expect letters(tab) == "HELLOFRIENDSPOO"
+}
+
+test "taking the first idea each time delivers a month" {
+  tab = open_tab("/")
+  open_month(tab, "june")
+  tab.click("Ideas")
+  for _ in 0..30 {
+    if tab.count(css(".idea")) == 0 { break }
+    tab.click(css(".idea:first-of-type"))
+  }
+
+  expect tab.is_visible("Delivered! You can both read every word.") and letters(tab).size == 30
+}
+
+test "there are other ideas, until the sheet has no way on" {
+  tab = open_tab("/")
+  tab.click("Ideas")
+  first = tab.texts(css(".mine"))
+  tab.click("Other ideas")
+  expect first.size == 8 and tab.texts(css(".mine")).count(word => not first.has(word)) == 8
+  type_keys(tab, "qqq")
+  expect tab.count(css(".idea")) == 0 and tab.has_text(css(".tray"), "No next word was found")
+}
