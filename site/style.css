@@ -41,6 +41,8 @@ h1, h2, p { margin: 0 }
   box-shadow: 0 0 2.5rem #c9a9602e inset, 0 0.5rem 1.2rem #0006;
 }
 
+.side { display: grid; grid-template-columns: minmax(0, 1fr); gap: 1rem }
+
 .caption {
   font-size: 0.78rem;
   font-weight: 700;

@@ -40,5 +40,4 @@ h1 span {
   padding: 0;
 }
 
-.side { display: grid; grid-template-columns: minmax(0, 1fr); gap: 1rem }
 .tally { margin-inline-start: auto; color: var(--gold); white-space: nowrap }

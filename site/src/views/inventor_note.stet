@@ -2,8 +2,9 @@
 import icons { Icon }
 import ../almanac
 import ../game
+import ../links
 import ../rules/calendar { Month }
-import ../rules/requests { wanted_word }
+import ../rules/requests { sample_answer, wanted_word }
 import ../story
 import ./stamps { Stamps }
 
@@ -26,9 +27,17 @@ pub view InventorNote() {
           "On to {next.title}" <Icon name={icons.arrow_right}/>
         </button>
       }
+      if game.verdict.is_delivered() {
+        <button class="small" on.click={links.copy_link(game.sheet)}>
+          <Icon name={icons.link}/>"Copy link"
+        </button>
+      }
       if almanac.stamps(month).size > game.verdict.stamps().size {
         <button class="small" on.click={game.restore_best()}>"Bring back my best"</button>
       }
+      <a class="button ghost small" href={links.link_to(month, sample_answer(month))}>
+        "See an answer"
+      </a>
     </div>
   </section>
 }

@@ -45,4 +45,5 @@ header {
   font: 700 1.2rem var(--font-letters);
 }
 
+.slot:disabled { opacity: 1; cursor: default }
 .is-word .slot { border-style: solid; color: var(--paper); background: var(--plum) }

@@ -6,11 +6,16 @@ import ../rules/reading { Reading, Word }
 import ../rules/sheet { Sheet, blank }
 import ../rules/verdict { Verdict }
 
-pub view Readings(sheet: Sheet, verdict: Verdict, on.pick_monday: Int) {
+pub view Readings(sheet: Sheet, verdict: Verdict, is_editable: Bool, on.pick_monday: Int) {
   <section class="paper readings" aria-label="How it reads">
     <ReadingRow month={sheet.month} reader={:writer} reading={verdict.writer}/>
     <ReadingRow month={sheet.month} reader={:traveler} reading={verdict.traveler}/>
-    <MondayRow sheet={sheet} is_word={verdict.spells_monday_word} on.pick={on.pick_monday(value)}/>
+    <MondayRow
+      sheet={sheet}
+      is_word={verdict.spells_monday_word}
+      is_editable={is_editable}
+      on.pick={on.pick_monday(value)}
+    />
   </section>
 }
 
@@ -52,7 +57,7 @@ view Letters(month: Month, word: Word) {
   }
 }
 
-view MondayRow(sheet: Sheet, is_word: Bool, on.pick: Int) {
+view MondayRow(sheet: Sheet, is_word: Bool, is_editable: Bool, on.pick: Int) {
   <div class="reading mondays">
     <header>
       <h2 class="caption">"Mondays spell"</h2>
@@ -71,6 +76,7 @@ view MondayRow(sheet: Sheet, is_word: Bool, on.pick: Int) {
       for day in sheet.month.mondays() {
         <button
           class="plain slot"
+          disabled={not is_editable}
           aria-label="Write down from Monday the {ordinal(day)}"
           on.click={on.pick(day)}
         >

@@ -1,0 +1,31 @@
+// A message travels in its link, so sending one needs no server.
+import browser
+import router
+import widgets/toasts
+import ./rules/calendar { Month }
+import ./rules/sheet { Sheet }
+
+pub live has_message = router.query("message") is not none
+
+// This is none if the link was damaged on its way.
+pub live received = parse(router.query("month"), router.query("message"))
+
+fn parse(month: Text?, message: Text?) -> Sheet? {
+  Sheet.decode(try Month.from_name(try month), try message)
+}
+
+pub fn link_to(month: Month, message: Str) -> Href { "?month={month.name}&message={message}" }
+
+pub action copy_link(sheet: Sheet) {
+  skip if running
+
+  link = link_to(sheet.month, sheet.encode())
+  if await Clipboard.write("{page_address()}{link}") {
+    toasts.show("The link is copied. Whoever opens it can pull the lever too.", kind: :success)
+  } else {
+    router.push(link)
+    toasts.show("This browser wouldn’t copy the link, so copy this page’s address.")
+  }
+}
+
+fn page_address() -> Text { window.origin + router.url.cut('#').0.cut('?').0 }

@@ -1,0 +1,38 @@
+import test_tabs { css, open_tab }
+import ./helpers { letters, open_month, type_keys, words_of }
+
+with test_tabs
+
+test "a copied link shows a friend the same message, with its spaces" {
+  tab = open_tab("/?from=somewhere#top")
+  open_month(tab, "may")
+  tab.paste("Calendar", "dear friend rouse me at ten dear smile")
+  tab.click("Copy link")
+  link = tab.copied() else panic("nothing was copied")
+  (page, some(query)) = link.cut('?') else panic("the link has no query")
+  expect page.starts_with("http")
+    and query == "month=may&message=DEAR-FRIEND-ROUSE-ME-AT-TEN-DEAR-SMILE"
+
+  friend = open_tab("/?{query}", browser: "friend")
+  expect friend.is_visible("May 1895") and friend.count(css(".stamps .earned")) == 3
+  expect words_of(friend, "writer") == "DEAR FRIEND ROUSE ME AT TEN DEAR SMILE"
+  expect words_of(friend, "traveler") == "DEAR FIEND ROSE MEAT ENDEAR MILE"
+}
+
+test "reading an answer earns nothing, and leaves the player's own sheet alone" {
+  tab = open_tab("/")
+  type_keys(tab, "s")
+  tab.click("See an answer")
+  expect words_of(tab, "writer") == "MY FRIEND COME TO THE COAST TAKE HEART"
+  type_keys(tab, "zz")
+  tab.click("Write my own")
+  expect letters(tab) == "HELLOFRIENDS" and tab.is_visible("0 of 36 stamps")
+}
+
+test "a damaged link says so" {
+  query = each("month=may&message=1+1", "month=smarch&message=HI", "message=HI")
+  tab = open_tab("/?{query}")
+  expect tab.has_text(css("main"), "Its link is damaged")
+  tab.click("Write my own")
+  expect letters(tab) == "HELLOFRIEND"
+}

@@ -1,0 +1,43 @@
+// A message that came in a link. It can be read and folded, but it never touches the player's own.
+import ../lexicon
+import ../rules/sheet { Sheet }
+import ../rules/requests { wanted_word }
+import ../rules/verdict { judge }
+import ./machine { Machine }
+import ./month_grid { MonthGrid }
+import ./month_heading { MonthHeading }
+import ./readings { Readings }
+import ./stamps { Stamps }
+
+pub view Postcard(sheet: Sheet) {
+  var is_traveling = false
+  live verdict = judge(sheet, lexicon.dictionary)
+
+  <section class="paper">
+    <MonthHeading month={sheet.month} is_delivered={@verdict.is_delivered()}>
+      <Machine is_running={edit @is_traveling}/>
+    </MonthHeading>
+    <MonthGrid
+      sheet={sheet}
+      verdict={@verdict}
+      viewer={if @is_traveling { :traveler } else { :writer }}
+      pen={none}
+    />
+  </section>
+  <div class="side">
+    <Readings sheet={sheet} verdict={@verdict} is_editable={false}/>
+    <section class="paper stack">
+      <p>"Someone left this message for a time traveler. Pull the lever to see it as she does."</p>
+      <Stamps earned={@verdict.stamps()} wanted={wanted_word(sheet.month)}/>
+      <a class="button primary" href="?">"Write my own"</a>
+    </section>
+  </div>
+}
+
+pub view LostPostcard() {
+  <section class="paper stack">
+    <h2>"This message seems to have arrived on a Monday"</h2>
+    <p>"Its link is damaged, so there’s nothing to read. Ask for it to be sent again."</p>
+    <a class="button primary" href="?">"Write my own"</a>
+  </section>
+}
