@@ -25,6 +25,8 @@
   --red: #b3261e;
 }
 
+html { background: var(--desk) }
+
 body {
   min-height: 100dvh;
   color: var(--on-desk);
@@ -34,6 +36,9 @@ body {
 h1, h2, p { margin: 0 }
 
 .paper {
+  --secondary: #ece0c1;
+  --accent: #e4d5ae;
+
   padding: 1rem 1.2rem;
   border-radius: 4px;
   color: var(--pen);
@@ -52,6 +57,11 @@ h1, h2, p { margin: 0 }
 
 .writer { --reader: var(--dark-gold); --ribbon: var(--gold) }
 .traveler { --reader: var(--teal); --ribbon: var(--pale-teal) }
+
+@media (max-width: 50rem) {
+  .paper { padding: 0.5rem 0.6rem }
+  .side { gap: 0.5rem }
+}
 
 @media (prefers-reduced-motion: reduce) {
   *, ::before, ::after { animation: none !important; transition: none !important }

@@ -1,10 +1,12 @@
 .page {
+  --margin: 1rem;
+
   display: grid;
   grid-template-columns: minmax(0, 1fr);
   gap: 0.8rem;
   max-width: 68rem;
   margin: 0 auto;
-  padding: 1rem 1.2rem 2rem;
+  padding: var(--margin);
   color: var(--on-desk);
   background: none;
 }
@@ -41,3 +43,12 @@ h1 span {
 }
 
 .tally { margin-inline-start: auto; color: var(--gold); white-space: nowrap }
+
+@media (max-width: 50rem) {
+  .page { --margin: 0.5rem; gap: 0.5rem }
+  .masthead { flex-wrap: wrap }
+  .masthead p { order: 1; flex-basis: 100%; max-width: none; font-size: 0.85rem }
+  .tally { font-size: 0.85rem }
+  h1 { font-size: 1.45rem }
+  .desk { grid-template-columns: minmax(0, 1fr); gap: 0.5rem }
+}

@@ -12,6 +12,7 @@ import ./views/inventor_note { InventorNote }
 import ./views/month_tabs { MonthTabs }
 import ./views/postcard { LostPostcard, Postcard }
 import ./views/readings { Readings }
+import ./views/typewriter { Typewriter }
 
 const config = site.Config { base: "./" }
 
@@ -65,4 +66,5 @@ view Game() {
       </div>
     </tabs.Panel>
   </main>
+  <Typewriter/>
 }

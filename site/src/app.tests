@@ -1,4 +1,4 @@
-import test_tabs { css, open_tab, wait }
+import test_tabs { css, open_blank_tab, open_tab, role, wait }
 import ./helpers { days_with, reaches, words_of }
 
 with test_tabs
@@ -34,4 +34,21 @@ test "the lever closes up the Mondays and shows her words, until someone writes"
   tab.press("s")
   expect days_with(tab, ".ribbon.writer.first") == [1, 6, 12, 15]
     and tab.is_visible("See it her way")
+}
+
+test "on a phone, the page fits and the typewriter writes" {
+  tab = open_blank_tab()
+  tab.add_touch_screen()
+  tab.resize(360, 740)
+  tab.visit("/")
+  for key in ["Space", "S", "O", "X", "Backspace"] { tab.tap(role(:button, key)) }
+  expect words_of(tab, "writer") == "HELLO FRIEND SO"
+  tab.tap("Ideas")
+  expect not tab.overflows_horizontally(css("html"))
+  expect not tab.bounding_box("Calendar").overlaps(tab.bounding_box(css(".typewriter")))
+}
+
+test "no sequence of clicks and keys breaks the page" {
+  set_time_limit(120s)
+  open_tab("/").run_random_steps(80)
 }

@@ -9,8 +9,14 @@ footer { display: flex; gap: 0.3rem; align-items: center }
 
 #pen { flex: 1; color: var(--faded); font-style: italic; line-height: 1.15 }
 
+footer [aria-pressed="true"] { background: var(--gold) }
 #pen strong { color: var(--teal) }
 
 @keyframes blink {
   50% { opacity: 0 }
+}
+
+@media (max-width: 34rem) {
+  footer { flex-wrap: wrap; justify-content: center }
+  #pen { flex-basis: 100%; font-size: 0.85rem; text-align: center }
 }

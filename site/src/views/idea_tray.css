@@ -25,4 +25,11 @@ p { color: var(--faded); font-style: italic }
 }
 
 .idea:hover { border-color: var(--dark-gold); background: var(--gold) }
-.hers { min-height: 1.2em; color: var(--teal); font-size: 0.72rem; word-spacing: -0.2em }
+.hers { min-height: 1.2em; color: var(--teal); font-size: 0.72rem }
+
+/* One row that scrolls leaves the readings in sight. */
+@media (max-width: 34rem) {
+  .tray { flex-wrap: nowrap; overflow-x: auto }
+  .tray button { flex-shrink: 0 }
+  .tray .icon { order: -1 }
+}

@@ -36,7 +36,7 @@ pub view InventorNote() {
         <button class="small" on.click={game.restore_best()}>"Bring back my best"</button>
       }
       <a class="button ghost small" href={links.link_to(month, sample_answer(month))}>
-        "See an answer"
+        <Icon name={icons.eye}/>"See an answer"
       </a>
     </div>
   </section>

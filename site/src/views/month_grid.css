@@ -62,3 +62,10 @@ svg {
 @keyframes strike {
   from { opacity: 0; transform: scale(1.6) }
 }
+
+/* The whole drawing shrinks on a phone, so its small print has to grow. */
+@media (max-width: 34rem) {
+  .weekday { font-size: 21px }
+  .date { font-size: 19px }
+  .letter { font-size: 44px; translate: 0 2px }
+}

@@ -1,4 +1,4 @@
-header { position: relative; display: flex; gap: 0.5rem; justify-content: space-between; align-items: center }
+header { display: flex; gap: 0.5rem; justify-content: space-between; align-items: center }
 h2 { font-size: 2rem; font-weight: 400; white-space: nowrap }
 h2 span { color: var(--faded); font-style: italic }
 
@@ -18,4 +18,10 @@ text { fill: var(--red); stroke: none; font: 700 12px var(--font-letters); text-
 
 @keyframes thump {
   from { opacity: 0; scale: 3.5 }
+}
+
+@media (max-width: 34rem) {
+  h2 { font-size: 1.3rem }
+  header:has(.postmark) h2 span { display: none }
+  .postmark { width: 4.6rem }
 }

@@ -23,3 +23,10 @@
 .earned.delivered { background: #d9a52f }
 .earned.monday_word { background: #d174ac }
 .earned.secret_word { background: #3db5a8 }
+
+@media (max-width: 50rem) {
+  .months { gap: 2px }
+  .months :global([role="tab"]) { flex: 1 1 0; min-width: 0; font-size: 0.72rem }
+  .dots { gap: 2px }
+  .dot { width: 5px; height: 5px }
+}

@@ -47,3 +47,9 @@ header {
 
 .slot:disabled { opacity: 1; cursor: default }
 .is-word .slot { border-style: solid; color: var(--paper); background: var(--plum) }
+
+@media (max-width: 34rem) {
+  .readings { gap: 0.35rem }
+  .reading + .reading { padding-top: 0.35rem }
+  .words { min-height: 1.5rem; font-size: 0.95rem; line-height: 1.5rem }
+}

@@ -1,0 +1,26 @@
+// Keys for a touch screen. The calendar isn't a text field, so the device's own never appear.
+import icons { Icon }
+import ../game
+
+pub view Typewriter() {
+  <div class="typewriter" role="group" aria-label="Typewriter">
+    <div class="keys"><LetterKeys letters="QWERTYUIOP"/></div>
+    <div class="keys"><LetterKeys letters="ASDFGHJKL"/></div>
+    <div class="keys">
+      <button class="plain broad" aria-label="Space" on.click={game.strike([:space])}>
+        <Icon name={icons.space}/>
+      </button>
+      <LetterKeys letters="ZXCVBNM"/>
+      <button class="plain broad" aria-label="Backspace" on.click={game.strike([:backspace])}>
+        <Icon name={icons.delete}/>
+      </button>
+    </div>
+  </div>
+}
+
+view LetterKeys(letters: Str) {
+  for index in 0..letters.size {
+    letter = letters[index..index + 1]
+    <button class="plain" on.click={game.write(letter)}>{letter}</button>
+  }
+}
