@@ -29,7 +29,6 @@ html { background: var(--desk) }
 
 body {
   min-height: 100dvh;
-  color: var(--on-desk);
   background: radial-gradient(120% 70% at 50% 0, #24474f, transparent) no-repeat var(--desk);
 }
 
@@ -47,6 +46,8 @@ h1, h2, p { margin: 0 }
 }
 
 .side { display: grid; grid-template-columns: minmax(0, 1fr); gap: 1rem }
+
+.toast { color: var(--pen); background: var(--paper) }
 
 .caption {
   font-size: 0.78rem;

@@ -31,6 +31,7 @@ h1 span {
 
 .masthead p {
   max-width: 26rem;
+  margin-inline-end: auto;
   line-height: 1.25;
 }
 
@@ -42,13 +43,16 @@ h1 span {
   padding: 0;
 }
 
-.tally { margin-inline-start: auto; color: var(--gold); white-space: nowrap }
+.help { display: flex; gap: 0.3rem; align-items: center; color: var(--on-desk); white-space: nowrap }
+.help:hover { color: var(--gold) }
+.tally { color: var(--gold); white-space: nowrap }
 
 @media (max-width: 50rem) {
   .page { --margin: 0.5rem; gap: 0.5rem }
-  .masthead { flex-wrap: wrap }
+  .masthead { flex-wrap: wrap; column-gap: 0.6rem }
+  .help span { position: absolute; width: 1px; height: 1px; overflow: hidden; clip-path: inset(50%) }
   .masthead p { order: 1; flex-basis: 100%; max-width: none; font-size: 0.85rem }
   .tally { font-size: 0.85rem }
-  h1 { font-size: 1.45rem }
+  h1 { margin-inline-end: auto; font-size: 1.45rem }
   .desk { grid-template-columns: minmax(0, 1fr); gap: 0.5rem }
 }

@@ -1,3 +1,4 @@
+import icons { Icon }
 import site
 import widgets/tabs
 import widgets/toasts
@@ -8,6 +9,7 @@ import ./links
 import ./rules/calendar { Month }
 import ./rules/verdict { Stamp }
 import ./views/board { Board }
+import ./views/help { Help }
 import ./views/inventor_note { InventorNote }
 import ./views/month_tabs { MonthTabs }
 import ./views/postcard { LostPostcard, Postcard }
@@ -16,11 +18,14 @@ import ./views/typewriter { Typewriter }
 
 const config = site.Config { base: "./" }
 
+var shows_help = false
+live is_writing = not links.has_message and not @shows_help
+
 view Page() {
   <div
     class="page light"
-    on.keydown={if not links.has_message { keys.press(event) }}
-    on.paste={if not links.has_message { game.write(event.text) }}
+    on.keydown={if @is_writing { keys.press(event) }}
+    on.paste={if @is_writing { game.write(event.text) }}
   >
     <Masthead/>
     if links.received is some(sheet) {
@@ -30,6 +35,7 @@ view Page() {
     } else {
       <Game/>
     }
+    if @shows_help { <Help on.close={@shows_help = false}/> }
     <toasts.ToastList/>
   </div>
 }
@@ -44,6 +50,9 @@ view Masthead() {
     if not links.has_message {
       <span class="tally">"{almanac.stamp_count} of {Month.all.size * Stamp.all.size} stamps"</span>
     }
+    <button class="plain help" on.mousedown.prevent={} on.click={@shows_help = true}>
+      <Icon name={icons.circle_question_mark}/><span>"How to play"</span>
+    </button>
   </header>
 }
 

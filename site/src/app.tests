@@ -1,5 +1,5 @@
 import test_tabs { css, open_blank_tab, open_tab, role, wait }
-import ./helpers { days_with, reaches, words_of }
+import ./helpers { days_with, reaches, type_keys, words_of }
 
 with test_tabs
 
@@ -51,4 +51,15 @@ test "on a phone, the page fits and the typewriter writes" {
 test "no sequence of clicks and keys breaks the page" {
   set_time_limit(120s)
   open_tab("/").run_random_steps(80)
+}
+
+test "the help takes no typing, and writing goes on once it's closed" {
+  tab = open_tab("/")
+  tab.click("How to play")
+  expect tab.is_visible("How to write to a time traveler")
+  tab.press("x")
+  tab.press("escape")
+  expect not tab.is_visible("How to write to a time traveler")
+  type_keys(tab, " so")
+  expect words_of(tab, "writer") == "HELLO FRIEND SO"
 }

@@ -3,6 +3,7 @@ import icons { Icon }
 import ../game
 import ../lexicon
 import ../rules/calendar { ordinal }
+import ../rules/sheet { blank }
 import ./idea_tray { IdeaTray }
 import ./machine { Machine }
 import ./month_grid { MonthGrid }
@@ -50,7 +51,12 @@ pub view Board() {
     // A click on a tool leaves the focus where it was, or the next Space would press it again.
     <footer role="presentation" on.mousedown.prevent={}>
       <PenNote/>
-      <button class="small" aria-pressed={@shows_ideas} on.click={@shows_ideas = not @shows_ideas}>
+      <button
+        class="small"
+        aria-pressed={@shows_ideas}
+        disabled={game.verdict.is_delivered()}
+        on.click={@shows_ideas = not @shows_ideas}
+      >
         <Icon name={icons.lightbulb}/>"Ideas"
       </button>
       <button
@@ -86,6 +92,11 @@ view PenNote() {
       "Type a letter for Monday the {ordinal(day)}. She’ll skip it."
     } else {
       "Type a letter for the {ordinal(day)}."
+    }
+  </p>
+  <p class="sr-only" role="status">
+    if game.sheet.month.has_day(day) and game.sheet.at(day) != blank {
+      "The {ordinal(day)} holds {Char(game.sheet.at(day))}."
     }
   </p>
 }

@@ -23,7 +23,13 @@ pub view InventorNote() {
     <Stamps earned={game.verdict.stamps()} wanted={wanted_word(month)}/>
     <div class="actions" role="presentation" on.mousedown.prevent={}>
       if game.verdict.is_delivered() and month.next() is some(next) {
-        <button class="primary small" on.click={game.open(next)}>
+        <button
+          class="primary small"
+          on.click={
+            game.open(next)
+            Window.focus("calendar")
+          }
+        >
           "On to {next.title}" <Icon name={icons.arrow_right}/>
         </button>
       }

@@ -37,7 +37,7 @@ text { fill: var(--plum); font: 700 17px var(--font-letters); text-anchor: middl
   to { translate: -10px -24px }
 }
 
-@media (max-width: 34rem) {
+@container (max-width: 28rem) {
   svg { width: 5rem }
   .label { max-width: 5.5rem; padding: 0; font-size: 0.8rem }
   small { display: none }

@@ -1,4 +1,4 @@
-header { display: flex; gap: 0.5rem; justify-content: space-between; align-items: center }
+header { container-type: inline-size; display: flex; gap: 0.5rem; justify-content: space-between; align-items: center }
 h2 { font-size: 2rem; font-weight: 400; white-space: nowrap }
 h2 span { color: var(--faded); font-style: italic }
 
@@ -20,8 +20,12 @@ text { fill: var(--red); stroke: none; font: 700 12px var(--font-letters); text-
   from { opacity: 0; scale: 3.5 }
 }
 
-@media (max-width: 34rem) {
-  h2 { font-size: 1.3rem }
+@container (max-width: 36rem) {
+  h2 { font-size: 1.7rem }
   header:has(.postmark) h2 span { display: none }
+}
+
+@container (max-width: 28rem) {
+  h2 { font-size: 1.3rem }
   .postmark { width: 4.6rem }
 }

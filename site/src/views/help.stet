@@ -1,0 +1,36 @@
+// How to play.
+import widgets/dialog
+import widgets/shortcuts
+import ../keys
+import ../lexicon
+
+pub view Help(on.close) {
+  <dialog.Dialog class="paper help" aria-labelledby="help-title" on.close={on.close()}>
+    <h2 id="help-title" tabindex="-1" autofocus>"How to write to a time traveler"</h2>
+    <p>
+      "Fill the month with words, one letter to a day. She sees the same letters with every "
+      "Monday missing, and hers must make words too. They can break in quite different places."
+    </p>
+    <dl class="example">
+      <dt class="caption writer">"You write"</dt>
+      <dd><span class="ribbon">"HO" <b>"T"</b></span> " " <span class="ribbon">"MEAT"</span></dd>
+      <dt class="caption traveler">"She reads"</dt>
+      <dd><span class="line">"HOME"</span> " " <span class="line">"AT"</span></dd>
+    </dl>
+    <ul>
+      <li>
+        "Gold ribbons are your words, and the line beneath them is hers. A flag marks the farthest day that whole words reach."
+      </li>
+      <li>
+        "Write on any day, in any order: pick one, or use the arrow keys. To plan the Monday word first, pick a box under “Mondays spell”."
+      </li>
+      <li>"Space takes no day. It only tells the game where you meant your words to break."</li>
+      <li>"To hide a word for her, split it with a Monday’s letter, as HOME is split above."</li>
+      <li>
+        "The game knows {lexicon.dictionary.entries.size.with_commas()} words. If you’re stuck, open Ideas."
+      </li>
+    </ul>
+    <shortcuts.Sheet class="wide-only" commands={keys.commands}/>
+    <button class="primary" on.click={on.close()}>"Back to the calendar"</button>
+  </dialog.Dialog>
+}
