@@ -9,10 +9,13 @@ test "every word is made of capitals, and only A and I stand alone" {
 
 test "ordinary words are listed in their ordinary forms, and misspellings aren't" {
   dictionary = english()
-  for word in "ELSE FRIENDS TRAVELING STOPPED WROTE CHILDREN HAPPIEST MONDAYS".words() {
+  for word in "ELSE FRIENDS TRAVELING STOPPED WROTE CHILDREN HAPPIEST MONDAYS GOES WENT ECHOES".words() {
     expect dictionary.has(word)
   }
 
-  for word in "WRITED CHILDS STOPING HAPPYER TEH".words() { expect not dictionary.has(word) }
+  for word in "WRITED CHILDS STOPING HAPPYER TEH GOS ECHOS QUIZES".words() {
+    expect not dictionary.has(word)
+  }
+
   expect dictionary.familiarity("THE") == :everyday
 }

@@ -14,11 +14,11 @@ attraction attribute auction audience auger auk aunt auntie aura authority auto 
 aviator avocado awareness awl awning ax axiom axle
 babe baboon baby bachelor backbone background backpack backup backyard bagel baker bakery balcony
 ball ballad ballet ballot ballroom balm bamboo banana bandit bane bangle banjo banker banner banquet
-barber bard barn barnacle baron barracks barrel barrier barrow baseball basement basin basket bass
-bassoon bast bath bathroom bathtub baton battery battlefield bauble bayou bazaar beacon beagle beak
-beaker bean bearer beast beater beau beauty beaver bedroom bedside bedtime bee beech beehive beer
-beet beetle beggar beginner beginning being belfry belief belle belly beret berg berry beverage bevy
-bib bible bicep bicycle bier biker billion binder biography biped birch bird birdie birth birthday
+barber bard barn barnacle baron barrel barrier barrow baseball basement basin basket bass bassoon
+bast bath bathroom bathtub baton battery battlefield bauble bayou bazaar beacon beagle beak beaker
+bean bearer beast beater beau beauty beaver bedroom bedside bedtime bee beech beehive beer beet
+beetle beggar beginner beginning being belfry belief belle belly beret berg berry beverage bevy bib
+bible bicep bicycle bier biker billion binder biography biped birch bird birdie birth birthday
 biscuit bishop bistro blackbird blacksmith bladder blade blazer blemish blender blessing blimp blip
 blizzard blob bloc blog bloke blonde blotch blouse blower blueberry blurb boa boar boarder boater
 bobbin bodice body boiler bola bole boll bolster bonbon bonfire bongo bonnet bonus bookcase booklet
@@ -39,7 +39,7 @@ cathedral cavern cavity cay cedar ceiling celebration celebrity cell cellar cell
 cent centipede century cereal ceremony certificate chairman/chairmen chalet chamber champion
 chandelier chapel chapter character charger chariot charity charmer charter chaser chasm chaw
 cheater checker cheek cheese cheetah chef chemical chemist cherry cherub chest chestnut chick
-chicken chief child/children childhood chili chimney chimp chimpanzee chin chink chipmunk chit chive
+chicken chief child/children childhood chili chimney chimp chimpanzee chin chipmunk chit chive
 chocolate choice choir chopper chord chore chorus chub chum chump chunk church chute cider cigar
 cinder cinema cipher circuit circumstance circus citizen city civilian clan clarinet classic
 classmate classroom clause cleaner clearing cleat cleaver clef cleft cleric client cliff climate

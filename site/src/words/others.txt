@@ -17,15 +17,15 @@ attractive auburn audible audio aught august aural austere automatic available a
 avidly avow avowed avows aware awash awesome awful awfully awhile awkward awry axes axis aye ayes
 azure
 baa backward backwards bacon bacteria badly baggage bah baleful balsa bam banal bankrupt barefoot
-barely barley barren basal bashful basic basically basics basil basis beady beautiful beautifully
-bedding bedlam bedrock beef beefy beeswax befall befell befit befits begat beget begets begone begot
-behalf behavior behind beige belated belie belied belies beloved below beneath benign bereft beseech
-beset beside besides beta between betwixt beware bewitch bewitched beyond bile bilge billiards
-binary bingo biological biology bison bits bitten bitterly bittersweet bitty bizarre blah blameless
-blindly bliss blissful blithe blood bluish blurry bodily bogus boldly bony booty booze borax boredom
-born botany bottomless boyhood boyish bran brandy brass brassy bravado bravely bravery bravo brawn
-brawny brazen breadth breakable breathless bridal briefly brightly brightness brilliant brine
-briskly brittle broadly broccoli brunt brutal bubbly buggy bullion buoyant burlap busily buts
+barely barley barracks barren basal bashful basic basically basics basil basis beady beautiful
+beautifully bedding bedlam bedrock beef beefy beeswax befall befell befit befits begat beget begets
+begone begot behalf behavior behind beige belated belie belied belies beloved below beneath benign
+bereft beseech beset beside besides beta between betwixt beware bewitch bewitched beyond bile bilge
+billiards binary bingo biological biology bison bits bitten bitterly bittersweet bitty bizarre blah
+blameless blindly bliss blissful blithe blood bluish blurry bodily bogus boldly bony booty booze
+borax boredom born botany bottomless boyhood boyish bran brandy brass brassy bravado bravely bravery
+bravo brawn brawny brazen breadth breakable breathless bridal briefly brightly brightness brilliant
+brine briskly brittle broadly broccoli brunt brutal bubbly buggy bullion buoyant burlap busily buts
 buttery buxom bygone bygones
 cacao cacti cactus caffeine calcium calico callous calmly candid candlelight candor canine cannot
 canny capable capacity capitalism carbon cardboard carefree careful carefully careless casual
@@ -55,16 +55,16 @@ downwards downy drafty dramatic drastic drat dreadful dreamily dreamless dregs d
 dross drowsily drunken dryly dual ducal ducat ducky duh dulcet dully duly dumbly dumpy dung durable
 duress during dusk dutiful dynamic dynamite
 eager eagerly earnest earthen earthly easily east eastbound easter easterly eastern eastward eaves
-ebony eccentric economic ecstasy eden edible educational eek eerily effective efficient egad eggnog
-eggplant eggshell eh eighteen eighty either elaborate elastic elderly eldest electric electrical
-electricity elegance elegant elfin eligible elite eloquent else elsewhere elusive elves elvish
-embassy eminent emotional emptiness endless endlessly energetic england english enjoyable enmity
-ennui enormous enough entertainment enthusiasm entire entirely entity envious equality equally
-equine equipment equity ere ergo erratic especially essential eternal eternally eternity ethical
-ethnic ethos evenly eventual eventually everlasting evermore everybody everyday everyone everyplace
-everything everywhere evidence evident evilly exact exactly excellent except excessive excitement
-exclusive exempt existence exotic expensive explicit explosive exquisite extensive external extinct
-extraordinary extremely eyesight
+ebony eccentric echo echoed echoes echoing economic ecstasy eden edible educational eek eerily
+effective efficient egad eggnog eggplant eggshell eh eighteen eighty either elaborate elastic
+elderly eldest electric electrical electricity elegance elegant elfin eligible elite eloquent else
+elsewhere elusive elves elvish embassy eminent emotional emptiness endless endlessly energetic
+england english enjoyable enmity ennui enormous enough entertainment enthusiasm entire entirely
+entity envious equality equally equine equipment equity ere ergo erratic especially essential
+eternal eternally eternity ethical ethnic ethos evenly eventual eventually everlasting evermore
+everybody everyday everyone everyplace everything everywhere evidence evident evilly exact exactly
+excellent except excessive excitement exclusive exempt existence exotic expensive explicit explosive
+exquisite extensive external extinct extraordinary extremely eyesight
 fabulous facial faintly fairly faithful faithfully faithless fallow falsely fame famed familiar
 famished famous fanciful fantastic fantastical faraway farther farthest fascinating fatal fated
 fateful fatherhood fatherly fatigue fatty faultless faulty fauna faux favorable favour favourite
@@ -177,18 +177,19 @@ primly pristine privacy privy probable probably productive profane professional 
 progressive prominent promptly prone pronto proper properly prose prosperous protection proudly
 prowess prudent psst psychic public pulpy pumice punctual punctuality pungent purely purity pus
 putrid putty
-quantum quarterly quartz queenly quickly quicksand quietly quietness quinine quoth
+quantum quarterly quartz queenly quickly quicksand quietly quietness quinine quiz quizzed quizzes
+quizzing quoth
 rabid rabies radial radiance radiant radiantly radical radii radium radius ragged ragtime rah
 rainfall rakish rampant rancid rancor random randomly rangy rapidly rapport rapt rapturous rarely
 rarity rashly raspy rather rational rattan raucous ravenous rayon readable readily readiness
 realistic rearward reasonable reasonably reborn rebut recent recently reckless recovery recreation
-reddish redness reedy regal regally regardless regularly rehab reindeer relatively relentless
-relevant reliable reliant religious reluctant remarkable remarkably remiss remorse renal renown
-repute residence resistance resolute respectable respectful respite responsible restful restless
-retro reverent rhubarb rice riches richly richness rickety ridiculous rife rightful rightly rigid
-rime ritzy robust roguish romantic rome rosemary rosewood rosin rotary rote rotten rotund roughly
-roundabout royally royalty rubbery rubbish rubble rudely rudeness rueful rugby rugged rummage rummy
-runaway rundown runic rural russet rustic ruthless
+reddish redid redness redo redoes redoing redone reedy regal regally regardless regularly rehab
+reindeer relatively relentless relevant reliable reliant religious reluctant remarkable remarkably
+remiss remorse renal renown repute residence resistance resolute respectable respectful respite
+responsible restful restless retro reverent rhubarb rice riches richly richness rickety ridiculous
+rife rightful rightly rigid rime ritzy robust roguish romantic rome rosemary rosewood rosin rotary
+rote rotten rotund roughly roundabout royally royalty rubbery rubbish rubble rudely rudeness rueful
+rugby rugged rummage rummy runaway rundown runic rural russet rustic ruthless
 sacred sadly sadness safely safety saffron sago saintly salami saline saliva sallow salmon salvage
 sanctuary sanity sans santa sarcasm sarcastic satisfaction saturn savanna savory savvy sawdust
 scanty scarcely scarlet scat scenery scenic scientific scissors scornful scotch scrappy scratchy
@@ -241,23 +242,24 @@ ugh ugliness uh ulterior ultimate ultimately ultra um umber umpteen unable unafr
 unasked unaware unawares unbearable unbeaten unbelievable unborn unbound unbroken uncanny uncertain
 unchanged unclean unclear uncomfortable uncommon unconscious uncouth uncut undated undead underfoot
 undergo underground underline underneath understandable undertake undertow underwater underwear
-undue unduly undying unease uneasily uneasy uneaten unending unequal uneven unexpected unfair
-unfamiliar unfed unfinished unfit unforgettable unfortunate unfortunately unfriendly ungainly
-unharmed unhealthy unheard unholy unhurt unimportant unique unison unity universal unjust unkempt
-unkind unknown unless unlike unlikely unlimited unlit unloved unmade unmarked unmet unmoved unnamed
-unnatural unnecessary unnoticed unopened unpaid unpleasant unpopular unread unready unreal unrest
-unripe unruly unsafe unsaid unseen unselfish unsent unsigned unsold unsolved unsound unspoken
-unstable unsteady unstuck unsung unsure untamed untidy untimely unto untold untouched untried untrue
-unused unusual unwanted unwary unwashed unwed unwelcome unwell unwilling unwise unworthy unwritten
-upbeat upcoming upfront uphill upkeep uplift upmost upper uppity upright upriver ups upshot upside
-upstage upstairs upstream uptake uptight uptown upturn upturned upward upwards upwind urban urbane
-urgency urgent urgently urine usable useful usefulness useless usual usually usury utmost utterly
+undid undo undoes undoing undone undue unduly undying unease uneasily uneasy uneaten unending
+unequal uneven unexpected unfair unfamiliar unfed unfinished unfit unforgettable unfortunate
+unfortunately unfriendly ungainly unharmed unhealthy unheard unholy unhurt unimportant unique unison
+unity universal unjust unkempt unkind unknown unless unlike unlikely unlimited unlit unloved unmade
+unmarked unmet unmoved unnamed unnatural unnecessary unnoticed unopened unpaid unpleasant unpopular
+unread unready unreal unrest unripe unruly unsafe unsaid unseen unselfish unsent unsigned unsold
+unsolved unsound unspoken unstable unsteady unstuck unsung unsure untamed untidy untimely unto
+untold untouched untried untrue unused unusual unwanted unwary unwashed unwed unwelcome unwell
+unwilling unwise unworthy unwritten upbeat upcoming upfront uphill upkeep uplift upmost upper uppity
+upright upriver ups upshot upside upstage upstairs upstream uptake uptight uptown upturn upturned
+upward upwards upwind urban urbane urgency urgent urgently urine usable useful usefulness useless
+usual usually usury utmost utterly
 vacant vaguely vainly valiant valid valor valuable valueless vanilla vapid variable various vastly
 vaunt veal vegetarian vellum velocity velvety venal vengeance venison venus verbal verbose verdant
-verily verity vermin vernal versus vertical verve via viable vibrant vicious victorious vigilant
-vigor vigorous vilely vim violence violent viral virile virtual virtually virtuous viscous visible
-visibly visionary visual vital vitality vivid vividly vodka voila volatile voltage voluntary voodoo
-vulgar
+verily verity vermin vernal versus vertical verve veto vetoed vetoes vetoing via viable vibrant
+vicious victorious vigilant vigor vigorous vilely vim violence violent viral virile virtual
+virtually virtuous viscous visible visibly visionary visual vital vitality vivid vividly vodka voila
+volatile voltage voluntary voodoo vulgar
 wakeful wallpaper wan wanly wanton warfare warily warlike warmhearted warmly warmth warpath wartime
 warty wasteful watchful waterproof watery waxen waylaid waylay wayward weakly wealth wearily
 weariness wee weekly weightless weirdly welfare wellness westerly western westward wetly wetness

@@ -26,7 +26,7 @@ cable cache cackle cage cajole cake calculate call calm camp can cancel cane can
 captain capture card care caress carol carp carpet carry cart carve case cash cast/cast catch/caught
 cater caulk cause caution cave caw cease cede celebrate cement center chafe chain chair chalk
 challenge champ chance change channel chant chap char charge charm chart chase chasten chat chatter
-cheat check cheep cheer cherish chew chide chill chime chink chip chirp chisel choke chomp
+cheat check cheep cheer cherish chew chide chill chime chip chirp chisel choke chomp
 choose/chose/chosen chop chortle chow chuck chuckle chug churn cinch circle cite clack claim clam
 clamber clamp clang clank clap clarify clash clasp class clatter claw clean cleanse clear cleave
 clench clerk click climb clinch cling/clung clink clip cloak clobber clock clog clomp clone close
@@ -60,16 +60,16 @@ dot dote double doubt douse down download doze draft drag drain drape draw/drew/
 dream/dreamed/dreamt dredge drench dress dribble drift drill drink/drank/drunk drip
 drive/drove/driven drizzle drone drool droop drop drown drowse drug drum dry dub duck duel dull dump
 dunk dupe dust dwell/dwelt dwindle dye/dyed
-earn ease eat/ate/eaten ebb echo/echoed/echoes eclipse edge edit educate effect egg eject eke elapse
-elate elbow elect elevate elope elude email embark embed+ embrace emerge emit+ emote employ empty
-enable enact enchant enclose encode encounter encourage end endanger endear endeavor endorse endow
-endure enfold enforce engage engineer engrave engulf enjoy enlarge enlighten enlist enliven enrage
-enrich enroll ensue ensure entail entangle enter entertain enthrall entice entreat entrust entwine
-envelop envy equal equate equip+ erase erect erode err erupt escape escort espy establish esteem
-estimate etch evade evaluate even evict evoke evolve exalt examine exceed excel+ exchange excite
-exclaim exclude excuse execute exercise exert exhale exhaust exhibit exile exist exit expand expect
-expel+ experience experiment expire explain explode exploit explore export expose express extend
-extract exude exult eye
+earn ease eat/ate/eaten ebb eclipse edge edit educate effect egg eject eke elapse elate elbow elect
+elevate elope elude email embark embed+ embrace emerge emit+ emote employ empty enable enact enchant
+enclose encode encounter encourage end endanger endear endeavor endorse endow endure enfold enforce
+engage engineer engrave engulf enjoy enlarge enlighten enlist enliven enrage enrich enroll ensue
+ensure entail entangle enter entertain enthrall entice entreat entrust entwine envelop envy equal
+equate equip+ erase erect erode err erupt escape escort espy establish esteem estimate etch evade
+evaluate even evict evoke evolve exalt examine exceed excel+ exchange excite exclaim exclude excuse
+execute exercise exert exhale exhaust exhibit exile exist exit expand expect expel+ experience
+experiment expire explain explode exploit explore export expose express extend extract exude exult
+eye
 face factor fade fail faint fake fall/fell/fallen falter fan fancy fare farm fashion fast fasten
 father fathom fatten fault favor fawn fax faze fear feast feather feature feed/fed feel/felt feign
 fell fence fend ferret ferry fester fetch feud fib fiddle fidget field fight/fought figure file fill
@@ -85,11 +85,11 @@ fumble fume fumigate function fund funnel furl furnish furrow fuse fuss
 gab gad gag gain gall gallop gamble game gang gape garb garble garden gargle garner garnish gas gash
 gasp gate gather gauge gawk gawp gaze gear gel generate gesture get/got/gotten gift giggle gild gird
 give/gave/given glance glare glaze gleam glean glide glimmer glimpse glint glisten glitter gloat
-glory gloss glove glow glower glue gnarl gnash gnaw go/went/gone goad gobble golf goof gore gorge
-gossip gouge govern grab grace grade graduate graft grant graph grapple grasp grass grate gratify
-graze grease greet grieve grill grin grind/ground grip gripe grit groan groom groove grope ground
-group grouse grovel grow/grew/grown growl grub grudge grumble grunt guarantee guard guess guide gull
-gulp gum gun gurgle gush gust gut guzzle gyrate
+glory gloss glove glow glower glue gnarl gnash gnaw goad gobble golf goof gore gorge gossip gouge
+govern grab grace grade graduate graft grant graph grapple grasp grass grate gratify graze grease
+greet grieve grill grin grind/ground grip gripe grit groan groom groove grope ground group grouse
+grovel grow/grew/grown growl grub grudge grumble grunt guarantee guard guess guide gull gulp gum gun
+gurgle gush gust gut guzzle gyrate
 hack haggle hail hallow halt halve ham hammer hamper hand handle hang/hanged/hung hanker happen
 harass harbor harden hark harm harness harp harry harvest hash hassle hasten hatch hate haul haunt
 hawk hazard haze head heal heap hear/heard heat heave heckle hedge heed heel heft help hem herald
@@ -148,24 +148,24 @@ prosper protect protest prove/proved/proven provide provoke prowl prune pry publ
 pull pulp pulse pump pun punch punish punt purchase purge purify purl purr purse pursue push put/put
 putt puzzle
 quack quaff quail quake qualify quarrel quarter quash queen quell quench query quest question queue
-quibble quicken quiet quilt quip+ quit+/quit quiver quiz+/quizzed/quizzes quote
+quibble quicken quiet quilt quip+ quit+/quit quiver quote
 race rack radiate radio raft rag rage raid rail rain raise rake rally ram ramble ramp ranch range
 rank ransack ransom rant rap rasp rat rate ration rattle ravage rave ravel ravish raze reach react
 read/read realize ream reap reappear rear rearrange reason reassure rebel+ rebuild/rebuilt rebuke
 recall recap+ recede receive recite reckon recline recognize recoil recollect reconcile reconsider
-record recount recover recreate recruit recur+ recycle redden redeem redo/redid/redone reduce reef
-reek reel reelect reenter refer+ refill refine refit+ reflect reform refrain refresh refuel refund
-refuse refute regain regale regard register regret+ regroup rehash rehearse reheat reign rein reject
-rejoice rejoin relapse relate relax relay release relent relieve relight/relit relish relive reload
-rely remain remake/remade remap+ remark remedy remember remind remit+ remove rename rend render
-renew rent reopen repaint repair repay/repaid repeal repeat repel+ repent replace replant replay
-reply report repose represent reprint reprove request require reread/reread rerun+/reran rescue
-reseal research resell/resold resemble resend/resent resent reserve reset+/reset reshape reside
-resign resist resolve resort respect respond rest restart restate restock restore restrain restrict
-result resume retail retain retake/retook/retaken retard retell/retold retie retire retort retouch
-retrace retreat retrieve retry return retype reunite reuse rev revamp reveal revel revere reverse
-revert review revile revise revisit revive revoke revolt revolve reward rewind/rewound rewire
-rewrap+ rewrite/rewrote/rewritten rhyme rib rid/rid riddle ride/rode/ridden rifle rig right rile rim
+record recount recover recreate recruit recur+ recycle redden redeem reduce reef reek reel reelect
+reenter refer+ refill refine refit+ reflect reform refrain refresh refuel refund refuse refute
+regain regale regard register regret+ regroup rehash rehearse reheat reign rein reject rejoice
+rejoin relapse relate relax relay release relent relieve relight/relit relish relive reload rely
+remain remake/remade remap+ remark remedy remember remind remit+ remove rename rend render renew
+rent reopen repaint repair repay/repaid repeal repeat repel+ repent replace replant replay reply
+report repose represent reprint reprove request require reread/reread rerun+/reran rescue reseal
+research resell/resold resemble resend/resent resent reserve reset+/reset reshape reside resign
+resist resolve resort respect respond rest restart restate restock restore restrain restrict result
+resume retail retain retake/retook/retaken retell/retold retie retire retort retouch retrace retreat
+retrieve retry return retype reunite reuse rev revamp reveal revel revere reverse revert review
+revile revise revisit revive revoke revolt revolve reward rewind/rewound rewire rewrap+
+rewrite/rewrote/rewritten rhyme rib rid/rid riddle ride/rode/ridden rifle rig right rile rim
 ring/ringed/rang/rung rinse riot rip ripen ripple rise/rose/risen risk rival rivet roam roar roast
 rob robe rock rocket roil roll romp roof rook room roost root rope rot rotate round rouse rout route
 rove row rub rue ruffle ruin rule rumble rumor rumple run/ran rush rust rustle rut
@@ -222,14 +222,12 @@ tread/trod treasure treat treble trek tremble trench trend trespass trick trickl
 trill trim trip triple triumph troll troop trot trouble trounce trudge trump trumpet truncate
 trundle truss trust try tuck tuft tug tumble tune tunnel turf turn tussle tutor twang tweak tweet
 twiddle twine twinge twinkle twirl twist twitch twitter type
-umpire unbar+ unblock unbolt unbutton uncork uncover underlie/underlay understand/understood
-undo/undid/undone undress unearth unfold unfurl unhook unify unite unlace unlatch unleash unload
-unlock unmask unnerve unpack unpin+ unplug unravel unroll unseal unseat unsettle untangle untie
-unveil unwind/unwound unwrap+ unzip+ up update upend upgrade uphold/upheld upload uproot
-upset+/upset urge use usher usurp utter
+umpire unbar+ unblock unbolt unbutton uncork uncover underlie/underlay understand/understood undress
+unearth unfold unfurl unhook unify unite unlace unlatch unleash unload unlock unmask unnerve unpack
+unpin+ unplug unravel unroll unseal unseat unsettle untangle untie unveil unwind/unwound unwrap+
+unzip+ up update upend upgrade uphold/upheld upload uproot upset+/upset urge use usher usurp utter
 vacate value vamp vanish varnish vary vault vaunt veer veil vend venerate vent venture verge verify
-vest vet veto/vetoed/vetoes vex vibrate vie view violate visit voice void volley volunteer vomit
-vote vouch vow voyage
+vest vet vex vibrate vie view violate visit voice void volley volunteer vomit vote vouch vow voyage
 wad waddle wade waffle waft wag wage wager waggle wail wait waive wake/waked/woke/woken waken walk
 wall wallop wallow waltz wander wane want war warble ward warm warn warp warrant wash waste watch
 water wave waver wax weaken wean wear/wore/worn weary weather weave/wove/woven web wed wedge weed
