@@ -24,6 +24,12 @@ pub fn Reading.new(sheet: Sheet, reader: Reader, dictionary: Dictionary, taste: 
   spec text = sheet.text_for(reader)
   spec days = sheet.month.days_seen_by(reader)
   claim result.text == text and result.days == days
+
+  // Each letter is shown on the day that it was written on.
+  claim every i in 0..result.text.size {
+    sheet.month.has_day(result.days[i]) and result.text[i] == sheet.at(result.days[i])
+  }
+
   claim is_division(result.cuts, text, dictionary)
   claim result.is_whole() == divides_completely(text, dictionary)
 

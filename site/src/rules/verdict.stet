@@ -1,7 +1,7 @@
 // Judges a sheet: how it reads to each of them, and which stamps it earns.
 import ./calendar { Reader }
 import ./dictionary { Dictionary }
-import ./division { Taste }
+import ./division { Taste, is_division }
 import ./reading { Reading, divides_completely }
 import ./requests { wanted_word }
 import ./sheet { Sheet }
@@ -13,11 +13,20 @@ pub type Secret = missing | given_away | hidden
 
 pub data Verdict { writer: Reading, traveler: Reading, spells_monday_word: Bool, secret: Secret }
 
+spec fn is_best_reading(reading: Reading, text: [u8], dictionary: Dictionary) -> Bool {
+  reading.text == text and is_division(reading.cuts, text, dictionary) and every cuts: List<Int> {
+    if is_division(cuts, text, dictionary) { cuts[cuts.size - 1] <= reading.reach() }
+  }
+}
+
 pub fn judge(sheet: Sheet, dictionary: Dictionary) -> Verdict {
   spec is_readable = divides_completely(sheet.text_for(:writer), dictionary)
     and divides_completely(sheet.text_for(:traveler), dictionary)
   claim result.earns(:delivered) == is_readable
   claim result.earns(:monday_word) == (is_readable and dictionary.has(sheet.monday_text()))
+
+  claim is_best_reading(result.writer, sheet.text_for(:writer), dictionary)
+  claim is_best_reading(result.traveler, sheet.text_for(:traveler), dictionary)
 
   // Nothing is ever awarded for a message that one of them can't read.
   claim every stamp: Stamp {
