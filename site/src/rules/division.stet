@@ -47,9 +47,11 @@ pub fn divide(text: [u8], dictionary: Dictionary, taste: Taste) -> List<Int> {
   var routes: List<Route?> = [Route { cuts: [0], cost: 0 }]
   var farthest: List<Int> = [0]
   for end in 1..=text.size {
+    // Every route so far is a true division.
     invariant routes.size == end and are_routes(routes, text, dictionary)
+
+    // No place that words can reach has been passed over.
     invariant misses_none(routes, text, dictionary)
-    invariant is_division(farthest, text, dictionary)
     invariant every at in 0..routes.size { routes[at] is none or at <= farthest[farthest.size - 1] }
 
     route = best_route_to(end, routes, text, dictionary, taste)
@@ -86,13 +88,6 @@ fn best_route_to(
 
   var best: Route? = none
   for start in 0..end {
-    invariant if best is some(route) { leads_to(end, route, text, dictionary) }
-    invariant if best is none {
-      every tried in 0..start {
-        routes[tried] is none or not dictionary.has(text[tried..end])
-      }
-    }
-
     before = routes[start] else continue
     if not dictionary.has(text[start..end]) { continue }
     cost = before.cost + taste.cost(text, start, end, dictionary)

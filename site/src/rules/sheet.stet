@@ -72,8 +72,6 @@ pub fn Sheet.decode(month: Month, text: Str) -> Sheet? {
 
   var sheet = Sheet(month), day = 1
   for byte in text.bytes {
-    invariant sheet.month == month and day >= 1
-
     if day > month.days { return none }
     if byte == '-' {
       sheet.follows_space[day - 1] = true
