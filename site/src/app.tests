@@ -1,5 +1,5 @@
 import test_tabs { css, open_blank_tab, open_tab, role, wait }
-import ./helpers { days_with, reaches, type_keys, words_of }
+import ./helpers { days_with, open_month, reaches, type_keys, words_of }
 
 with test_tabs
 
@@ -18,6 +18,28 @@ test "the calendar draws each word over its own days" {
   expect days_with(tab, ".line") == [1, 2, 3, 4, 5, 6, 8, 9, 10, 11]
   expect days_with(tab, ".hop") == [7]
   expect days_with(tab, ".flag.writer") == [11] and days_with(tab, ".flag.traveler") == [11]
+}
+
+test "a hop is drawn only inside a word of hers, and Monday's letters are picked out" {
+  tab = open_tab("/?month=january&message=MY-FRIEND-COME-TO-THE-COAST-TAKE-HEART")
+
+  // Her COMET ends on the 13th, so there's nothing to hop on the 14th.
+  expect days_with(tab, ".hop") == [7, 21, 28]
+  expect tab.texts(css(".reading .skipped")) == ["N", "O", "S", "E"]
+}
+
+test "each day is drawn in its own week, under its own weekday" {
+  tab = open_tab("/")
+  open_month(tab, "march")
+  tiles = tab.bounding_boxes(css(".tile"))
+  (left, top, width, height) =
+    (tiles[2].x, tiles[0].y, tiles[1].x - tiles[0].x, tiles[2].y - tiles[0].y)
+
+  // March 1895 began on a Friday, five days into its first week.
+  for index, tile in tiles {
+    expect ((tile.x - left) / width).round() == F64((index + 5) % 7)
+    expect ((tile.y - top) / height).round() == F64((index + 5) / 7)
+  }
 }
 
 test "the lever closes up the Mondays and shows her words, until someone writes" {

@@ -39,6 +39,12 @@ test "a message can be delivered without the extra credit" {
   expect tab.has_text(css(".message"), "I was still hoping for HEAT.")
 }
 
+test "a month's tab shows just the stamps that it earned" {
+  tab = write_february("send the bread my heart dear spoon")
+  expect tab.count(css(".dot.earned")) == 2
+  expect tab.count(css("[data-month=february] .earned.secret_word")) == 1
+}
+
 test "a month that only the writer can read isn't delivered" {
   tab = write_february("send the bread my heart dear chair")
   expect reaches(tab)[..2] == ["Words all the way", "Stuck after the 23rd"]

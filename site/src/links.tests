@@ -1,5 +1,5 @@
 import test_tabs { css, open_tab }
-import ./helpers { letters, open_month, type_keys, words_of }
+import ./helpers { days_with, letters, open_month, type_keys, words_of }
 
 with test_tabs
 
@@ -17,6 +17,8 @@ test "a copied link shows a friend the same message, with its spaces" {
   expect friend.is_visible("May 1895") and friend.count(css(".stamps .earned")) == 3
   expect words_of(friend, "writer") == "DEAR FRIEND ROUSE ME AT TEN DEAR SMILE"
   expect words_of(friend, "traveler") == "DEAR FIEND ROSE MEAT ENDEAR MILE"
+  friend.click("See it her way")
+  expect days_with(friend, ".ribbon.traveler.first") == [1, 5, 11, 16, 21, 28]
 }
 
 test "reading an answer earns nothing, and leaves the player's own sheet alone" {
@@ -25,6 +27,7 @@ test "reading an answer earns nothing, and leaves the player's own sheet alone" 
   tab.click("See an answer")
   expect words_of(tab, "writer") == "MY FRIEND COME TO THE COAST TAKE HEART"
   type_keys(tab, "zz")
+  tab.paste("See it her way", "zz")
   tab.click("Write my own")
   expect letters(tab) == "HELLOFRIENDS" and tab.is_visible("0 of 36 stamps")
 }

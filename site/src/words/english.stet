@@ -15,7 +15,7 @@ table list_of(kind: Kind) -> Str {
   :other     => others
 }
 
-// The forms are spelled out as the page loads, which keeps the download to a third of their size.
+// The forms are spelled out as the page loads, which more than halves the download.
 pub fn english() -> Dictionary {
   var dictionary = Dictionary()
   for word in common.words() { dictionary.add(word, :everyday) }
