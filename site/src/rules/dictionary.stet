@@ -8,6 +8,10 @@ pub table Familiarity | cost: Int {
 }
 
 pub type Dictionary { pub readonly entries: Map<List<u8>, Familiarity> }
+  // A word holds nothing but capitals, so none can cover a blank day.
+  claim every word, _ in @entries {
+    every letter in word { 'A' <= letter <= 'Z' }
+  }
 
 pub fn Dictionary.new() -> Dictionary { Dictionary { entries: Map() } }
 
@@ -19,7 +23,12 @@ pub fn Dictionary.of(words: Str) -> Dictionary {
 
 // A word that's listed twice keeps the familiarity that it was first given.
 pub fn Dictionary.add(edit self, word: Str, familiarity: Familiarity) {
-  _ = @entries.get_or_insert(word.bytes.upper_ascii(), familiarity)
+  claim @has(word.bytes.upper_ascii())
+  claim every other, first_given in old @entries { @familiarity(other) == first_given }
+
+  capitals = word.bytes.upper_ascii()
+  if not capitals.all(letter => letter is 'A'..='Z') { panic("{word} isn't made of letters") }
+  _ = @entries.get_or_insert(capitals, familiarity)
 }
 
 pub fn Dictionary.has(self, word: [u8]) -> Bool { @entries.has(word) }

@@ -13,6 +13,24 @@ pub spec fn is_division(cuts: [Int], text: [u8], dictionary: Dictionary) -> Bool
     })
 }
 
+pub proof fn words_cover_only_letters(cuts: [Int], index: Int, text: [u8], dictionary: Dictionary) {
+  require is_division(cuts, text, dictionary) and 0 <= index < cuts.size
+  claim every at in 0..cuts[index] { 'A' <= text[at] <= 'Z' }
+  decreases index
+
+  if index > 0 {
+    words_cover_only_letters(cuts, index - 1, text, dictionary)
+    word_is_letters(text, cuts[index - 1], cuts[index], dictionary)
+  }
+}
+
+proof fn word_is_letters(text: [u8], from: Int, to: Int, dictionary: Dictionary) {
+  require 0 <= from <= to <= text.size and dictionary.has(text[from..to])
+  claim every at in from..to { 'A' <= text[at] <= 'Z' }
+
+  prove every at in from..to { text[at] == text[from..to][at - from] }
+}
+
 // This chooses among the divisions that reach equally far, and has no say in how far that is.
 pub data Taste {
   // These are the places where the writer meant a word to begin.

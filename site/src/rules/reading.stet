@@ -1,7 +1,7 @@
 // What one reader makes of a sheet.
 import ./calendar { Reader }
 import ./dictionary { Dictionary }
-import ./division { Taste, divide, is_division }
+import ./division { Taste, divide, is_division, words_cover_only_letters }
 import ./sheet { Sheet, blank }
 
 pub type Reading {
@@ -40,12 +40,13 @@ pub fn Reading.new(sheet: Sheet, reader: Reader, dictionary: Dictionary, taste: 
     if is_division(cuts, text, dictionary) { cuts[cuts.size - 1] <= result.reach() }
   }
 
+  // Whole words never reach past a blank day.
+  claim every i in 0..result.reach() { result.text[i] != blank }
+
   letters = sheet.text_for(reader)
-  Reading {
-    text: letters,
-    days: sheet.month.days_seen_by(reader),
-    cuts: divide(letters, dictionary, taste),
-  }
+  cuts = divide(letters, dictionary, taste)
+  proof words_cover_only_letters(cuts, cuts.size - 1, letters, dictionary)
+  Reading { text: letters, days: sheet.month.days_seen_by(reader), cuts }
 }
 
 // Counts the letters that whole words cover.

@@ -4,7 +4,7 @@ import ./dictionary { Dictionary }
 import ./division { Taste, is_division }
 import ./reading { Reading, divides_completely }
 import ./requests { wanted_word }
-import ./sheet { Sheet }
+import ./sheet { Sheet, blank }
 
 pub type Stamp = delivered | monday_word | secret_word
 
@@ -31,6 +31,11 @@ pub fn judge(sheet: Sheet, dictionary: Dictionary) -> Verdict {
   // Nothing is ever awarded for a message that one of them can't read.
   claim every stamp: Stamp {
     if result.earns(stamp) { is_readable }
+  }
+
+  // A delivered month has a letter on every day.
+  claim if result.earns(:delivered) {
+    every day in 1..=sheet.month.days { sheet.at(day) != blank }
   }
 
   wanted = wanted_word(sheet.month)
