@@ -11,6 +11,9 @@ pub type Reading {
   pub readonly cuts: List<Int>,
 }
   claim @days.size == @text.size and @cuts.size > 0
+  claim every i, cut in @cuts { 0 <= cut <= @text.size and (i == 0 or @cuts[i - 1] < cut) }
+  // Each day's letter is one character, so a piece of the text can be shown just as it is.
+  claim every letter in @text { letter < 128 }
 
 pub data Word { text: Text, days: List<Int> }
 
@@ -40,6 +43,13 @@ pub fn Reading.new(sheet: Sheet, reader: Reader, dictionary: Dictionary, taste: 
     if is_division(cuts, text, dictionary) { cuts[cuts.size - 1] <= result.reach() }
   }
 
+  // Nobody is shown a word that isn't listed, or a letter of one on a day that doesn't hold it.
+  claim every word in result.words() {
+    dictionary.has(word.text)
+      and word.days.size == word.text.size
+      and every i, day in word.days { sheet.month.has_day(day) and sheet.at(day) == word.text[i] }
+  }
+
   // Whole words never reach past a blank day.
   claim every i in 0..result.reach() { result.text[i] != blank }
 
@@ -57,11 +67,21 @@ pub fn Reading.is_whole(self) -> Bool { @reach() == @text.size }
 pub fn Reading.farthest_day(self) -> Int? { @days.get(@reach() - 1) }
 
 pub fn Reading.words(self) -> List<Word> {
+  // The words are the pieces of the division, in order, each with the days that it was cut from.
+  claim result.size == @cuts.size - 1
+  claim every i, word in result {
+    word.text.bytes == @text[@cuts[i]..@cuts[i + 1]] and word.days == @days[@cuts[i]..@cuts[i + 1]]
+  }
+
   List.filled_by(@cuts.size - 1, index => @word(@cuts[index], @cuts[index + 1]))
 }
 
 // These are the letters after the last whole word, up to the first blank day.
 pub fn Reading.leftover(self) -> Word {
+  spec end = @reach() + result.days.size
+  claim result.text.bytes == @text[@reach()..end] and result.days == @days[@reach()..end]
+  claim not result.text.bytes.has(blank) and (end == @text.size or @text[end] == blank)
+
   @word(@reach(), @reach() + (@text[@reach()..].find(blank) else (@text.size - @reach())))
 }
 

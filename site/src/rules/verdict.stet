@@ -27,6 +27,9 @@ pub fn judge(sheet: Sheet, dictionary: Dictionary) -> Verdict {
 
   claim is_best_reading(result.writer, sheet.text_for(:writer), dictionary)
   claim is_best_reading(result.traveler, sheet.text_for(:traveler), dictionary)
+  claim result.writer.days == sheet.month.days_seen_by(:writer)
+  claim result.traveler.days == sheet.month.days_seen_by(:traveler)
+  claim result.spells_monday_word == dictionary.has(sheet.monday_text())
 
   // Nothing is ever awarded for a message that one of them can't read.
   claim every stamp: Stamp {
@@ -71,4 +74,8 @@ pub fn Verdict.earns(self, stamp: Stamp) -> Bool {
   }
 }
 
-pub fn Verdict.stamps(self) -> List<Stamp> { Stamp.all.filter(stamp => @earns(stamp)) }
+pub fn Verdict.stamps(self) -> List<Stamp> {
+  claim every stamp: Stamp { result.has(stamp) == @earns(stamp) }
+
+  Stamp.all.filter(stamp => @earns(stamp))
+}
