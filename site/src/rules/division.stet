@@ -13,6 +13,13 @@ pub spec fn is_division(cuts: [Int], text: [u8], dictionary: Dictionary) -> Bool
     })
 }
 
+// Says whether one of the division's pieces is this whole word.
+pub spec fn includes(cuts: [Int], text: [u8], word: [u8]) -> Bool {
+  any i in 1..cuts.size {
+    0 <= cuts[i - 1] <= cuts[i] <= text.size and text[cuts[i - 1]..cuts[i]] == word
+  }
+}
+
 pub proof fn words_cover_only_letters(cuts: [Int], index: Int, text: [u8], dictionary: Dictionary) {
   require is_division(cuts, text, dictionary) and 0 <= index < cuts.size
   claim every at in 0..cuts[index] { 'A' <= text[at] <= 'Z' }

@@ -1,7 +1,7 @@
 // Judges a sheet: how it reads to each of them, and which stamps it earns.
 import ./calendar { Reader }
 import ./dictionary { Dictionary }
-import ./division { Taste, is_division }
+import ./division { Taste, includes, is_division }
 import ./reading { Reading, divides_completely }
 import ./requests { wanted_word }
 import ./sheet { Sheet, blank }
@@ -24,6 +24,13 @@ pub fn judge(sheet: Sheet, dictionary: Dictionary) -> Verdict {
     and divides_completely(sheet.text_for(:traveler), dictionary)
   claim result.earns(:delivered) == is_readable
   claim result.earns(:monday_word) == (is_readable and dictionary.has(sheet.monday_text()))
+
+  // The third stamp needs her word whole, as one of those that she reads, and never written out.
+  spec is_written_out = sheet.text_for(:writer).contains(wanted_word(sheet.month))
+  spec is_read = includes(result.traveler.cuts, sheet.text_for(:traveler), wanted_word(sheet.month))
+  claim result.earns(:secret_word) == (is_readable and is_read and not is_written_out)
+  claim (result.secret == :given_away) == is_written_out
+  claim (result.secret == :hidden) == (is_read and not is_written_out)
 
   claim is_best_reading(result.writer, sheet.text_for(:writer), dictionary)
   claim is_best_reading(result.traveler, sheet.text_for(:traveler), dictionary)

@@ -2,7 +2,7 @@ import ./samples { sheet_of }
 
 // February's Mondays are the 4th, 11th, 18th and 25th, and its wanted word is HEAT.
 fn judge_february(text: Str) -> Verdict {
-  dictionary = Dictionary.of("a at he heart heat hear art raaa qaaa ark")
+  dictionary = Dictionary.of("a at he heart heat hear art raaa wheat wherat qaaa ark")
   judge(sheet_of(:february, text + "A".repeat(28 - text.size)), dictionary)
 }
 
@@ -13,6 +13,12 @@ test "the wanted word is no secret once it's written out" {
   verdict = judge_february("HEARTHEAT")
   expect verdict.secret == :given_away and verdict.stamps() == [:delivered, :monday_word]
   expect judge_february("AAAAHEAT").secret == :given_away
+}
+
+test "the wanted word has to be a whole word of hers, and not part of a longer one" {
+  verdict = judge_february("WHERAT")
+  expect verdict.traveler.words()[0].text == "WHEAT"
+  expect verdict.secret == :missing and verdict.stamps() == [:delivered, :monday_word]
 }
 
 test "extra credit waits until both can read the whole month" {
