@@ -46,3 +46,24 @@ test "the wanted word is read whenever a farthest division has it" (picks: [u8; 
   expect found.replace(" ", "") == text[..reach]
   expect found.split(' ').list().has(wanted) == has_wanted
 }
+
+test "a space is kept to, however many more words that takes" {
+  text = "B".repeat(31)
+  dictionary = Dictionary.of("B {text}")
+  expect divide(text, dictionary, Taste {}) == [0, 31]
+  expect divide(text, dictionary, Taste { intended_cuts: [1] }).size == 32
+}
+
+test "then fewer and more familiar words win" {
+  var dictionary = Dictionary()
+  for word in ["me", "at", "an"] { dictionary.add(word, :everyday) }
+  for word in ["am", "eat", "ant"] { dictionary.add(word, :headword) }
+  for word in ["meat", "a", "mean", "t"] { dictionary.add(word, :inflected) }
+
+  // One rare word beats two everyday ones.
+  expect divide("MEAT", dictionary, Taste {}) == [0, 4]
+
+  // ME ANT beats MEAN T, and A MEAT loses to AM EAT.
+  expect divide("MEANT", dictionary, Taste {}) == [0, 2, 5]
+  expect divide("AMEAT", dictionary, Taste {}) == [0, 2, 5]
+}

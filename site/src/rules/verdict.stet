@@ -1,7 +1,7 @@
 // Judges a sheet: how it reads to each of them, and which stamps it earns.
 import ./calendar { Reader }
 import ./dictionary { Dictionary }
-import ./division { Taste, includes, is_division }
+import ./division { Taste, includes, is_division, is_rival, keeps_to }
 import ./reading { Reading, divides_completely }
 import ./requests { wanted_word }
 import ./sheet { Sheet, blank }
@@ -31,6 +31,22 @@ pub fn judge(sheet: Sheet, dictionary: Dictionary) -> Verdict {
   claim result.earns(:secret_word) == (is_readable and is_read and not is_written_out)
   claim (result.secret == :given_away) == is_written_out
   claim (result.secret == :hidden) == (is_read and not is_written_out)
+
+  // The stamp is never lost to the choice of a division: if she could read her word, she does.
+  claim every cuts: List<Int> {
+    if is_rival(cuts, result.traveler.cuts, sheet.text_for(:traveler), dictionary)
+        and includes(cuts, sheet.text_for(:traveler), wanted_word(sheet.month)) {
+      is_read
+    }
+  }
+
+  // If words can get as far without running across one of the writer's spaces, these do.
+  claim every cuts: List<Int> {
+    if is_rival(cuts, result.writer.cuts, sheet.text_for(:writer), dictionary)
+        and keeps_to(cuts, sheet.spaces()) {
+      keeps_to(result.writer.cuts, sheet.spaces())
+    }
+  }
 
   claim is_best_reading(result.writer, sheet.text_for(:writer), dictionary)
   claim is_best_reading(result.traveler, sheet.text_for(:traveler), dictionary)
