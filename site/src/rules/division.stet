@@ -4,6 +4,8 @@
 // [0, 3, 7] reads "HOTMEAT" as "HOT MEAT".
 import ./dictionary { Dictionary, Familiarity }
 
+part proofs/division
+
 pub spec fn is_division(cuts: [Int], text: [u8], dictionary: Dictionary) -> Bool {
   cuts.size > 0
     and cuts[0] == 0
@@ -18,24 +20,6 @@ pub spec fn includes(cuts: [Int], text: [u8], word: [u8]) -> Bool {
   any i in 1..cuts.size {
     0 <= cuts[i - 1] <= cuts[i] <= text.size and text[cuts[i - 1]..cuts[i]] == word
   }
-}
-
-pub proof fn words_cover_only_letters(cuts: [Int], index: Int, text: [u8], dictionary: Dictionary) {
-  require is_division(cuts, text, dictionary) and 0 <= index < cuts.size
-  claim every at in 0..cuts[index] { 'A' <= text[at] <= 'Z' }
-  decreases index
-
-  if index > 0 {
-    words_cover_only_letters(cuts, index - 1, text, dictionary)
-    word_is_letters(text, cuts[index - 1], cuts[index], dictionary)
-  }
-}
-
-proof fn word_is_letters(text: [u8], from: Int, to: Int, dictionary: Dictionary) {
-  require 0 <= from <= to <= text.size and dictionary.has(text[from..to])
-  claim every at in from..to { 'A' <= text[at] <= 'Z' }
-
-  prove every at in from..to { text[at] == text[from..to][at - from] }
 }
 
 // Says whether no word of the division runs across one of these places.
@@ -130,6 +114,7 @@ pub fn divide(text: [u8], dictionary: Dictionary, taste: Taste) -> List<Int> {
     }
   }
 
+  // No rival costs less, and one that suited the taste better would.
   prove every other: List<Int> {
     if is_rival(other, farthest, text, dictionary) {
       cost_of(farthest, text, dictionary, taste) <= cost_of(other, text, dictionary, taste)
@@ -155,10 +140,10 @@ fn best_route_to(
   taste: Taste,
 ) -> Route? {
   proved require routes.size == end <= text.size and are_routes(routes, text, dictionary)
-  claim if result is some(route) { leads_to(end, route, text, dictionary) }
   proved require are_cheapest(routes, text, dictionary, taste)
   claim if result is some(route) {
-    is_cheapest(route, end, end, routes, text, dictionary, taste)
+    leads_to(end, route, text, dictionary)
+      and is_cheapest(route, end, end, routes, text, dictionary, taste)
   }
 
   claim if result is none {
@@ -187,120 +172,4 @@ fn best_route_to(
   }
 
   best
-}
-
-spec fn leads_to(end: Int, route: Route, text: [u8], dictionary: Dictionary) -> Bool {
-  is_division(route.cuts, text, dictionary) and route.cuts[route.cuts.size - 1] == end
-}
-
-spec fn are_routes(routes: [Route?], text: [u8], dictionary: Dictionary) -> Bool {
-  every end in 0..routes.size {
-    if routes[end] is some(route) { leads_to(end, route, text, dictionary) }
-  }
-}
-
-// A listed word that begins at the end of one route always makes another.
-spec fn misses_none(routes: [Route?], text: [u8], dictionary: Dictionary) -> Bool {
-  0 < routes.size <= text.size + 1 and routes[0] is not none and every end in 1..routes.size {
-    every start in 0..end {
-      if routes[start] is not none and dictionary.has(text[start..end]) { routes[end] is not none }
-    }
-  }
-}
-
-proof fn every_cut_has_a_route(
-  cuts: [Int],
-  index: Int,
-  routes: [Route?],
-  text: [u8],
-  dictionary: Dictionary,
-) {
-  require is_division(cuts, text, dictionary) and 0 <= index < cuts.size
-  require routes.size == text.size + 1 and misses_none(routes, text, dictionary)
-  claim routes[cuts[index]] is not none
-  decreases index
-
-  if index > 0 {
-    every_cut_has_a_route(cuts, index - 1, routes, text, dictionary)
-  }
-}
-
-spec fn word_cost(text: [u8], from: Int, to: Int, dictionary: Dictionary, taste: Taste) -> Int {
-  if not (0 <= from <= to <= text.size) { return 0 }
-  familiarity = dictionary.familiarity(text[from..to]) else return 0
-  familiarity.cost
-    + taste.intended_cuts.count(cut => from < cut < to) * cost_of_ignoring_a_cut
-    - if text[from..to] == taste.wanted { reward_for_wanted_word } else { 0 }
-}
-
-spec fn cost_of(cuts: [Int], text: [u8], dictionary: Dictionary, taste: Taste) -> Int {
-  if cuts.size < 2 { return 0 }
-  cost_of(cuts[..cuts.size - 1], text, dictionary, taste)
-    + word_cost(text, cuts[cuts.size - 2], cuts[cuts.size - 1], dictionary, taste)
-}
-
-// No last word that begins before `tried` gives a cheaper route to `end`.
-spec fn is_cheapest(
-  route: Route,
-  end: Int,
-  tried: Int,
-  routes: [Route?],
-  text: [u8],
-  dictionary: Dictionary,
-  taste: Taste,
-) -> Bool {
-  tried <= end <= text.size
-    and tried <= routes.size
-    and route.cost == cost_of(route.cuts, text, dictionary, taste)
-    and every start in 0..tried {
-      if routes[start] is some(before) and dictionary.has(text[start..end]) {
-        route.cost <= before.cost + word_cost(text, start, end, dictionary, taste)
-      }
-    }
-}
-
-spec fn are_cheapest(routes: [Route?], text: [u8], dictionary: Dictionary, taste: Taste) -> Bool {
-  every end in 0..routes.size {
-    if routes[end] is some(route) {
-      is_cheapest(route, end, end, routes, text, dictionary, taste)
-    }
-  }
-}
-
-proof fn no_division_is_cheaper(
-  cuts: [Int],
-  routes: [Route?],
-  text: [u8],
-  dictionary: Dictionary,
-  taste: Taste,
-) {
-  require is_division(cuts, text, dictionary) and routes.size == text.size + 1
-  require misses_none(routes, text, dictionary) and are_cheapest(routes, text, dictionary, taste)
-  require routes[0] is some(first) and first.cost == 0
-  claim routes[cuts[cuts.size - 1]] is some(route)
-    and route.cost <= cost_of(cuts, text, dictionary, taste)
-  decreases cuts.size
-
-  if cuts.size > 1 {
-    no_division_is_cheaper(cuts[..cuts.size - 1], routes, text, dictionary, taste)
-  }
-}
-
-spec fn is_priced_fairly(cuts: [Int], text: [u8], dictionary: Dictionary, taste: Taste) -> Bool {
-  cost = cost_of(cuts, text, dictionary, taste)
-  penalty = if keeps_to(cuts, taste.intended_cuts) { 0 } else { cost_of_ignoring_a_cut }
-  reward = if includes(cuts, text, taste.wanted) { reward_for_wanted_word } else { 0 }
-  cuts.size > 0
-    and (reward > 0 or cost >= penalty)
-    and (penalty > 0 or cost <= Familiarity.inflected.cost * cuts[cuts.size - 1] - reward)
-}
-
-proof fn prices_are_fair(cuts: [Int], text: [u8], dictionary: Dictionary, taste: Taste) {
-  require is_division(cuts, text, dictionary)
-  claim is_priced_fairly(cuts, text, dictionary, taste)
-  decreases cuts.size
-
-  if cuts.size > 1 {
-    prices_are_fair(cuts[..cuts.size - 1], text, dictionary, taste)
-  }
 }
