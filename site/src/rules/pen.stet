@@ -51,6 +51,27 @@ pub fn Pen.strike(edit self, keystroke: Keystroke, edit sheet: Sheet) {
 
   claim if keystroke is :space { sheet.cells == old sheet.cells }
 
+  // Backspace and Delete change one day at most. It's where the pen ends up, and it's left blank.
+  claim if keystroke is :backspace | :delete {
+    every day in 1..=sheet.month.days {
+      sheet.at(day) == (old sheet).at(day) or (day == @day and sheet.at(day) == blank)
+    }
+  }
+
+  // Delete always clears the pen's day, and Backspace clears any day that it goes back to.
+  claim if sheet.month.has_day(@day)
+      and (keystroke is :delete or (keystroke is :backspace and @day != old @day)) {
+    sheet.at(@day) == blank
+  }
+
+  // The pen only moves on after a letter, or back for a Backspace, and then by one place.
+  claim @direction == old @direction and match keystroke {
+    :letter(_) => @day
+      == old @day + if sheet.month.has_day(old @day) { @direction.stride } else { 0 }
+    :backspace => @day == old @day or @day == old @day - @direction.stride
+    :space | :delete => @day == old @day
+  }
+
   is_on_sheet = sheet.month.has_day(@day)
   match keystroke {
     :letter(letter) if is_on_sheet => {

@@ -49,3 +49,21 @@ test "the arrows stay in the month, and bring back a pen that has run off its en
   pen.move_by(-7, :february)
   expect pen == Pen(25)
 }
+
+test "Backspace and Delete take a word's space along with its first letter" {
+  expect after("ME-AT", Pen(3), ">") == ("ME_T", 3)
+  expect after("ME-AT", Pen(3), "<") == ("ME_T", 3)
+  expect after("", Pen(1), "ME A<") == ("ME", 3)
+}
+
+test "Backspace after a Space takes back the space, and not the letter under the pen" {
+  expect after("MEAT", Pen(3), " ") == ("ME-AT", 3)
+  expect after("MEAT", Pen(3), " <") == ("MEAT", 3)
+}
+
+test "every letter key writes its capital, and its neighbors in ASCII write nothing" {
+  alphabet = "ABCDEFGHIJKLMNOPQRSTUVWXYZ"
+  expect after("", Pen(1), alphabet) == (alphabet, 27)
+  expect after("", Pen(1), alphabet.lower_ascii()) == (alphabet, 27)
+  expect after("", Pen(1), "@[`\{_-é") == ("", 1)
+}
