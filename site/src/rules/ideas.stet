@@ -17,10 +17,47 @@ pub type Idea {
 
 pub fn Idea.last_day(self) -> Int { @first_day + @word.size - 1 }
 
+// The word is inside the month, and agrees with every letter that's already on its days.
+spec fn Idea.suits(self, sheet: Sheet) -> Bool {
+  @first_day >= 1 and @first_day + @word.size - 1 <= sheet.month.days and every i, letter in @word {
+    sheet.cells[@first_day - 1 + i] == blank or sheet.cells[@first_day - 1 + i] == letter
+  }
+}
+
+// The word suits the sheet, and covers its first blank day.
+spec fn Idea.fills_a_gap(self, sheet: Sheet) -> Bool {
+  @suits(sheet)
+    and sheet.first_blank_day() is some(day)
+    and @first_day <= day < @first_day + @word.size
+}
+
 pub fn Idea.written_on(self, take sheet: Sheet) -> Sheet {
+  claim result.month == (old sheet).month
+  claim if @suits(old sheet) {
+    every day in 1..=result.month.days {
+      result.at(day)
+        == if @first_day <= day < @first_day + @word.size {
+          @word[day - @first_day]
+        } else {
+          (old sheet).at(day)
+        }
+    }
+  }
+
   var pen = Pen(@first_day)
   if @first_day > 1 { pen.strike(:space, edit sheet) }
-  for letter in @word { pen.strike(:letter(Letter(letter)), edit sheet) }
+  for index, letter in @word {
+    invariant sheet.month == (old sheet).month and pen.direction == :across
+    invariant if @suits(old sheet) {
+      pen.day == @first_day + index and every day in 1..=sheet.month.days {
+        sheet.at(day)
+          == if @first_day <= day < pen.day { @word[day - @first_day] } else { (old sheet).at(day) }
+      }
+    }
+
+    pen.strike(:letter(Letter(letter)), edit sheet)
+  }
+
   pen.strike(:space, edit sheet)
   sheet
 }
@@ -38,6 +75,15 @@ pub fn Idea.as_traveler_reads(self, sheet: Sheet, dictionary: Dictionary) -> Tex
 
 // Returns the most promising ideas first.
 pub fn find_ideas(sheet: Sheet, trie: Trie, limit: Int) -> List<Idea> {
+  claim every idea in result { idea.fills_a_gap(sheet) }
+
+  // Taking an idea changes no letter that's already written.
+  claim every idea in result {
+    if idea.written_on(sheet) returns next {
+      every day in 1..=sheet.month.days { sheet.at(day) == blank or next.at(day) == sheet.at(day) }
+    }
+  }
+
   var candidates = List<(Int, Idea)>()
   for (node, start) in beginnings(sheet, trie) {
     collect_words(node, start, sheet, trie, edit candidates)
@@ -61,6 +107,10 @@ pub fn find_ideas(sheet: Sheet, trie: Trie, limit: Int) -> List<Idea> {
 // Returns each way that the writer's next word could have begun, with its node in the trie. These
 // keep to the writer's latest space, unless that leaves no way on.
 fn beginnings(sheet: Sheet, trie: Trie) -> List<(Int, Idea)> {
+  claim every found in result {
+    found.1.suits(sheet) and sheet.first_blank_day() == found.1.first_day + found.1.word.size
+  }
+
   written = (sheet.first_blank_day() else return []) - 1
   for space in reverse [0] + sheet.spaces() {
     if space > written or not trie.divides(sheet.cells[..space]) { continue }
@@ -72,6 +122,10 @@ fn beginnings(sheet: Sheet, trie: Trie) -> List<(Int, Idea)> {
 }
 
 fn beginnings_between(space: Int, written: Int, sheet: Sheet, trie: Trie) -> List<(Int, Idea)> {
+  claim every found in result {
+    found.1.suits(sheet) and found.1.first_day + found.1.word.size == written + 1
+  }
+
   skipped = sheet.month.mondays().count(day => day <= written)
   traveler = trie.follow(sheet.text_for(:traveler)[..written - skipped])
   var found = List<(Int, Idea)>()
@@ -87,6 +141,12 @@ fn beginnings_between(space: Int, written: Int, sheet: Sheet, trie: Trie) -> Lis
 
 // Extends an idea by every letter that leaves the traveler something to read.
 fn collect_words(node: Int, idea: Idea, sheet: Sheet, trie: Trie, edit found: List<(Int, Idea)>) {
+  proved require idea.suits(sheet)
+    and sheet.first_blank_day() is some(day)
+    and idea.first_day <= day <= idea.first_day + idea.word.size
+  proved require every each in found { each.1.fills_a_gap(sheet) }
+  claim every each in found { each.1.fills_a_gap(sheet) }
+
   day = idea.last_day() + 1
   for branch in trie.branches(node) {
     if not fits(branch.letter, day, sheet) { continue }
