@@ -1,3 +1,4 @@
+import random
 import ../words/english { english }
 import ./calendar { Month }
 import ./samples { sheet_of }
@@ -46,4 +47,117 @@ test "following any ideas delivers the month, and never changes a letter" {
 
 test "the search gives up on a sheet that's doomed weeks ahead" {
   expect find_ideas(sheet_of(:may, "_".repeat(28) + "QQQ"), Trie(english()), 8).is_empty()
+}
+
+test "an idea never leaves the month to end in the middle of the writer's word" {
+  // September ends on a Monday, so she could finish on the 29th while the writer began AT.
+  trie = Trie(Dictionary.of("i at"))
+  ideas = find_ideas(sheet_of(:september, "I".repeat(28) + "_A"), trie, 9)
+  expect ideas.is_empty()
+  expect find_ideas(sheet_of(:september, "I".repeat(28) + "_I"), trie, 9).size == 1
+}
+
+fn ideas_from_day_26(ending: Str) -> List<Text> {
+  sheet = sheet_of(:february, "I".repeat(25) + ending)
+  find_ideas(sheet, Trie(Dictionary.of("a aha i")), 99).map(idea => idea.word.utf8_lossy()).sorted()
+}
+
+test "ideas keep to the writer's latest space, unless no words end there" {
+  expect ideas_from_day_26("A") == ["A", "AHA", "I"]
+  expect ideas_from_day_26("A-") == ["A", "I"]
+  expect ideas_from_day_26("AH-") == ["AHA"]
+
+  // A space that's planned beyond the first blank day has no say yet.
+  expect ideas_from_day_26("A_-A") == ["A", "AHA", "I"]
+}
+
+test "an idea shows her words on its own days, and marks one that she hasn't finished" {
+  dictionary = Dictionary.of("a at heat hoe")
+  sheet = sheet_of(:february, "A".repeat(23) + "-___AT")
+  ideas = find_ideas(sheet, Trie(dictionary), 99)
+  expect ideas
+      .map(idea => "{idea.word.utf8_lossy()}: {idea.as_traveler_reads(sheet, dictionary)}")
+      .sorted()
+    == ["A: A", "AT: A", "HOE: HE…"]
+}
+
+// A small world has a few words of As and Bs, and only its last days are open. The days before
+// those are one long word of Zs for each reader, which is too long to be written again.
+const open_days = 7
+
+data World { words: List<Text>, sheet: Sheet }
+
+fn small_world(seed: u64) -> World {
+  var rng = random.new(seed)
+  month = Month.all[rng.below(12)]
+  filler = "Z".repeat(month.days - open_days)
+  var words: List<Text> = [filler, without_mondays(filler, month)]
+  for _ in 0..3 + rng.below(5) {
+    var word = ""
+    for _ in 0..1 + rng.below(4) { word.push("AB"[rng.below(2)]) }
+    words.push(word)
+  }
+
+  var text = filler
+  for _ in 0..open_days { text.push("AB___"[rng.below(5)]) }
+  World { words, sheet: sheet_of(month, text) }
+}
+
+fn without_mondays(text: Str, month: Month) -> Text {
+  var kept = ""
+  for index, letter in text.bytes {
+    if (index + 1 - month.first_monday) % 7 != 0 { kept.push(letter) }
+  }
+
+  kept
+}
+
+fn is_words(text: Str, words: [Text]) -> Bool {
+  text.is_empty()
+    or words.any(word => text.strip_prefix(word) is some(rest) and is_words(rest, words))
+}
+
+fn fillings(text: Str) -> List<Text> {
+  (before, some(after)) = text.cut('_') else return [text]
+  ["A", "B"].flat_map(letter => fillings("{before}{letter}{after}"))
+}
+
+// This tries every way to deliver the month, and gives each word that covers the first blank day.
+fn possible_ideas(world: World) -> List<(Int, Text)> {
+  written = world.sheet.text_for(:writer).utf8_lossy()
+  gap = written.find('_') else return []
+  var possible = List<(Int, Text)>()
+  for text in fillings(written) {
+    if not is_words(without_mondays(text, world.sheet.month), world.words) { continue }
+    for start in 0..=gap {
+      for word in world.words {
+        rest = text[start..].strip_prefix(word) else continue
+        if start + word.size > gap
+            and is_words(text[..start], world.words)
+            and is_words(rest, world.words) {
+          possible.push((start + 1, word))
+        }
+      }
+    }
+  }
+
+  possible
+}
+
+test "in a small world, the ideas are just the words that some delivered month has next" (
+  seed: u64,
+) {
+  world = small_world(seed)
+  possible = possible_ideas(world)
+  ideas = find_ideas(world.sheet, Trie(Dictionary.of(world.words.join(" "))), 99)
+    .map(idea => (idea.first_day, idea.word.utf8_lossy()))
+  expect ideas.all(idea => possible.has(idea))
+  expect possible.all(((_, word)) => ideas.count(idea => idea.1 == word) == 1)
+}
+
+test "plenty of small worlds have ideas, and plenty have none" {
+  with_ideas = List
+    .filled_by(100, seed => small_world(u64(seed)))
+    .count(world => not possible_ideas(world).is_empty())
+  expect 25 <= with_ideas <= 75
 }
