@@ -25,6 +25,16 @@ test "Undo is saved too, and doesn't reach into another month" {
   expect letters(tab) == "HELLOFRIENDS"
 }
 
+test "Redo is saved too" {
+  tab = open_tab("/")
+  type_keys(tab, "so")
+  tab.press("ctrl+z")
+  tab.press("ctrl+z")
+  tab.press("ctrl+shift+z")
+  tab.reload()
+  expect letters(tab) == "HELLOFRIENDS"
+}
+
 test "a cleared January stays clear" {
   tab = open_tab("/")
   tab.click("Clear")

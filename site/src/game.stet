@@ -22,6 +22,9 @@ pub live verdict = judge(@sheet, lexicon.dictionary)
 
 live saved = almanac.draft(@sheet.month)
 
+// Whatever changes the sheet also saves it.
+tested claim @saved == @sheet
+
 pub fn open(month: Month) {
   if month == @sheet.month { return }
   start_from(almanac.draft(month))
