@@ -35,6 +35,7 @@ pub fn draft(month: Month) -> Sheet {
   Sheet.decode(month, text) else Sheet(month)
 }
 
+// A month's best is the sheet with the most stamps, and of those with as many, the latest.
 pub fn save(sheet: Sheet, earned: [Stamp]) {
   @drafts.change(it => it.by_month[sheet.month.name] = sheet.encode())
   if not earned.is_empty() and earned.size >= stamps(sheet.month).size {

@@ -71,3 +71,39 @@ test "stamps outlast changes and a reload, and the best sheet can be brought bac
   tab.click("Undo")
   expect words_of(tab, "writer") == "SEND THE BREAD MY HEART DEAR SPOON"
 }
+
+test "of two sheets with as many stamps, the later is the best" {
+  tab = write_february("send the bread my coast dear paint")
+  pick_day(tab, 25)
+  type_keys(tab, "o")
+  expect stamps(tab) == ["Delivered"]
+
+  tab.click("Clear")
+  tab.reload()
+  tab.click("Bring back my best")
+  expect words_of(tab, "writer") == "SEND THE BREAD MY COAST DEAR POINT"
+}
+
+test "a sheet with more stamps becomes the best, and each month keeps its own" {
+  tab = write_february("send the bread my heart dear spoon")
+  pick_day(tab, 24)
+  tab.paste("Calendar", " heart")
+  open_month(tab, "may")
+  tab.paste("Calendar", "a".repeat(31))
+  tab.click("Clear")
+  expect tab.is_visible("4 of 36 stamps")
+  expect tab.count(css("[data-month=february] .earned")) == 3
+  expect tab.count(css("[data-month=may] .earned")) == 1
+
+  tab.click("Bring back my best")
+  expect letters(tab) == "A".repeat(31)
+}
+
+test "a worse sheet in another tab takes no stamp away" {
+  first = write_february("send the bread my heart dear heart")
+  second = open_tab("/")
+  pick_day(second, 24)
+  type_keys(second, " spoon")
+  expect stamps(first) == ["Delivered", "Her eyes only"]
+  expect first.is_visible("3 of 36 stamps") and second.is_visible("3 of 36 stamps")
+}
