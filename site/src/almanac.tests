@@ -35,6 +35,14 @@ test "Redo is saved too" {
   expect letters(tab) == "HELLOFRIENDS"
 }
 
+test "a space that was typed before a reload still divides the words" {
+  tab = open_tab("/")
+  type_keys(tab, " me ")
+  tab.reload()
+  type_keys(tab, "at")
+  expect words_of(tab, "writer") == "HELLO FRIEND ME AT"
+}
+
 test "a cleared January stays clear" {
   tab = open_tab("/")
   tab.click("Clear")

@@ -38,3 +38,13 @@ test "there are other ideas, until the sheet has no way on" {
   type_keys(tab, "qqq")
   expect tab.count(css(".idea")) == 0 and tab.has_text(css(".tray"), "No next word was found")
 }
+
+test "a word that's typed after an idea doesn't run into it" {
+  tab = open_tab("/")
+  open_month(tab, "may")
+  tab.click("Ideas")
+  type_keys(tab, "su")
+  tab.click("Write SUN")
+  type_keys(tab, "day")
+  expect words_of(tab, "writer") == "SUN DAY"
+}

@@ -39,6 +39,9 @@ pub fn Pen.move_by(edit self, days: Int, month: Month) {
 
 fn Pen.last_written_day(self) -> Int { @day - @direction.stride }
 
+// The next letter would carry on from one that was just typed on the day before.
+fn Pen.is_running_on(self) -> Bool { @direction == :across and @previous is some(:letter(_)) }
+
 pub fn Pen.strike(edit self, keystroke: Keystroke, edit sheet: Sheet) {
   claim sheet.month == old sheet.month
 
@@ -50,6 +53,16 @@ pub fn Pen.strike(edit self, keystroke: Keystroke, edit sheet: Sheet) {
   }
 
   claim if keystroke is :space { sheet.cells == old sheet.cells }
+
+  // Space marks the pen's day, and a letter there only removes the mark by typing through it.
+  claim if sheet.month.has_day(old @day) {
+    match keystroke {
+      :space => sheet.has_space_before(old @day)
+      :letter(_) => sheet.has_space_before(old @day)
+        == ((old sheet).has_space_before(old @day) and not (old self).is_running_on())
+      else => true
+    }
+  }
 
   // Backspace and Delete change one day at most. It's where the pen ends up, and it's left blank.
   claim if keystroke is :backspace | :delete {
@@ -75,7 +88,7 @@ pub fn Pen.strike(edit self, keystroke: Keystroke, edit sheet: Sheet) {
   is_on_sheet = sheet.month.has_day(@day)
   match keystroke {
     :letter(letter) if is_on_sheet => {
-      sheet.set(@day, letter, follows_space: @previous == :space)
+      sheet.set(@day, letter, follows_space: sheet.has_space_before(@day) and not @is_running_on())
       @day += @direction.stride
     }
     :space if is_on_sheet => sheet.set(@day, sheet.at(@day), follows_space: true)

@@ -61,6 +61,13 @@ test "Backspace after a Space takes back the space, and not the letter under the
   expect after("MEAT", Pen(3), " <") == ("MEAT", 3)
 }
 
+test "a letter keeps the space before its day, unless the writer types straight through it" {
+  expect after("ME-", Pen(3), "AT") == ("ME-AT", 5)
+  expect after("ME-AT", Pen(3), "I") == ("ME-IT", 4)
+  expect after("ME-AT", Pen(1), "BOAT") == ("BOAT", 5)
+  expect after("HIS-ANSWERS-", Pen(4, direction: :down), "OI") == ("HIS-ONSWERS-I", 18)
+}
+
 test "every letter key writes its capital, and its neighbors in ASCII write nothing" {
   alphabet = "ABCDEFGHIJKLMNOPQRSTUVWXYZ"
   expect after("", Pen(1), alphabet) == (alphabet, 27)

@@ -50,8 +50,18 @@ pub fn Sheet.spells_out(self, word: [u8]) -> Bool {
 
 pub fn Sheet.first_blank_day(self) -> Int? { @cells.find(blank).map(index => index + 1) }
 
+pub fn Sheet.has_space_before(self, day: Int) -> Bool {
+  require @month.has_day(day)
+
+  @follows_space[day - 1]
+}
+
 // Counts the letters that come before each space.
 pub fn Sheet.spaces(self) -> List<Int> {
+  claim every count: Int {
+    result.has(count) == (0 <= count < @month.days and @has_space_before(count + 1))
+  }
+
   @month.all_days().filter(day => @follows_space[day - 1]).map(day => day - 1)
 }
 
