@@ -31,6 +31,7 @@ test "a hop is drawn only inside a word of hers, and Monday's letters are picked
 test "each day is drawn in its own week, under its own weekday" {
   tab = open_tab("/")
   open_month(tab, "march")
+  expect tab.texts(css(".weekday")) == ["Sun", "Mon", "Tue", "Wed", "Thu", "Fri", "Sat"]
   tiles = tab.bounding_boxes(css(".tile"))
   (left, top, width, height) =
     (tiles[2].x, tiles[0].y, tiles[1].x - tiles[0].x, tiles[2].y - tiles[0].y)

@@ -52,6 +52,22 @@ test "a month that only the writer can read isn't delivered" {
   expect not tab.is_visible("On to March")
 }
 
+test "nothing on the page calls a month delivered while one of them can't read it" {
+  (text, note) = each(
+    ("send the bread my heart dear chair", "You can read that, but without Mondays she can’t."),
+    (
+      "senq the bread my heart dear heart",
+      "Those letters don’t make listed words. Go back and change one.",
+    ),
+  )
+  tab = write_february(text)
+  expect reaches(tab).count(reach => reach == "Words all the way") == 1
+  expect tab.texts(css("#pen")) == [note]
+  expect tab.has_text(css(".message"), "Send me the word HEAT")
+  expect tab.count(css(".postmark")) == 0 and stamps(tab) == [] and tab.is_visible("0 of 36 stamps")
+  expect not tab.is_visible("Copy link") and not tab.is_visible("On to March")
+}
+
 test "writing her word out in full gives it away" {
   tab = write_february("send heat")
   expect tab.is_visible("You wrote HEAT yourself. Split it with a Monday’s letter.")

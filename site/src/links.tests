@@ -21,6 +21,21 @@ test "a copied link shows a friend the same message, with its spaces" {
   expect days_with(friend, ".ribbon.traveler.first") == [1, 5, 11, 16, 21, 28]
 }
 
+test "a link is judged by its letters, and shows just the stamps that they earn" {
+  (ending, earned) = each(("CHAIR", 0), ("SPOON", 2), ("HEART", 3))
+  tab = open_tab("/?month=february&message=SEND-THE-BREAD-MY-HEART-DEAR-{ending}")
+  expect tab.count(css(".stamps .earned")) == earned
+  expect tab.count(css(".postmark")) == min(earned, 1)
+}
+
+test "each month links to its own answer" {
+  tab = open_tab("/")
+  open_month(tab, "december")
+  tab.click("See an answer")
+  expect words_of(tab, "writer") == "STAY WARM I MADE HOT MEAT I WAIT SO LONG"
+  expect tab.is_visible("December 1895") and tab.count(css(".stamps .earned")) == 3
+}
+
 test "reading an answer earns nothing, and leaves the player's own sheet alone" {
   tab = open_tab("/")
   type_keys(tab, "s")
