@@ -25,6 +25,13 @@ test "Undo is saved too, and doesn't reach into another month" {
   expect letters(tab) == "HELLOFRIENDS"
 }
 
+test "picking the month that's already open keeps its Undo" {
+  tab = open_tab("/")
+  type_keys(tab, "s")
+  open_month(tab, "january")
+  expect tab.is_enabled("Undo")
+}
+
 test "Redo is saved too" {
   tab = open_tab("/")
   type_keys(tab, "so")
@@ -71,6 +78,13 @@ test "a damaged save gives a blank sheet" {
   tab.reload()
   type_keys(tab, "hi")
   expect letters(tab) == "HI"
+}
+
+test "a save that's too long for its month leaves that month open, and blank" {
+  tab = open_tab("/")
+  tab.store(:local, "drafts", `{"by_month": {"june": "` + "A".repeat(31) + `"}}`)
+  open_month(tab, "june")
+  expect tab.is_visible("June 1895") and letters(tab) == ""
 }
 
 test "the game goes on when nothing can be saved" {

@@ -66,6 +66,7 @@ test "on a phone, the page fits and the typewriter writes" {
   tab.visit("/")
   for key in ["Space", "S", "O", "X", "Backspace"] { tab.tap(role(:button, key)) }
   expect words_of(tab, "writer") == "HELLO FRIEND SO"
+  expect tab.texts(css(".keys button")).sorted().join("") == "ABCDEFGHIJKLMNOPQRSTUVWXYZ"
   tab.tap("Ideas")
   expect not tab.overflows_horizontally(css("html"))
   expect not tab.bounding_box("Calendar").overlaps(tab.bounding_box(css(".typewriter")))
@@ -81,6 +82,7 @@ test "the help takes no typing, and writing goes on once it's closed" {
   tab.click("How to play")
   expect tab.is_visible("How to write to a time traveler")
   tab.press("x")
+  tab.paste("Back to the calendar", "x")
   tab.press("escape")
   expect not tab.is_visible("How to write to a time traveler")
   type_keys(tab, " so")

@@ -48,3 +48,13 @@ test "a word that's typed after an idea doesn't run into it" {
   type_keys(tab, "day")
   expect words_of(tab, "writer") == "SUN DAY"
 }
+
+test "the ideas start again from the best after each letter" {
+  tab = open_tab("/")
+  tab.click("Ideas")
+  first = tab.texts(css(".mine"))
+  tab.click("Other ideas")
+  type_keys(tab, "s")
+  tab.press("backspace")
+  expect tab.texts(css(".mine")) == first
+}

@@ -44,6 +44,46 @@ test "a day is changed or rubbed out where it is" {
   expect words_of(tab, "writer") == "CELL OF" and words_of(tab, "traveler") == "CELLO FIEND"
 }
 
+test "each arrow moves the pen its own way, and any day can be picked" {
+  tab = open_tab("/")
+  for (key, day) in [("up", 5), ("right", 6), ("down", 13), ("left", 12)] {
+    tab.press(key)
+    expect days_with(tab, ".pen") == [day]
+  }
+
+  for day in 1..=31 {
+    pick_day(tab, day)
+    expect days_with(tab, ".pen") == [day]
+  }
+}
+
+test "Delete never goes back a day, and Clear works while any day has a letter" {
+  tab = open_tab("/")
+  tab.press("delete")
+  expect letters(tab) == "HELLOFRIEND"
+  pick_day(tab, 1)
+  tab.press("delete")
+  expect letters(tab) == "ELLOFRIEND"
+  tab.click("Clear")
+  expect letters(tab) == "" and tab.is_disabled("Clear")
+}
+
+test "picking a day goes back to writing across" {
+  tab = open_tab("/")
+  tab.click("Write down from Monday the 14th")
+  pick_day(tab, 20)
+  type_keys(tab, "at")
+  expect days_with(tab, ".pen") == [22]
+}
+
+test "moving the pen brings the Mondays back, so that it's never on a hidden day" {
+  tab = open_tab("/")
+  tab.click("See it her way")
+  expect days_with(tab, ".pen") == []
+  tab.press("right")
+  expect days_with(tab, ".pen") == [13] and tab.is_visible("See it her way")
+}
+
 test "the Monday word can be written first, down its column" {
   tab = open_tab("/")
   tab.click("Write down from Monday the 14th")
@@ -79,6 +119,6 @@ test "Space after a click on a tool goes on writing, and doesn't press the tool 
 
 test "the browser's own shortcuts write nothing" {
   tab = open_tab("/")
-  tab.press("ctrl+c")
+  for key in ["ctrl+c", "meta+c", "alt+c"] { tab.press(key) }
   expect letters(tab) == "HELLOFRIEND"
 }

@@ -75,6 +75,7 @@ pub fn Idea.as_traveler_reads(self, sheet: Sheet, dictionary: Dictionary) -> Tex
 
 // Returns the most promising ideas first.
 pub fn find_ideas(sheet: Sheet, trie: Trie, limit: Int) -> List<Idea> {
+  claim limit < 0 or result.size <= limit
   claim every idea in result { idea.fills_a_gap(sheet) }
 
   // Taking an idea changes no letter that's already written.

@@ -71,6 +71,12 @@ test "ideas keep to the writer's latest space, unless no words end there" {
   expect ideas_from_day_26("A_-A") == ["A", "AHA", "I"]
 }
 
+test "an idea is written as a word of its own, with a space on each side" {
+  sheet = sheet_of(:february, "I".repeat(22))
+  ideas = find_ideas(sheet, Trie(Dictionary.of("i aha")), 99)
+  expect ideas.map(idea => idea.written_on(sheet).encode()) == ["I".repeat(22) + "-I-"]
+}
+
 test "an idea shows her words on its own days, and marks one that she hasn't finished" {
   dictionary = Dictionary.of("a at heat hoe")
   sheet = sheet_of(:february, "A".repeat(23) + "-___AT")
