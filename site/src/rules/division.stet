@@ -106,10 +106,12 @@ pub fn divide(text: [u8], dictionary: Dictionary, taste: Taste) -> List<Int> {
     routes.push(route)
   }
 
+  // Wherever a division ends there's a route, and `farthest` is the last of those.
   prove every other: List<Int> {
     if is_division(other, text, dictionary) { routes[other[other.size - 1]] is not none }
   } by {
     if is_division(other, text, dictionary) {
+      // Any division can be followed along the routes, one word at a time.
       every_cut_has_a_route(other, other.size - 1, routes, text, dictionary)
     }
   }

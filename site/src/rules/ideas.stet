@@ -47,7 +47,6 @@ pub fn Idea.written_on(self, take sheet: Sheet) -> Sheet {
   var pen = Pen(@first_day)
   if @first_day > 1 { pen.strike(:space, edit sheet) }
   for index, letter in @word {
-    invariant sheet.month == (old sheet).month and pen.direction == :across
     invariant if @suits(old sheet) {
       pen.day == @first_day + index and every day in 1..=sheet.month.days {
         sheet.at(day)

@@ -124,15 +124,5 @@ pub proof fn words_cover_only_letters(cuts: [Int], index: Int, text: [u8], dicti
   claim every at in 0..cuts[index] { 'A' <= text[at] <= 'Z' }
   decreases index
 
-  if index > 0 {
-    words_cover_only_letters(cuts, index - 1, text, dictionary)
-    word_is_letters(text, cuts[index - 1], cuts[index], dictionary)
-  }
-}
-
-proof fn word_is_letters(text: [u8], from: Int, to: Int, dictionary: Dictionary) {
-  require 0 <= from <= to <= text.size and dictionary.has(text[from..to])
-  claim every at in from..to { 'A' <= text[at] <= 'Z' }
-
-  prove every at in from..to { text[at] == text[from..to][at - from] }
+  if index > 0 { words_cover_only_letters(cuts, index - 1, text, dictionary) }
 }
