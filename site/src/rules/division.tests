@@ -54,6 +54,10 @@ test "a space is kept to, however many more words that takes" {
   expect divide(text, dictionary, Taste { intended_cuts: [1] }).size == 32
 }
 
+test "a space that no words can keep doesn't cost the others" {
+  expect read("MEETMEAT", taste: Taste { intended_cuts: [1, 6] }) == "MEET ME AT"
+}
+
 test "then fewer and more familiar words win" {
   var dictionary = Dictionary()
   for word in ["me", "at", "an"] { dictionary.add(word, :everyday) }
