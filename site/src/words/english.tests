@@ -19,3 +19,14 @@ test "ordinary words are listed in their ordinary forms, and misspellings aren't
 
   expect dictionary.familiarity("THE") == :everyday
 }
+
+test "TRANSMIT and UNPLUG double their last letter" {
+  dictionary = english()
+  for word in "TRANSMITTED TRANSMITTING UNPLUGGED UNPLUGGING".words() {
+    expect dictionary.has(word)
+  }
+
+  for word in "TRANSMITED TRANSMITING UNPLUGED UNPLUGING".words() {
+    expect not dictionary.has(word)
+  }
+}
