@@ -30,3 +30,33 @@ test "TRANSMIT and UNPLUG double their last letter" {
     expect not dictionary.has(word)
   }
 }
+
+fn ing_form(entry: Entry) -> Text {
+  entry.inflections(:verb).last() else panic("every verb has forms")
+}
+
+// A longer verb only doubles its last letter if it has a mark, which is easy to leave out.
+test "a verb with a prefix takes its ending as the plain verb does" {
+  entries = verbs.words().list().map(text => Entry.parse(text))
+  plain_forms = Map.of(entries, entry => (Text(entry.headword), ing_form(entry)))
+  var misspelled = List<Text>()
+  for entry in entries {
+    for prefix in ["dis", "mis", "out", "over", "re", "un", "under", "up"] {
+      plain = entry.headword.strip_prefix(prefix) else continue
+      if plain_forms.get(plain) is some(form) and ing_form(entry) != "{prefix}{form}" {
+        misspelled.push(ing_form(entry))
+      }
+    }
+  }
+
+  expect misspelled == []
+}
+
+test "a verb that ends in a stressed Latin root doubles its last letter" {
+  undoubled = verbs.words()
+    .list()
+    .filter(text => ["cur", "fer", "mit", "pel"].any(root => text.ends_with(root)))
+
+  // These are all stressed on their first syllable.
+  expect undoubled == ["buffer", "differ", "limit", "offer", "pilfer", "suffer", "vomit"]
+}
