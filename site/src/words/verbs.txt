@@ -217,14 +217,14 @@ throw/threw/thrown thrum thrust/thrust thud thumb thump thunder thwack thwart ti
 tide tidy tie tighten tile till tilt time tin tinge tingle tinker tinkle tint tip tipple tiptoe tire
 title titter toast toddle toe toggle toil tolerate toll tone tool toot top topple torch torment
 torture toss total tote totter touch tour tousle tout tow tower toy trace track trade trail train
-tramp trample transfer+ transform translate transmit transport trap trash travel traverse trawl
+tramp trample transfer+ transform translate transmit+ transport trap trash travel traverse trawl
 tread/trod treasure treat treble trek tremble trench trend trespass trick trickle trifle trigger
 trill trim trip triple triumph troll troop trot trouble trounce trudge trump trumpet truncate
 trundle truss trust try tuck tuft tug tumble tune tunnel turf turn tussle tutor twang tweak tweet
 twiddle twine twinge twinkle twirl twist twitch twitter type
 umpire unbar+ unblock unbolt unbutton uncork uncover underlie/underlay understand/understood undress
 unearth unfold unfurl unhook unify unite unlace unlatch unleash unload unlock unmask unnerve unpack
-unpin+ unplug unravel unroll unseal unseat unsettle untangle untie unveil unwind/unwound unwrap+
+unpin+ unplug+ unravel unroll unseal unseat unsettle untangle untie unveil unwind/unwound unwrap+
 unzip+ up update upend upgrade uphold/upheld upload uproot upset+/upset urge use usher usurp utter
 vacate value vamp vanish varnish vary vault vaunt veer veil vend venerate vent venture verge verify
 vest vet vex vibrate vie view violate visit voice void volley volunteer vomit vote vouch vow voyage
