@@ -20,6 +20,13 @@ test "ordinary words are listed in their ordinary forms, and misspellings aren't
   expect dictionary.familiarity("THE") == :everyday
 }
 
+test "an irregular verb has all of its forms" {
+  dictionary = english()
+  for word in "MOWN STRIVEN UNDERWENT OVERCOMING OVERTAKEN WITHDRAWS PANICKED".words() {
+    expect dictionary.has(word)
+  }
+}
+
 test "TRANSMIT and UNPLUG double their last letter" {
   dictionary = english()
   for word in "TRANSMITTED TRANSMITTING UNPLUGGED UNPLUGGING".words() {

@@ -5,30 +5,30 @@ agent agony agreement aide ailment airline airplane airport airship aisle album 
 algorithm alias alibi alien alley alliance alloy almanac almond alp alphabet altar alternative alto
 amateur ambition amendment amulet analysis/analyses analyst ancestor anemone angel angler animal
 ankle annex anniversary announcement annual ant antelope antenna anthem antic antique antler anvil
-apartment ape aperture apex apology app appearance appetite apple applicant application appointment
-apricot apron apse arbor arcade archer architect archive archway area arena argument aria ark armada
-armchair armful armor armpit army aroma arrangement arrival arrow art artery article artifact artist
-ash ashtray aside asp aspect aspen ass assault assembly asset assignment assistant association
-assumption aster athlete atlas atmosphere atoll atom attacker attention attic attitude attorney
-attraction attribute auction audience auger auk aunt auntie aura authority auto autumn avenue
-aviator avocado awareness awl awning ax axiom axle
+aorta apartment ape aperture apex apology app appearance appetite apple applicant application
+appointment apricot apron apse arbor arcade archer architect archive archway area arena argument
+aria ark armada armchair armful armor armpit army aroma arrangement arrival arrow art artery article
+artifact artist ash ashtray aside asp aspect aspen ass assault assembly asset assignment assistant
+association assumption aster athlete atlas atmosphere atoll atom attacker attention attic attitude
+attorney attraction attribute auction audience auger auk aunt auntie aura authority auto autumn
+avenue aviator avocado awareness awl awning ax axiom axle
 babe baboon baby bachelor backbone background backpack backup backyard bagel baker bakery balcony
 ball ballad ballet ballot ballroom balm bamboo banana bandit bane bangle banjo banker banner banquet
 barber bard barn barnacle baron barrel barrier barrow baseball basement basin basket bass bassoon
 bast bath bathroom bathtub baton battery battlefield bauble bayou bazaar beacon beagle beak beaker
 bean bearer beast beater beau beauty beaver bedroom bedside bedtime bee beech beehive beer beet
 beetle beggar beginner beginning being belfry belief belle belly beret berg berry beverage bevy bib
-bible bicep bicycle bier biker billion binder biography biped birch bird birdie birth birthday
+bible bicep bicycle bier bigot biker billion binder biography biped birch bird birdie birth birthday
 biscuit bishop bistro blackbird blacksmith bladder blade blazer blemish blender blessing blimp blip
 blizzard blob bloc blog bloke blonde blotch blouse blower blueberry blurb boa boar boarder boater
 bobbin bodice body boiler bola bole boll bolster bonbon bonfire bongo bonnet bonus bookcase booklet
-bookshop bookworm boon boor booth bot bottom bough boulder boulevard boundary bounty bouquet bout
-bower bowler boxer boy boyfriend bra bracelet bracket brad brae brain bramble brat breaker breakfast
-breast breath brewer briar bride brie brig brigade brink brooch broom broth brother brow brownie
-browser brunch brute bucket buddy buffalo buffet buggy bugle builder building bulb bull bulldog
-bullet bum bumblebee bumper bun bungalow bunker bunny bur bureau burg burger burglar burial burner
-burr burro bus bush bushel business butcher butler butte buttercup butterfly buyer buzzard buzzer
-bye bylaw byre byte byway
+bookshop bookworm boon boor booth bosom bot bottom bough boulder boulevard boundary bounty bouquet
+bout bower bowler boxer boy boyfriend bra bracelet bracket brad brae brain bramble brat breaker
+breakfast breast breath brewer briar bride brie brig brigade brink brooch broom broth brother brow
+brownie browser brunch brute bucket buddy buffalo buffet buggy bugle builder building bulb bull
+bulldog bullet bum bumblebee bumper bun bungalow bunker bunny bur bureau burg burger burglar burial
+burner burr burro bus bush bushel business butcher butler butte buttercup butterfly buyer buzzard
+buzzer bye bylaw byre byte byway
 cab cabbage cabin cabinet caboose cad caddy cadet cafe cairn calculation calendar calf/calves caller
 cam camel cameo camera cameraman/cameramen campaign camper campfire campus canal canary cancer
 candidate candle candy cannon canoe canon canopy canteen canter canvas canyon capability cape
@@ -50,17 +50,17 @@ column coma combination combo comedian comedy comet comic comma commander commis
 committee communication community companion company comparison compass competition complaint
 compliment component composer compound computer comrade con concept concert conch conclusion
 condition condo condor conductor cone conference confession congress connection conscience
-consequence construction consul consumer container content contestant context continent contraption
-controversy convent convention conversation convoy cooker cookie cooler coot copier copper copse
-coral corgi corn cornet corporation corpse corral correction corridor corset costume cot cote
-cottage cotton cougar council councilor counsel countess country county coup coupe coupon courier
-courtesy courtyard cousin cove coven coward cowboy cowl coyote crab cracker crag cranberry cranny
-crater cravat craw crayon creation creator creature creed creek creeper crepe crescent crevice crick
-cricket crier crime criminal critic criticism critter crock crocodile crocus crone crony crossing
-crossword crowbar crucible crumb crumpet crusade crutch crypt crystal cub cuckoo cucumber cud
-cuisine culprit cult culture cupboard cupcake cur curate curator curd curfew curio curler currant
-current cursor curtsy cusp custard custom customer cutie cutlass cutlet cutter cyclist cyclone
-cylinder cymbal cynic cyst czar
+consequence consideration construction consul consumer container content contestant context
+continent contraption controversy convent convention conversation convoy cooker cookie cooler coot
+copier copper copse coral corgi corn cornet corporation corpse corral correction corridor corset
+costume cot cote cottage cotton cougar council councilor counsel countess country county coup coupe
+coupon courier courtesy courtyard cousin cove coven coward cowboy cowl coyote crab cracker crag
+cranberry cranny crater cravat craw crayon creation creator creature creed creek creeper crepe
+crescent crevice crick cricket crier crime criminal critic criticism critter crock crocodile crocus
+crone crony crossing crossword crowbar crucible crumb crumpet crusade crutch crypt crystal cub
+cuckoo cucumber cud cuisine culprit cult culture cupboard cupcake cur curate curator curd curfew
+curio curler currant current cursor curtsy cusp custard custom customer cutie cutlass cutlet cutter
+cyclist cyclone cylinder cymbal cynic cyst czar
 dace dad daddy dado daffodil dagger dahlia dairy daisy dale dame damsel damson dancer dandelion
 dandy danger darling database daughter day daydream deacon deadline dealer dean dear death debt
 debtor decade decal decision decoration deed default defect defense definition degree deity deli
@@ -70,7 +70,7 @@ device devil dewdrop diagram dialect dialogue diameter diamond diaper diary dict
 difficulty digger digit dike dilemma dill dime dimension dimple din diner dinghy dinner dinosaur
 diode diploma dipper direction director directory dirge dirk disappointment disaster disc discipline
 disco discovery discussion disease disk disorder district ditty diva divan diver division divot
-document dodo doe doer doily doll dollar dollop dolly dolphin dolt domain dome domino/dominoes
+document dodo doe doer dogma doily doll dollar dollop dolly dolphin dolt domain dome domino/dominoes
 donkey donor donut door doorbell doorknob doorstep doorway dope dork dorm dory doughnut dove dowel
 dowry doyen dozen drab dragon dragonfly drake dram drama drawer drawing dray dreamer dresser drinker
 driver driveway droplet drought drove drover druid drummer drunk drupe dryad dryer duchess duchy
@@ -97,22 +97,22 @@ flounder flue fluid fluke flume flurry flute flyer foal fob foe folder folio fol
 font food foot/feet football footnote footpath footprint footstep fop foray forecast forefinger
 forehead forest forester forger format formation formula fort forte fortnight fortress fortune forty
 forum fossil foundation founder foundry fount fountain four fourth fowl foyer fraction fragment
-franc fraud freak freckle freedom freezer freight frenzy friar friday fridge friend friendship
-frieze frigate fright fritter frock frog frolic frond frontier fruit fryer fugue funeral fur furnace
-fury future
+franc fraud freak freckle freedom freezer freight frenzy frequency friar friday fridge friend
+friendship frieze frigate fright fritter frock frog frolic frond frontier fruit fryer fugue funeral
+fur furnace fury future
 gable gadget gaff gaffe gaggle gait gal gala galaxy gale galleon gallery galley gallon gambit
 gambler gamer gander gap gar garage gardener gardenia garland garment garnet garret garter gasket
-gateway gazebo gazelle gazette gecko geek gem gender gene general generation generator genie genius
-genre gent gentleman/gentlemen gentry geode gerbil germ geyser ghost ghoul giant gibbon gibe gig
-gill gimmick gin ginger giraffe girder girdle girl girlfriend girth gist giver gizmo glacier glade
-gland glass glen glider glitch glob globe glory glut glutton glyph gnat gnome gnu goal goalie goat
-goatee gob goblet goblin god goddess goggle gold golfer gondola gondolier goner gong good goodbye
-goody goon goose/geese gopher gorilla gospel gourd government governor gown grad grader grail grain
-gram grammar grandchild/grandchildren grandfather grandma grandmother grandpa grandson grange granny
-grape grapefruit grass grasshopper grater grave graveyard gravy grebe green greeting grenade grid
-griddle grief griffin grimace grinder grocer grocery groin grotto grouch grouse grove grower growth
-guardian guest guideline guild guinea guise guitar gulch gulf gullet gully gumdrop gunner guppy guru
-gutter guy gym
+gateway gavel gazebo gazelle gazette gecko geek gem gender gene general generation generator genie
+genius genre gent gentleman/gentlemen gentry geode gerbil germ geyser ghost ghoul giant gibbon gibe
+gig gill gimmick gin ginger giraffe girder girdle girl girlfriend girth gist giver gizmo glacier
+glade gland glass glen glider glitch glob globe glory glut glutton glyph gnat gnome gnu goal goalie
+goat goatee gob goblet goblin god goddess goggle gold golfer gondola gondolier goner gong good
+goodbye goody goon goose/geese gopher gorilla gospel gourd government governor gown grad grader
+grail grain gram grammar grandchild/grandchildren grandfather grandma grandmother grandpa grandson
+grange granny grape grapefruit grass grasshopper grater grave graveyard gravy grebe green greeting
+grenade grid griddle grief griffin grimace grinder grocer grocery groin grotto grouch grouse grove
+grower growth guardian guest guideline guild guinea guise guitar gulch gulf gullet gully gumdrop
+gunner guppy guru gutter guy gym
 habit habitat hacker haddock haft hag haiku hair haircut hairpin hake half/halves hall hallway halo
 halter hamburger hamlet hammock hamster handbag handful handkerchief handshake hangar hanger hank
 hardship hare harem harmony harpoon harpy harrow hart hasp hat hatchet hater hatter haunch haven
@@ -159,14 +159,14 @@ mammal mammoth man/men manager mandolin mane manger mango/mangoes mania maniac m
 mansion mantel mantis mantle mantra manual manuscript maple marathon marble mare margin marigold
 marina marine mariner marker marmot marriage marrow marsh marshal mart marten martin martyr mascot
 mason mast mastiff matchbox material matinee matrix matron mattress maw maxim mayor maze mead meadow
-meal meaning meat mechanic mechanism medal medic medicine medium medley meeting melody melon member
-meme memento memo memoir memory mender mentor menu merchant mercy merger mermaid mesa messenger
-metal meteor method metro midday middle midge midnight midwife/midwives mien migrant mike mil mile
-milestone miller million mimic miner mineral minion minister mink minnow minor minority minstrel
-minuet minus minute minx miracle mirage miser misery misfit mishap missile mission mister mistress
-mite mitt mitten mixer mixture moa moat mobile mocha mod mode modem module mogul molar mole molecule
-moll mom moment mommy monarch/monarchs monday money monk monkey monocle monsoon monster month
-monument mood moonbeam moral morn morning moron morrow morsel mortal mortar mosaic mosque
+meal meaning measurement meat mechanic mechanism medal medic medicine medium medley meeting melody
+melon member meme memento memo memoir memory mender mentor menu merchant mercy merger mermaid mesa
+messenger metal meteor method metro midday middle midge midnight midwife/midwives mien migrant mike
+mil mile milestone miller million mimic miner mineral minion minister mink minnow minor minority
+minstrel minuet minus minute minx miracle mirage miser misery misfit mishap missile mission mister
+mistress mite mitt mitten mixer mixture moa moat mobile mocha mod mode modem module mogul molar mole
+molecule moll mom moment mommy monarch/monarchs monday money monk monkey monocle monsoon monster
+month monument mood moonbeam moral morn morning moron morrow morsel mortal mortar mosaic mosque
 mosquito/mosquitoes moss mote motel moth mother motif motive motto/mottoes mountain mourner
 mouse/mice mouser mousetrap mousse mouthful movement mover movie mower muffin muffler mule mullet
 multitude mum mummy muon mural museum mushroom musical musician musket mussel mustache mustang
@@ -193,14 +193,14 @@ passage passenger passer passion passport password past pasta pastel pastime pas
 pasty pate path pathway patient patio patriot patron patty paunch pauper pavement pavilion pawl
 payer payload payment pea peach peacock peahen peanut pear pearl peasant pebble pecan peddler
 pedestal peeler peen pelican pellet penalty pendant pendulum penguin pennant penny peon peony
-percent perception performance peril period perm person personality perspective pest pestle petal
-petition petrel petticoat pew phantom pharaoh pheasant phenomenon/phenomena phial philosopher
-phoenix photo photographer physician pianist piano piazza pic pica piccolo picker pickpocket picnic
-pie pier pig pigeon piggy piglet pigment pigpen pigsty pigtail pike pilgrim pill pillar pillow
-pillowcase pimple pincer pineapple pinion pink pinky pint pinto pioneer pip pipeline piper pippin
-pistol piston pita pitcher pitfall pixel pixie pizza placard plaid plain planet planner planter
-plaque plastic plateau platform platoon platter player playground playmate plaza plea pleasure pleb
-plinth plover ploy plum plumber plural plus poacher pod podium poem poet pointer poker
+percent percentage perception performance peril period perm person personality perspective peso pest
+pestle petal petition petrel petticoat pew phantom pharaoh pheasant phenomenon/phenomena phial
+philosopher phoenix photo photographer physician pianist piano piazza pic pica piccolo picker
+pickpocket picnic pie pier pig pigeon piggy piglet pigment pigpen pigsty pigtail pike pilgrim pill
+pillar pillow pillowcase pimple pincer pineapple pinion pink pinky pint pinto pioneer pip pipeline
+piper pippin pistol piston pita pitcher pitfall pixel pixie pizza placard plaid plain planet planner
+planter plaque plastic plateau platform platoon platter player playground playmate plaza plea
+pleasure pleb plinth plover ploy plum plumber plural plus poacher pod podium poem poet pointer poker
 policeman/policemen policy politician polka polyp pompom poncho pond pony pooch poodle pope poplar
 popper poppy population porch porcupine porker porpoise portal portent porter porthole portrait
 poser posse possibility possum postcard poster postman/postmen postmark posture posy potato/potatoes
@@ -222,12 +222,12 @@ recluse recorder rectangle rector red reduction reed ref referee reference refle
 refugee refusal regent regime regiment region regular relation relationship relative relic relief
 religion remainder reminder remnant removal rental renter rep repast replica reporter reptile
 republic reputation requirement reservation resident residue resin resolution resource response
-restaurant retina reunion revenge revenue reverie revision revival revolution revolver revue rhea
-rhino rhythm ribbon rider ridge rift rigger rigor rill rind ringer ringlet rink rioter riser rite
-ritual river riverbank roach road roadside roan roaster robber robbery robin robot rocker rod rodent
-rodeo roe rogue role roller romance roofer rook rookie rooster rosary rose rosebud roster rota
-rotation rotor rouge router routine rover rowan rowboat rower royal rubber rube ruble ruby rudder
-ruff ruffian rug ruler rum rumba rump rune rung runner runt runway rupee ruse rusk rye
+responsibility restaurant retina reunion revenge revenue reverie revision revival revolution
+revolver revue rhea rhino rhythm ribbon rider ridge rift rigger rigor rill rind ringer ringlet rink
+rioter riser rite ritual river riverbank roach road roadside roan roaster robber robbery robin robot
+rocker rod rodent rodeo roe rogue role roller romance roofer rook rookie rooster rosary rose rosebud
+roster rota rotation rotor rouge router routine rover rowan rowboat rower royal rubber rube ruble
+ruby rudder ruff ruffian rug ruler rum rumba rump rune rung runner runt runway rupee ruse rusk rye
 saber sable sac sachet safari safe saga sage sailboat sailor saint sake salad salary sale
 salesman/salesmen salon saloon salsa salvo samba sampler sandal sandbox sandwich sapling sapphire
 sardine sari sash satchel satellite satin satire saturday satyr sauce saucepan saucer sauna sausage
@@ -293,10 +293,10 @@ university upbringing upland uproar upstart urchin urn usage user utensil utilit
 vacancy vacation vacationer vaccine vacuum vagabond vagrant vale valentine valet valise valley valve
 vamp vampire van vandal vane vanity vapor variant variation variety vase vassal vat vector vegan
 vegetable vehicle vein velvet vendor veneer venom venue veranda verb verdict verse version vessel
-vestry veteran viaduct vial vibe vicar vice victim victor victory video viewer vigil villa village
-villager villain vine vinegar vineyard vintage vinyl viol viola violation violet violin violinist
-viper virgin virtue virus visa visage vise vision visitor visor vista vitamin vixen vocal vogue
-volcano/volcanoes vole volt volume vortex voter voucher vowel voyager vulture
+vestry veteran viaduct vial vibe vibration vicar vice victim victor victory video viewer vigil villa
+village villager villain vine vinegar vineyard vintage vinyl viol viola violation violet violin
+violinist viper virgin virtue virus visa visage vise vision visitor visor vista vitamin vixen vocal
+vogue volcano/volcanoes vole volt volume vortex voter voucher vowel voyager vulture
 wader wadi wafer wagon waif wain waist waistcoat waiter waitress waiver wale walker wallet walnut
 walrus wand wanderer warbler warden warder wardrobe ware warehouse warlock warning warren warrior
 warship wart washer wasp watcher watchman/watchmen waterfall watermelon waterway watt wattle way
