@@ -1,4 +1,4 @@
-import test_tabs { css, open_tab }
+import test_tabs { BrowserTab, css, open_tab }
 import ./helpers { days_with, letters, open_month, type_keys, words_of }
 
 with test_tabs
@@ -92,4 +92,20 @@ test "the game goes on when nothing can be saved" {
   tab.set_storage_full(true)
   type_keys(tab, "so")
   expect letters(tab) == "HELLOFRIENDSO"
+}
+
+// A browser that's killed can lose its last minute of writes to :local, but none to :unsent.
+fn crash_and_reopen(tab: BrowserTab) {
+  for key in tab.stored_keys(:local) { tab.store(:local, key, none, is_heard: false) }
+  tab.reload()
+}
+
+test "a month that was just delivered outlasts a crash" {
+  tab = open_tab("/")
+  open_month(tab, "february")
+  tab.paste("Calendar", "send the bread my heart dear heart")
+  crash_and_reopen(tab)
+  open_month(tab, "february")
+  expect words_of(tab, "writer") == "SEND THE BREAD MY HEART DEAR HEART"
+  expect tab.is_visible("3 of 36 stamps")
 }
