@@ -94,6 +94,17 @@ test "the game goes on when nothing can be saved" {
   expect letters(tab) == "HELLOFRIENDSO"
 }
 
+test "whatever a player does, nothing is saved where a crash could lose it" {
+  tab = open_tab("/")
+  open_month(tab, "may")
+  tab.paste("Calendar", "a".repeat(31))
+  for control in ["See it her way", "Clear", "Bring back my best", "Undo", "Ideas", "How to play"] {
+    tab.click(control)
+  }
+
+  expect tab.stored_keys(:local) == [] and tab.stored_keys(:device) == []
+}
+
 // A browser that's killed can lose its last minute of writes to :local, but none to :unsent.
 fn crash_and_reopen(tab: BrowserTab) {
   for key in tab.stored_keys(:local) { tab.store(:local, key, none, is_heard: false) }
