@@ -10,9 +10,14 @@ import ./lexicon
 data Sheets { by_month: Map<Text, Text> = Map() }
 Sheets is Json
 
-live drafts = storage.slot("drafts", Sheets {})
-live bests = storage.slot("bests", Sheets {})
-live bookmark = storage.slot("month", "")
+// The first release saved in :local. What it left there stands in until each slot's next save.
+live old_drafts = storage.slot("drafts", Sheets {})
+live old_bests = storage.slot("bests", Sheets {})
+live old_bookmark = storage.slot("month", "")
+
+live drafts = storage.slot("drafts", @old_drafts.value, area: :unsent)
+live bests = storage.slot("bests", @old_bests.value, area: :unsent)
+live bookmark = storage.slot("month", @old_bookmark.value, area: :unsent)
 
 // The stamps are worked out from the best sheets, so the two can't disagree.
 live stamps_by_month = Month.all.map(month => {

@@ -1,4 +1,4 @@
-import test_tabs { BrowserTab, css, open_tab }
+import test_tabs { BrowserTab, css, open_blank_tab, open_tab }
 import ./helpers { days_with, letters, open_month, type_keys, words_of }
 
 with test_tabs
@@ -73,8 +73,8 @@ test "two tabs take turns on one month, and a third's month is left alone" {
 
 test "a damaged save gives a blank sheet" {
   tab = open_tab("/")
-  tab.store(:local, "drafts", `{"by_month": {"january": "not letters!"}}`)
-  tab.store(:local, "bests", "[")
+  tab.store(:unsent, "drafts", `{"by_month": {"january": "not letters!"}}`)
+  tab.store(:unsent, "bests", "[")
   tab.reload()
   type_keys(tab, "hi")
   expect letters(tab) == "HI"
@@ -82,7 +82,7 @@ test "a damaged save gives a blank sheet" {
 
 test "a save that's too long for its month leaves that month open, and blank" {
   tab = open_tab("/")
-  tab.store(:local, "drafts", `{"by_month": {"june": "` + "A".repeat(31) + `"}}`)
+  tab.store(:unsent, "drafts", `{"by_month": {"june": "` + "A".repeat(31) + `"}}`)
   open_month(tab, "june")
   expect tab.is_visible("June 1895") and letters(tab) == ""
 }
@@ -119,4 +119,19 @@ test "a month that was just delivered outlasts a crash" {
   open_month(tab, "february")
   expect words_of(tab, "writer") == "SEND THE BREAD MY HEART DEAR HEART"
   expect tab.is_visible("3 of 36 stamps")
+}
+
+test "all that the first release saved is still there, before and after the next save" {
+  tab = open_blank_tab()
+  tab.store(:local, "month", `"june"`)
+  tab.store(:local, "drafts", `{"by_month": {"june": "SUN", "july": "TEA"}}`)
+  tab.store(:local, "bests", `{"by_month": {"february": "SEND-THE-BREAD-MY-HEART-DEAR-HEART"}}`)
+  tab.visit("/")
+  expect tab.is_visible("June 1895") and letters(tab) == "SUN" and tab.is_visible("3 of 36 stamps")
+
+  tab.click("Clear")
+  tab.paste("Calendar", "a".repeat(30))
+  crash_and_reopen(tab)
+  open_month(tab, "july")
+  expect letters(tab) == "TEA" and tab.is_visible("4 of 36 stamps")
 }

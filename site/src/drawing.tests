@@ -83,7 +83,7 @@ test "every month is drawn as it was judged, with the lever either way" {
   for month in Month.all {
     sheet = damaged_answer(month, edit rng)
     verdict = judge(sheet, dictionary)
-    tab.store(:local, "drafts", "\{\"by_month\": \{\"{month.name}\": \"{sheet.encode()}\"}}")
+    tab.store(:unsent, "drafts", "\{\"by_month\": \{\"{month.name}\": \"{sheet.encode()}\"}}")
     open_month(tab, month.name)
     for reader in Reader.all {
       reading = verdict.reading(reader)
