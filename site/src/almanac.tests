@@ -135,3 +135,12 @@ test "all that the first release saved is still there, before and after the next
   open_month(tab, "july")
   expect letters(tab) == "TEA" and tab.is_visible("4 of 36 stamps")
 }
+
+test "a Clear can still be undone after a look at another month" {
+  tab = open_tab("/")
+  tab.click("Clear")
+  open_month(tab, "may")
+  open_month(tab, "january")
+  tab.press("ctrl+z")
+  expect letters(tab) == "HELLOFRIEND"
+}
