@@ -1,3 +1,4 @@
+import random
 import test_tabs { BrowserTab, css, open_blank_tab, open_tab }
 import ./helpers { days_with, letters, open_month, type_keys, words_of }
 
@@ -143,4 +144,46 @@ test "a Clear can still be undone after a look at another month" {
   open_month(tab, "january")
   tab.press("ctrl+z")
   expect letters(tab) == "HELLOFRIEND"
+}
+
+// These are all of a month's versions, oldest first, and which of them is showing.
+data Versions { all: List<Text> = [""], at: Int = 0 }
+
+test "each month steps through its own versions, however the player moves between months" {
+  var rng = random.new(1895)
+  months: List<Text> = ["march", "april", "may"]
+  var model = months.map(_ => Versions {})
+  tab = open_tab("/")
+  for _ in 0..60 {
+    index = rng.below(months.size)
+    edit versions = model[index]
+    open_month(tab, months[index])
+    match rng.below(4) {
+      0 => {
+        tab.press("ctrl+z")
+        versions.at = max(versions.at - 1, 0)
+      }
+      1 => {
+        tab.press("ctrl+shift+z")
+        versions.at = min(versions.at + 1, versions.all.size - 1)
+      }
+      else => {
+        letter = "{Char("ABCDE"[rng.below(5)])}"
+        type_keys(tab, letter)
+        versions.all = versions.all[..versions.at + 1] + [versions.all[versions.at] + letter]
+        versions.at += 1
+      }
+    }
+
+    expect letters(tab) == versions.all[versions.at]
+  }
+}
+
+test "Undo can't erase what another tab wrote while this one was on another month" {
+  (first, second) = (open_tab("/"), open_tab("/"))
+  type_keys(first, "s")
+  open_month(first, "may")
+  type_keys(second, "o")
+  open_month(first, "january")
+  expect letters(first) == "HELLOFRIENDSO" and first.is_disabled("Undo")
 }
