@@ -16,6 +16,11 @@ fn Draft.new(take sheet: Sheet) -> Draft { Draft { pen: Pen.at_first_blank(sheet
 var draft = Draft(almanac.draft(almanac.last_opened()))
 pub var history = undo.History<Draft>.new()
 
+// This is a month as it was when another was opened, with the steps that led to it.
+data Shelved { sheet: Sheet, history: undo.History<Draft> }
+
+var shelf = Map<Month, Shelved>()
+
 pub live sheet = @draft.sheet
 pub live pen = @draft.pen
 pub live verdict = judge(@sheet, lexicon.dictionary)
@@ -27,8 +32,12 @@ tested claim @saved == @sheet
 
 pub fn open(month: Month) {
   if month == @sheet.month { return }
+  @shelf[@sheet.month] = Shelved { sheet: @sheet, history: @history }
   start_from(almanac.draft(month))
   almanac.note_opened(month)
+
+  // If another tab has written on the month since, its old steps would erase that.
+  if @shelf.get(month) is some(shelved) and shelved.sheet == @sheet { @history = shelved.history }
 }
 
 // Takes up what another tab has written on this month, so that the next key doesn't erase it.
