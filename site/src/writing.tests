@@ -122,3 +122,16 @@ test "the browser's own shortcuts write nothing" {
   for key in ["ctrl+c", "meta+c", "alt+c"] { tab.press(key) }
   expect letters(tab) == "HELLOFRIEND"
 }
+
+test "Space divides words that are typed with Shift held down" {
+  tab = open_tab("/")
+  tab.click("Clear")
+  for key in ["s", "u", "n", "space", "d", "a", "y"] { tab.press("shift+{key}") }
+  expect words_of(tab, "writer") == "SUN DAY"
+}
+
+test "Alt with the left arrow is the browser's Back, and doesn't move the pen" {
+  tab = open_tab("/")
+  tab.press("alt+left")
+  expect days_with(tab, ".pen") == [12]
+}
