@@ -135,3 +135,22 @@ test "Alt with the left arrow is the browser's Back, and doesn't move the pen" {
   tab.press("alt+left")
   expect days_with(tab, ".pen") == [12]
 }
+
+// This presses a key on the first N of HELLO FRIEND, and gives the saved sheet and the pen's day.
+fn after_pressing(key: Str, browser: Str) -> (Text?, List<Int>) {
+  tab = open_tab("/", browser: browser)
+  pick_day(tab, 10)
+  tab.press(key)
+  outcome = (tab.stored(:unsent, "drafts"), days_with(tab, ".pen"))
+  tab.close()
+  outcome
+}
+
+test "every key does the same with Shift, and is left to the browser with Ctrl, Alt or Meta" {
+  key = each("b", "space", "backspace", "delete", "left", "right", "up", "down")
+  (untouched, plain) = (after_pressing("escape", "idle"), after_pressing(key, "plain"))
+  expect plain != untouched and after_pressing("shift+{key}", "shift") == plain
+  for modifier in ["ctrl", "alt", "meta"] {
+    expect after_pressing("{modifier}+{key}", modifier) == untouched
+  }
+}
