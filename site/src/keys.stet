@@ -1,4 +1,4 @@
-// The keys that work anywhere on the page. The arrows and Space belong to whatever has the focus.
+// What each key does. Most work anywhere, but the arrows and Space belong to whatever has the focus.
 import widgets/shortcuts
 import ./game
 
@@ -21,7 +21,7 @@ pub fn press(event: KeyEvent) {
     return
   }
 
-  if event.ctrl or event.meta or event.alt { return }
+  if is_for_the_browser(event) { return }
   match event.key {
     "Backspace" => game.strike([:backspace])
     "Delete" => game.strike([:delete])
@@ -32,3 +32,20 @@ pub fn press(event: KeyEvent) {
   event.prevent_default()
   Window.focus("calendar")
 }
+
+pub fn press_on_calendar(event: KeyEvent) {
+  if is_for_the_browser(event) { return }
+  match event.key {
+    " " => game.strike([:space])
+    "ArrowLeft" => game.move_pen(-1)
+    "ArrowRight" => game.move_pen(1)
+    "ArrowUp" => game.move_pen(-7)
+    "ArrowDown" => game.move_pen(7)
+    else => return
+  }
+
+  event.prevent_default()
+}
+
+// Shift makes no difference, since people hold it down to type in capitals.
+fn is_for_the_browser(event: KeyEvent) -> Bool { event.ctrl or event.meta or event.alt }

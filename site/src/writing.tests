@@ -1,4 +1,4 @@
-import test_tabs { css, open_tab }
+import test_tabs { BrowserTab, css, open_tab, role }
 import ./helpers { days_with, letters, pick_day, reaches, type_keys, words_of }
 
 with test_tabs
@@ -136,21 +136,20 @@ test "Alt with the left arrow is the browser's Back, and doesn't move the pen" {
   expect days_with(tab, ".pen") == [12]
 }
 
-// This presses a key on the first N of HELLO FRIEND, and gives the saved sheet and the pen's day.
-fn after_pressing(key: Str, browser: Str) -> (Text?, List<Int>) {
-  tab = open_tab("/", browser: browser)
+// This presses a key on the N of a fresh HELLO FRIEND, and gives what's saved and the pen's day.
+fn after_pressing(tab: BrowserTab, key: Str) -> (Text?, List<Int>) {
+  tab.store(:unsent, "drafts", none)
   pick_day(tab, 10)
   tab.press(key)
-  outcome = (tab.stored(:unsent, "drafts"), days_with(tab, ".pen"))
-  tab.close()
-  outcome
+  (tab.stored(:unsent, "drafts"), days_with(tab, ".pen"))
 }
 
 test "every key does the same with Shift, and is left to the browser with Ctrl, Alt or Meta" {
   key = each("b", "space", "backspace", "delete", "left", "right", "up", "down")
-  (untouched, plain) = (after_pressing("escape", "idle"), after_pressing(key, "plain"))
-  expect plain != untouched and after_pressing("shift+{key}", "shift") == plain
+  tab = open_tab("/")
+  (untouched, plain) = (after_pressing(tab, "escape"), after_pressing(tab, key))
+  expect plain != untouched and after_pressing(tab, "shift+{key}") == plain
   for modifier in ["ctrl", "alt", "meta"] {
-    expect after_pressing("{modifier}+{key}", modifier) == untouched
+    expect after_pressing(tab, "{modifier}+{key}") == untouched
   }
 }

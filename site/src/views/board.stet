@@ -1,6 +1,7 @@
 // The calendar that the player writes on, with its tools.
 import icons { Icon }
 import ../game
+import ../keys
 import ../lexicon
 import ../rules/calendar { ordinal }
 import ../rules/sheet { blank }
@@ -31,11 +32,7 @@ pub view Board() {
       aria-describedby="pen"
       tabindex="0"
       autofocus
-      on.keydown.space.prevent={game.strike([:space])}
-      on.keydown.left.prevent={game.move_pen(-1)}
-      on.keydown.right.prevent={game.move_pen(1)}
-      on.keydown.up.prevent={game.move_pen(-7)}
-      on.keydown.down.prevent={game.move_pen(7)}
+      on.keydown={keys.press_on_calendar(event)}
     >
       <MonthGrid
         sheet={game.sheet}
