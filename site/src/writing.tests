@@ -153,3 +153,10 @@ test "every key does the same with Shift, and is left to the browser with Ctrl, 
     expect after_pressing(tab, "{modifier}+{key}") == untouched
   }
 }
+
+test "words that are pasted on separate lines stay apart" {
+  tab = open_tab("/")
+  tab.click("Clear")
+  tab.paste("Calendar", "sun\nday")
+  expect words_of(tab, "writer") == "SUN DAY"
+}
