@@ -11,6 +11,9 @@ pub table Direction | stride: Int {
 pub type Keystroke = letter(Letter) | space | backspace | delete
 
 pub fn Keystroke.of(character: Char) -> Keystroke? {
+  // Whatever kind of gap a pasted text has between its words, it's a space here.
+  claim (result == :space) == character.is_space()
+
   match character {
     ' ' => :space
     'A'..='Z' => :letter(Letter(Int(character)))
