@@ -15,7 +15,7 @@ pub fn Keystroke.of(character: Char) -> Keystroke? {
   claim (result == :space) == character.is_space()
 
   match character {
-    ' ' => :space
+    _ if character.is_space() => :space
     'A'..='Z' => :letter(Letter(Int(character)))
     'a'..='z' => :letter(Letter(Int(character) - 32))
     else => none
