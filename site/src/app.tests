@@ -88,3 +88,11 @@ test "the help takes no typing, and writing goes on once it's closed" {
   type_keys(tab, " so")
   expect words_of(tab, "writer") == "HELLO FRIEND SO"
 }
+
+test "Space after a click on a typewriter key doesn't write its letter again" {
+  tab = open_tab("/")
+  tab.resize(700, 900)
+  tab.click(role(:button, "S"))
+  type_keys(tab, " i")
+  expect words_of(tab, "writer") == "HELLO FRIENDS I"
+}
