@@ -96,3 +96,23 @@ test "Space after a click on a typewriter key doesn't write its letter again" {
   type_keys(tab, " i")
   expect words_of(tab, "writer") == "HELLO FRIENDS I"
 }
+
+test "a click on any tool leaves the keys with the calendar" {
+  tab = open_tab("/")
+  tab.resize(700, 1400)
+  open_month(tab, "may")
+  tab.paste("Calendar", "a".repeat(31))
+  tools = [
+    "Copy link", "Clear", "Bring back my best", "Undo", "See it her way", "Ideas", "Other ideas",
+    "Write down from Monday the 6th", "Q", "Space", "Backspace",
+  ]
+
+  var took_the_focus = List<Text>()
+  for tool in tools {
+    tab.focus("Calendar")
+    tab.click(role(:button, tool))
+    if not tab.is_focused("Calendar") { took_the_focus.push(tool) }
+  }
+
+  expect took_the_focus == []
+}
