@@ -3,7 +3,8 @@ import icons { Icon }
 import ../game
 
 pub view Typewriter() {
-  <div class="typewriter" role="group" aria-label="Typewriter">
+  // A click leaves the focus where it was, or a real keyboard's Space would press that key again.
+  <div class="typewriter" role="group" aria-label="Typewriter" on.mousedown.prevent={}>
     <div class="keys"><LetterKeys letters="QWERTYUIOP"/></div>
     <div class="keys"><LetterKeys letters="ASDFGHJKL"/></div>
     <div class="keys">
