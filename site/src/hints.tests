@@ -58,3 +58,11 @@ test "the ideas start again from the best after each letter" {
   tab.press("backspace")
   expect tab.texts(css(".mine")) == first
 }
+
+test "a space doesn't hide the only ways to finish the month" {
+  tab = open_tab("/")
+  open_month(tab, "february")
+  tab.paste("Calendar", "send the bread my heart dear hear ")
+  tab.click("Ideas")
+  expect tab.texts(css(".mine")).has("HEART")
+}
