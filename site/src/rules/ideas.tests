@@ -167,3 +167,26 @@ test "plenty of small worlds have ideas, and plenty have none" {
     .count(world => not possible_ideas(world).is_empty())
   expect 25 <= with_ideas <= 75
 }
+
+// This ends a small world's month with some of its own words, which stop short as if half written.
+// The spaces go anywhere, so they often disagree with those words.
+fn carelessly_spaced_world(seed: u64) -> World {
+  var world = small_world(seed), rng = random.new(~seed), ending = ""
+  while ending.size < open_days { ending += world.words[2 + rng.below(world.words.size - 2)] }
+  written = rng.below(open_days)
+  for index in 0..open_days {
+    cell = if index < written { Letter(ending[index]) } else { blank }
+    day = world.sheet.month.days - open_days + 1 + index
+    world.sheet.set(day, cell, follows_space: rng.below(2) == 0)
+  }
+
+  world
+}
+
+test "wherever the spaces are, there's an idea just when the month can be finished" (seed: u64) {
+  world = carelessly_spaced_world(seed)
+  possible = possible_ideas(world)
+  ideas = find_ideas(world.sheet, Trie(Dictionary.of(world.words.join(" "))), 99)
+  expect ideas.is_empty() == possible.is_empty()
+  expect ideas.all(idea => possible.has((idea.first_day, idea.word.utf8_lossy())))
+}
