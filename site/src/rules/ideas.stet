@@ -84,13 +84,38 @@ pub fn find_ideas(sheet: Sheet, trie: Trie, limit: Int) -> List<Idea> {
     }
   }
 
+  // The ideas keep to the writer's latest space, unless that leaves no way on.
+  written = (sheet.first_blank_day() else return []) - 1
+  var lookahead = Lookahead()
+  for space in reverse [0] + sheet.spaces() {
+    if space > written or not trie.divides(sheet.cells[..space]) { continue }
+    ideas = ideas_after(space, written, sheet, trie, limit, edit lookahead)
+    if not ideas.is_empty() { return ideas }
+  }
+
+  []
+}
+
+// Returns the best ideas that begin at this space or later.
+fn ideas_after(
+  space: Int,
+  written: Int,
+  sheet: Sheet,
+  trie: Trie,
+  limit: Int,
+  edit lookahead: Lookahead,
+) -> List<Idea> {
+  proved require sheet.first_blank_day() == written + 1
+  claim limit < 0 or result.size <= limit
+  claim every idea in result { idea.fills_a_gap(sheet) }
+
   var candidates = List<(Int, Idea)>()
-  for (node, start) in beginnings(sheet, trie) {
+  for (node, start) in beginnings_between(space, written, sheet, trie) {
     collect_words(node, start, sheet, trie, edit candidates)
   }
 
   candidates.sort_by(((rank, _)) => rank)
-  var lookahead = Lookahead(), ideas = List<Idea>()
+  var ideas = List<Idea>()
   for (_, idea) in candidates {
     if ideas.size == limit { break }
     day = idea.last_day() + 1
@@ -104,23 +129,7 @@ pub fn find_ideas(sheet: Sheet, trie: Trie, limit: Int) -> List<Idea> {
   ideas
 }
 
-// Returns each way that the writer's next word could have begun, with its node in the trie. These
-// keep to the writer's latest space, unless that leaves no way on.
-fn beginnings(sheet: Sheet, trie: Trie) -> List<(Int, Idea)> {
-  claim every found in result {
-    found.1.suits(sheet) and sheet.first_blank_day() == found.1.first_day + found.1.word.size
-  }
-
-  written = (sheet.first_blank_day() else return []) - 1
-  for space in reverse [0] + sheet.spaces() {
-    if space > written or not trie.divides(sheet.cells[..space]) { continue }
-    found = beginnings_between(space, written, sheet, trie)
-    if not found.is_empty() { return found }
-  }
-
-  []
-}
-
+// Returns each way that the writer's next word could have begun, with its node in the trie.
 fn beginnings_between(space: Int, written: Int, sheet: Sheet, trie: Trie) -> List<(Int, Idea)> {
   claim every found in result {
     found.1.suits(sheet) and found.1.first_day + found.1.word.size == written + 1
