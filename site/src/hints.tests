@@ -66,3 +66,13 @@ test "a space doesn't hide the only ways to finish the month" {
   tab.click("Ideas")
   expect tab.texts(css(".mine")).has("HEART")
 }
+
+test "an idea shows the words that she goes on to read, even beside the one that she asked for" {
+  tab = open_tab("/")
+  open_month(tab, "october")
+  tab.paste("Calendar", "tea with chale")
+  tab.click("Ideas")
+  shown = tab.texts(css("[aria-label='Write CHALETS'] .hers"))
+  tab.click("Write CHALETS")
+  expect words_of(tab, "traveler") == "TEA WITCH A LET" and shown == ["WITCH A LET"]
+}
