@@ -1,6 +1,7 @@
 import random
 import ../words/english { english }
 import ./calendar { Month }
+import ./requests { sample_answer }
 import ./samples { sheet_of }
 import ./verdict { judge }
 
@@ -189,4 +190,23 @@ test "wherever the spaces are, there's an idea just when the month can be finish
   ideas = find_ideas(world.sheet, Trie(Dictionary.of(world.words.join(" "))), 99)
   expect ideas.is_empty() == possible.is_empty()
   expect ideas.all(idea => possible.has((idea.first_day, idea.word.utf8_lossy())))
+}
+
+test "on the way through each month's answer, every idea shows what she then reads on its days" {
+  set_time_limit(120s)
+  dictionary = english()
+  trie = Trie(dictionary)
+  for month in Month.all {
+    answer = sample_answer(month)
+    for size in 0..answer.size {
+      sheet = sheet_of(month, answer[..size])
+      for idea in find_ideas(sheet, trie, 16) {
+        reading = judge(idea.written_on(sheet), dictionary).traveler
+        hers = (reading.words() + [reading.leftover()])
+          .filter(word => word.days.any(day => day >= idea.first_day))
+          .map(word => word.text)
+        expect idea.as_traveler_reads(sheet, dictionary).replace("…", "") == hers.join(" ")
+      }
+    }
+  }
 }
