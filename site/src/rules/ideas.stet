@@ -1,11 +1,10 @@
 // Suggests the writer's next word. Each idea leaves a way to finish the month for both readers.
 import ./dictionary { Dictionary, Familiarity }
-import ./division { Taste }
 import ./lookahead { Lookahead, Position, fits, traveler_after }
 import ./pen { Pen }
-import ./reading { Reading }
 import ./sheet { Letter, Sheet, blank }
 import ./trie { Trie, root }
+import ./verdict { judge }
 
 // The word covers the first blank day, and may begin with letters that are already there.
 pub type Idea {
@@ -65,7 +64,7 @@ pub fn Idea.written_on(self, take sheet: Sheet) -> Sheet {
 pub fn Idea.as_traveler_reads(self, sheet: Sheet, dictionary: Dictionary) -> Text {
   var preview = @written_on(sheet)
   for day in @last_day() + 1..=sheet.month.days { preview.set(day, blank) }
-  reading = Reading(preview, :traveler, dictionary, Taste {})
+  reading = judge(preview, dictionary).traveler
   var words =
     reading.words().filter(word => word.days.any(day => day >= @first_day)).map(word => word.text)
   if not reading.leftover().days.is_empty() { words.push("{reading.leftover().text}…") }
