@@ -160,3 +160,12 @@ test "words that are pasted on separate lines stay apart" {
   tab.paste("Calendar", "sun\nday")
   expect words_of(tab, "writer") == "SUN DAY"
 }
+
+test "nonsense after a blank Monday isn't said to be readable" {
+  tab = open_tab("/")
+  tab.click("Clear")
+  type_keys(tab, "hello i")
+  pick_day(tab, 8)
+  type_keys(tab, "qqq")
+  expect tab.texts(css("#pen")) == ["Without Mondays, she can’t read that."]
+}
