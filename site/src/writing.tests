@@ -169,3 +169,11 @@ test "nonsense after a blank Monday isn't said to be readable" {
   type_keys(tab, "qqq")
   expect tab.texts(css("#pen")) == ["Without Mondays, she can’t read that."]
 }
+
+test "whichever day is left blank, the note never says that the writer can read a QQ after it" {
+  tab = open_tab("/")
+  for gap in 1..=29 {
+    tab.store(:unsent, "drafts", `{"by_month": {"january": "` + "A".repeat(gap - 1) + `_QQ"}}`)
+    expect letters(tab).size == gap + 1 and not tab.has_text(css("#pen"), "You can read")
+  }
+}
