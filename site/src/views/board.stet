@@ -74,11 +74,16 @@ pub view Board() {
 view PenNote() {
   day = game.pen.day
 
+  // She reads on past a blank Monday, into letters that the writer's reading hasn't come to.
+  stops_on_monday = game.sheet.first_blank_day() is some(gap) and game.sheet.month.is_monday(gap)
+
   <p id="pen" role="status">
     if game.verdict.is_delivered() {
       <strong>"Delivered! You can both read every word."</strong>
     } else if lexicon.trie.is_stuck(game.verdict.writer) {
       "Those letters don’t make listed words. Go back and change one."
+    } else if lexicon.trie.is_stuck(game.verdict.traveler) and stops_on_monday {
+      "Without Mondays, she can’t read that."
     } else if lexicon.trie.is_stuck(game.verdict.traveler) {
       "You can read that, but without Mondays she can’t."
     } else if not game.sheet.month.has_day(day) {
