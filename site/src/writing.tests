@@ -84,6 +84,14 @@ test "moving the pen brings the Mondays back, so that it's never on a hidden day
   expect days_with(tab, ".pen") == [13] and tab.is_visible("See it her way")
 }
 
+test "picking the Monday that the pen is already on brings the Mondays back too" {
+  tab = open_tab("/")
+  tab.click("Write down from Monday the 14th")
+  tab.click("See it her way")
+  tab.click("Write down from Monday the 14th")
+  expect days_with(tab, ".pen") == [14]
+}
+
 test "the Monday word can be written first, down its column" {
   tab = open_tab("/")
   tab.click("Write down from Monday the 14th")
