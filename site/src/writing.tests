@@ -92,6 +92,20 @@ test "picking the Monday that the pen is already on brings the Mondays back too"
   expect days_with(tab, ".pen") == [14]
 }
 
+test "every way of picking a day shows the pen there, wherever it was before" {
+  tab = open_tab("/")
+  places = [7, 28].map(day => (day, css(".slot[aria-label$=' {day}th']")))
+    + [1, 8].map(day => (day, css("[data-tile='{day}']")))
+  for (_, earlier) in places {
+    for (day, target) in places {
+      tab.click(earlier)
+      tab.click("See it her way")
+      tab.click(target)
+      expect days_with(tab, ".pen") == [day] and tab.count(css(".folded")) == 0
+    }
+  }
+}
+
 test "the Monday word can be written first, down its column" {
   tab = open_tab("/")
   tab.click("Write down from Monday the 14th")
