@@ -7,6 +7,7 @@ import ./game
 import ./keys
 import ./links
 import ./rules/calendar { Month }
+import ./rules/pen { Direction }
 import ./rules/verdict { Stamp }
 import ./views/board { Board }
 import ./views/help { Help }
@@ -57,17 +58,24 @@ view Masthead() {
 }
 
 view Game() {
+  var is_traveling = false
+
+  fn pick(day: Int, direction: Direction) {
+    game.place_pen(day, direction)
+    @is_traveling = false
+  }
+
   <MonthTabs/>
   <main>
     <tabs.Panel id="months" class="desk">
-      <Board/>
+      <Board is_traveling={edit @is_traveling} on.pick={pick(value, :across)}/>
       <div class="side">
         <Readings
           sheet={game.sheet}
           verdict={game.verdict}
           is_editable={true}
           on.pick_monday={
-            game.place_pen(value, :down)
+            pick(value, :down)
             Window.focus("calendar")
           }
         />

@@ -1,4 +1,4 @@
-// What each key does. Most work anywhere, but the arrows and Space belong to whatever has the focus.
+// What each key does. Most work anywhere, but the arrows and Space need the calendar's focus.
 import widgets/shortcuts
 import ./game
 

@@ -10,8 +10,7 @@ import ./machine { Machine }
 import ./month_grid { MonthGrid }
 import ./month_heading { MonthHeading }
 
-pub view Board() {
-  var is_traveling = false
+pub view Board(edit is_traveling: Bool, on.pick: Int) {
   var shows_ideas = false
 
   // Nobody should write on a Monday that they can't see, so any writing switches the machine off.
@@ -39,10 +38,7 @@ pub view Board() {
         verdict={game.verdict}
         viewer={if @is_traveling { :traveler } else { :writer }}
         pen={if @is_traveling { none } else { game.pen }}
-        on.pick={
-          game.place_pen(value, :across)
-          @is_traveling = false
-        }
+        on.pick={on.pick(value)}
       />
     </div>
     // A click on a tool leaves the focus where it was, or the next Space would press it again.
