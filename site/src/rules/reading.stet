@@ -37,10 +37,10 @@ pub fn Reading.new(sheet: Sheet, reader: Reader, dictionary: Dictionary, taste: 
   claim result.is_whole() == divides_completely(text, dictionary)
 
   // The marked day is where the last of its words ends, and no division has a later one.
-  claim result.farthest_day()
-    == if result.reach() == 0 { none } else { days.get(result.reach() - 1) }
+  spec covered = result.cuts[result.cuts.size - 1]
+  claim result.farthest_day() == if covered == 0 { none } else { days.get(covered - 1) }
   claim every cuts: List<Int> {
-    if is_division(cuts, text, dictionary) { cuts[cuts.size - 1] <= result.reach() }
+    if is_division(cuts, text, dictionary) { cuts[cuts.size - 1] <= covered }
   }
 
   // Nobody is shown a word that isn't listed, or a letter of one on a day that doesn't hold it.
@@ -51,7 +51,7 @@ pub fn Reading.new(sheet: Sheet, reader: Reader, dictionary: Dictionary, taste: 
   }
 
   // Whole words never reach past a blank day.
-  claim every i in 0..result.reach() { result.text[i] != blank }
+  claim every i in 0..covered { result.text[i] != blank }
 
   letters = sheet.text_for(reader)
   cuts = divide(letters, dictionary, taste)
