@@ -13,7 +13,11 @@ pub type Dictionary { pub readonly entries: Map<List<u8>, Familiarity> }
     every letter in word { 'A' <= letter <= 'Z' }
   }
 
-pub fn Dictionary.new() -> Dictionary { Dictionary { entries: Map() } }
+pub fn Dictionary.new() -> Dictionary {
+  claim every word: List<u8> { not result.has(word) }
+
+  Dictionary { entries: Map() }
+}
 
 pub fn Dictionary.of(words: Str) -> Dictionary {
   var dictionary = Dictionary()
@@ -25,6 +29,11 @@ pub fn Dictionary.of(words: Str) -> Dictionary {
 pub fn Dictionary.add(edit self, word: Str, familiarity: Familiarity) {
   claim @has(word.bytes.upper_ascii())
   claim every other, first_given in old @entries { @familiarity(other) == first_given }
+
+  // Nothing counts as listed unless it was added.
+  claim every other: List<u8> {
+    if other != word.bytes.upper_ascii() { @has(other) == (old self).has(other) }
+  }
 
   capitals = word.bytes.upper_ascii()
   if not capitals.all(letter => letter is 'A'..='Z') { panic("{word} isn't made of letters") }
