@@ -67,6 +67,13 @@ pub fn Pen.strike(edit self, keystroke: Keystroke, edit sheet: Sheet) {
     }
   }
 
+  // No key touches a space on a day that the pen wasn't on, and hasn't gone back to.
+  claim every day in 1..=sheet.month.days {
+    day == old @day
+      or (keystroke is :backspace and day == @day)
+      or sheet.has_space_before(day) == (old sheet).has_space_before(day)
+  }
+
   // Backspace and Delete change one day at most. It's where the pen ends up, and it's left blank.
   claim if keystroke is :backspace | :delete {
     every day in 1..=sheet.month.days {

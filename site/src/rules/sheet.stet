@@ -36,6 +36,10 @@ pub fn Sheet.set(edit self, day: Int, cell: Cell, follows_space: Bool = false) {
 
   // Writing on one day never moves another day's letter on or off a Monday.
   claim every other in 1..=@month.days { other == day or @at(other) == (old self).at(other) }
+  claim every other in 1..=@month.days {
+    @has_space_before(other)
+      == if other == day { follows_space } else { (old self).has_space_before(other) }
+  }
 
   @cells[day - 1] = cell
   @follows_space[day - 1] = follows_space
