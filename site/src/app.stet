@@ -17,6 +17,8 @@ import ./views/postcard { LostPostcard, Postcard }
 import ./views/readings { Readings }
 import ./views/typewriter { Typewriter }
 
+with links.Copier = links.BrowserCopier {}
+
 const config = site.Config { base: "./" }
 
 var shows_help = false

@@ -16,11 +16,24 @@ fn parse(month: Text?, message: Text?) -> Sheet? {
 
 pub fn link_to(month: Month, message: Str) -> Href { "?month={month.name}&message={message}" }
 
+// The clipboard is behind a port, so that a test can have it refuse.
+pub port Copier {
+  try_copy(text: Str) within 1m -> copied | refused
+}
+
+pub data BrowserCopier {}
+
+pub BrowserCopier is Copier {
+  fn try_copy(self, text: Str) -> Copier.try_copy {
+    if await Clipboard.write(text) { :copied } else { :refused }
+  }
+}
+
 pub action copy_link(sheet: Sheet) {
   skip if running
 
   link = link_to(sheet.month, sheet.encode())
-  if await Clipboard.write("{page_address()}{link}") {
+  if await Copier.try_copy("{page_address()}{link}") is :copied {
     toasts.show("The link is copied. Whoever opens it can pull the lever too.", kind: :success)
   } else {
     router.push(link)

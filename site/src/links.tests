@@ -21,6 +21,24 @@ test "a copied link shows a friend the same message, with its spaces" {
   expect days_with(friend, ".ribbon.traveler.first") == [1, 5, 11, 16, 21, 28]
 }
 
+type RefusingCopier {}
+
+RefusingCopier is Copier {
+  fn try_copy(self, _text: Str) -> Copier.try_copy { :refused }
+}
+
+test "if the browser won't copy the link, it's put in the address bar"
+    with Copier = RefusingCopier {} {
+  tab = open_tab("/")
+  open_month(tab, "may")
+  tab.paste("Calendar", "dear friend rouse me at ten dear smile")
+  tab.click("Copy link")
+  expect tab.address() == "/?month=may&message=DEAR-FRIEND-ROUSE-ME-AT-TEN-DEAR-SMILE"
+  expect tab.has_text(css(".toast"), "copy this page’s address") and tab.copied() is none
+  tab.click("Write my own")
+  expect words_of(tab, "writer") == "DEAR FRIEND ROUSE ME AT TEN DEAR SMILE"
+}
+
 test "a link is judged by its letters, and shows just the stamps that they earn" {
   (ending, earned) = each(("CHAIR", 0), ("SPOON", 2), ("HEART", 3))
   tab = open_tab("/?month=february&message=SEND-THE-BREAD-MY-HEART-DEAR-{ending}")
