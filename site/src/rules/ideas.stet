@@ -85,33 +85,36 @@ pub fn find_ideas(sheet: Sheet, trie: Trie, limit: Int) -> List<Idea> {
 
   // The ideas keep to the writer's latest space, unless that leaves no way on.
   written = (sheet.first_blank_day() else return []) - 1
-  var lookahead = Lookahead()
+  var lookahead = Lookahead(), tried = Set<Int>()
   for space in reverse [0] + sheet.spaces() {
     if space > written or not trie.divides(sheet.cells[..space]) { continue }
-    ideas = ideas_after(space, written, sheet, trie, limit, edit lookahead)
+    untried =
+      beginnings_between(space, written, sheet, trie).filter(((node, _)) => not tried.has(node))
+    ideas = best_ideas(untried, sheet, trie, limit, edit lookahead)
     if not ideas.is_empty() { return ideas }
+    for (node, _) in untried { tried.add(node) }
   }
 
   []
 }
 
-// Returns the best ideas that begin at this space or later.
-fn ideas_after(
-  space: Int,
-  written: Int,
+// Completes the beginnings, and returns the best words that leave a way to finish.
+fn best_ideas(
+  beginnings: [(Int, Idea)],
   sheet: Sheet,
   trie: Trie,
   limit: Int,
   edit lookahead: Lookahead,
 ) -> List<Idea> {
-  proved require sheet.first_blank_day() == written + 1
+  proved require every found in beginnings {
+    found.1.suits(sheet) and sheet.first_blank_day() == found.1.first_day + found.1.word.size
+  }
+
   claim limit < 0 or result.size <= limit
   claim every idea in result { idea.fills_a_gap(sheet) }
 
   var candidates = List<(Int, Idea)>()
-  for (node, start) in beginnings_between(space, written, sheet, trie) {
-    collect_words(node, start, sheet, trie, edit candidates)
-  }
+  for (node, start) in beginnings { collect_words(node, start, sheet, trie, edit candidates) }
 
   candidates.sort_by(((rank, _)) => rank)
   var ideas = List<Idea>()
