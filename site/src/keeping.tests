@@ -1,11 +1,15 @@
 // What a month keeps: its stamps, and the messages that earned them.
+import random
 import test_tabs { BrowserTab, css, open_tab }
-import ./helpers { open_month }
+import ./helpers { open_month, pick_day, type_keys }
+import ./rules/verdict { Stamp }
 
 with test_tabs
 
 const spoon = "SEND THE BREAD MY HEART DEAR SPOON"
 const heat = "SEND THE BREAD MY HEART HEAT HEART"
+const heart = "SEND THE BREAD MY HEART DEAR HEART"
+const paint = "SEND THE BREAD MY COAST DEAR PAINT"
 
 fn open_february() -> BrowserTab {
   tab = open_tab("/")
@@ -25,4 +29,43 @@ test "a message with the Monday stamp doesn't take away Her eyes only" {
   tab.reload()
   expect tab.count(css("[data-month=february] .earned")) == 3 and tab.is_visible("3 of 36 stamps")
   expect tab.texts(css(".stamps .earned strong")) == ["Delivered", "Monday word"]
+}
+
+fn stamps_in(tab: BrowserTab, selector: Str) -> List<Stamp> {
+  Stamp.all.filter(stamp => tab.count(css("{selector} .earned.{stamp.name}")) > 0)
+}
+
+// Each of these changes the sheet once at most, so a test that looks after each sees every sheet.
+fn play_at_random(tab: BrowserTab, edit rng: random.Rng) {
+  match rng.below(12) {
+    0..=4 => {
+      pick_day(tab, 1)
+      tab.paste("Calendar", [paint, heat, spoon, heart][rng.below(4)])
+    }
+    5 | 6 => {
+      pick_day(tab, 1)
+      type_keys(tab, ["b", "m", "q"][rng.below(3)])
+    }
+    7 => if tab.is_enabled("Clear") { tab.click("Clear") }
+    8 => tab.press("ctrl+z")
+    9 => tab.press("ctrl+shift+z")
+    10 => {
+      open_month(tab, "march")
+      open_month(tab, "february")
+    }
+    else => tab.reload()
+  }
+}
+
+test "whatever a player does, a month has just the stamps that its sheets have ever earned" {
+  set_time_limit(120s)
+  var rng = random.new(each(1, 2, 3, 4))
+  var earned = Set<Stamp>()
+  tab = open_february()
+  for _ in 0..20 {
+    play_at_random(tab, edit rng)
+    for stamp in stamps_in(tab, ".stamps") { earned.add(stamp) }
+    expect stamps_in(tab, "[data-month=february]") == Stamp.all.filter(stamp => earned.has(stamp))
+    expect tab.texts(css(".tally")) == ["{earned.size} of 36 stamps"]
+  }
 }
