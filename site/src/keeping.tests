@@ -1,7 +1,7 @@
 // What a month keeps: its stamps, and the messages that earned them.
 import random
 import test_tabs { BrowserTab, css, open_tab }
-import ./helpers { open_month, pick_day, type_keys }
+import ./helpers { open_month, pick_day, type_keys, words_of }
 import ./rules/verdict { Stamp }
 
 with test_tabs
@@ -29,6 +29,17 @@ test "a message with the Monday stamp doesn't take away Her eyes only" {
   tab.reload()
   expect tab.count(css("[data-month=february] .earned")) == 3 and tab.is_visible("3 of 36 stamps")
   expect tab.texts(css(".stamps .earned strong")) == ["Delivered", "Monday word"]
+}
+
+test "typing over a finished message doesn't throw it away" {
+  tab = open_february()
+  type_keys(tab, spoon.lower_ascii())
+  pick_day(tab, 1)
+  type_keys(tab, "be good")
+  tab.reload()
+  tab.click("Clear")
+  tab.click("Bring back my best")
+  expect words_of(tab, "writer") == spoon
 }
 
 fn stamps_in(tab: BrowserTab, selector: Str) -> List<Stamp> {
