@@ -1,7 +1,7 @@
 // What a month keeps: its stamps, and the messages that earned them.
 import random
 import test_tabs { BrowserTab, css, open_tab }
-import ./helpers { open_month, pick_day, type_keys, words_of }
+import ./helpers { letters, open_month, pick_day, type_keys, words_of }
 import ./rules/verdict { Stamp }
 
 with test_tabs
@@ -78,5 +78,19 @@ test "whatever a player does, a month has just the stamps that its sheets have e
     for stamp in stamps_in(tab, ".stamps") { earned.add(stamp) }
     expect stamps_in(tab, "[data-month=february]") == Stamp.all.filter(stamp => earned.has(stamp))
     expect tab.texts(css(".tally")) == ["{earned.size} of 36 stamps"]
+  }
+}
+
+test "whatever a player does, the first sheet to earn each set of stamps stays saved" {
+  set_time_limit(120s)
+  var rng = random.new(each(1, 2, 3, 4))
+  var firsts = Map<List<Stamp>, Text>()
+  tab = open_february()
+  for _ in 0..20 {
+    play_at_random(tab, edit rng)
+    earned = stamps_in(tab, ".stamps")
+    if not earned.is_empty() { _ = firsts.get_or_insert(earned, letters(tab)) }
+    saved = tab.stored_keys(:unsent).filter_map(key => tab.stored(:unsent, key)).join("")
+    expect firsts.values().filter(first => not saved.replace("-", "").contains(first)) == []
   }
 }
