@@ -1,0 +1,111 @@
+// What a month keeps: one message for each set of stamps that a sheet can earn.
+import ./dictionary { Dictionary }
+import ./sheet { Sheet }
+import ./verdict { Stamp, judge }
+
+// Every set has Delivered, and comes after the sets that it includes.
+pub table StampSet | has_monday_word: Bool | has_secret_word: Bool {
+  delivered_alone  | false                 | false
+  with_monday_word | true                  | false
+  with_secret_word | false                 | true
+  all_three        | true                  | true
+}
+
+table stamp_set(has_monday_word: Bool, has_secret_word: Bool) -> StampSet {
+  false | false => :delivered_alone
+  true  | false => :with_monday_word
+  false | true  => :with_secret_word
+  true  | true  => :all_three
+}
+
+pub fn StampSet.has(self, stamp: Stamp) -> Bool {
+  match stamp {
+    :delivered => true
+    :monday_word => @has_monday_word
+    :secret_word => @has_secret_word
+  }
+}
+
+// A delivered sheet. Only `Message.of` makes one, so its stamps are always those that it earns.
+pub type Message {
+  pub readonly sheet: Sheet,
+  pub readonly stamps: StampSet,
+  // This is how the writer reads it.
+  pub readonly words: List<Text>,
+}
+
+pub fn Message.of(sheet: Sheet, dictionary: Dictionary) -> Message? {
+  claim (result is not none) == judge(sheet, dictionary).earns(:delivered)
+  claim if result is some(message) {
+    message.sheet == sheet and every stamp: Stamp {
+      message.stamps.has(stamp) == judge(sheet, dictionary).earns(stamp)
+    }
+  }
+
+  verdict = judge(sheet, dictionary)
+  if not verdict.is_delivered() { return none }
+  Message {
+    sheet,
+    stamps: stamp_set(verdict.earns(:monday_word), verdict.earns(:secret_word)),
+    words: verdict.writer.words().map(word => word.text),
+  }
+}
+
+pub type Album { by_set: Map<StampSet, Message> }
+  claim every set, message in @by_set { message.stamps == set }
+  // Nothing takes a stamp away.
+  claim every method {
+    every stamp: Stamp { not (old self).holds(stamp) or @holds(stamp) }
+  }
+  // Only `replace` changes a message once it's kept.
+  claim every method except [replace] {
+    every set, message in old @by_set { @kept_for(set) == message }
+  }
+
+pub fn Album.new() -> Album {
+  claim every set: StampSet { result.kept_for(set) is none }
+
+  Album { by_set: Map() }
+}
+
+pub fn Album.kept_for(self, set: StampSet) -> Message? { @by_set.get(set) }
+
+pub fn Album.messages(self) -> List<Message> {
+  claim every message in result { @kept_for(message.stamps) == message }
+  claim every _, message in @by_set { result.has(message) }
+
+  StampSet.all.filter_map(set => @kept_for(set))
+}
+
+spec fn Album.holds(self, stamp: Stamp) -> Bool {
+  any _, message in @by_set { message.stamps.has(stamp) }
+}
+
+pub fn Album.stamps(self) -> List<Stamp> {
+  claim every stamp: Stamp { result.has(stamp) == @holds(stamp) }
+  claim result.size == Stamp.all.count(stamp => @holds(stamp))
+
+  Stamp.all.filter(stamp => @by_set.any((set, _) => set.has(stamp)))
+}
+
+pub fn Album.keep_if_first(edit self, message: Message) {
+  claim every set: StampSet {
+    @kept_for(set)
+      == if set == message.stamps and (old self).kept_for(set) is none {
+        some(message)
+      } else {
+        (old self).kept_for(set)
+      }
+  }
+
+  _ = @by_set.get_or_insert(message.stamps, message)
+}
+
+pub fn Album.replace(edit self, message: Message) {
+  claim @kept_for(message.stamps) == message
+  claim every set: StampSet {
+    set == message.stamps or @kept_for(set) == (old self).kept_for(set)
+  }
+
+  @by_set[message.stamps] = message
+}
