@@ -25,7 +25,8 @@
   --red: #b3261e;
 }
 
-html { background: var(--desk) }
+/* The calendar stays where it is when the page grows long enough to scroll. */
+html { background: var(--desk); scrollbar-gutter: stable }
 
 body {
   min-height: 100dvh;

@@ -1,14 +1,18 @@
-// What the browser keeps between visits: each month's sheet as it was left, and its best.
+// What the browser keeps between visits: each month's sheet as it was left, and its album.
 import json { Json }
 import storage
+import ./rules/album { Album, Message }
 import ./rules/calendar { Month }
 import ./rules/sheet { Sheet }
-import ./rules/verdict { Stamp, judge }
 import ./lexicon
 
 // This maps a month's name to an encoded sheet.
 data Sheets { by_month: Map<Text, Text> = Map() }
 Sheets is Json
+
+// This maps a month's name to the encoded sheets of its kept messages.
+data Albums { by_month: Map<Text, List<Text>> = Map() }
+Albums is Json
 
 // The first release saved in :local. What it left there stands in until each slot's next save.
 live old_drafts = storage.slot("drafts", Sheets {})
@@ -16,22 +20,28 @@ live old_bests = storage.slot("bests", Sheets {})
 live old_bookmark = storage.slot("month", "")
 
 live drafts = storage.slot("drafts", @old_drafts.value, area: :unsent)
-live bests = storage.slot("bests", @old_bests.value, area: :unsent)
+live kept = storage.slot("kept", Albums {}, area: :unsent)
 live bookmark = storage.slot("month", @old_bookmark.value, area: :unsent)
 
-// The stamps are worked out from the best sheets, so the two can't disagree.
-live stamps_by_month = Month.all.map(month => {
-  sheet = best(month) else return List<Stamp>()
-  judge(sheet, lexicon.dictionary).stamps()
+// Earlier releases kept one best sheet for each month. This is only read.
+live bests = storage.slot("bests", @old_bests.value, area: :unsent)
+
+// The stamps are worked out from the sheets, so the two can't disagree.
+live albums = Month.all.map(month => {
+  var album = Album()
+  for text in kept_texts(month) + [@bests.value.by_month.get(month.name) else ""] {
+    sheet = Sheet.decode(month, text) else continue
+    if Message.of(sheet, lexicon.dictionary) is some(message) { album.keep_if_first(message) }
+  }
+
+  album
 })
 
-pub live stamp_count = @stamps_by_month.sum(stamps => stamps.size)
+pub live stamp_count = @albums.sum(album => album.stamps().size)
 
-pub fn stamps(month: Month) -> List<Stamp> { @stamps_by_month[Int(month)] }
+pub fn album_of(month: Month) -> Album { @albums[Int(month)] }
 
-pub fn best(month: Month) -> Sheet? {
-  Sheet.decode(month, try @bests.value.by_month.get(month.name))
-}
+fn kept_texts(month: Month) -> List<Text> { @kept.value.by_month.get(month.name) else [] }
 
 // January begins with a greeting, to show how the game goes.
 pub fn draft(month: Month) -> Sheet {
@@ -40,13 +50,26 @@ pub fn draft(month: Month) -> Sheet {
   Sheet.decode(month, text) else Sheet(month)
 }
 
-// A month's best is the sheet with the most stamps, and of those with as many, the latest.
-pub fn save(sheet: Sheet, earned: [Stamp]) {
-  @drafts.change(it => it.by_month[sheet.month.name] = sheet.encode())
-  if not earned.is_empty() and earned.size >= stamps(sheet.month).size {
-    @bests.change(it => it.by_month[sheet.month.name] = sheet.encode())
+pub fn save(sheet: Sheet) {
+  if Message.of(sheet, lexicon.dictionary) is some(message) {
+    change_album(sheet.month, (edit album) => album.keep_if_first(message))
   }
+
+  @drafts.change(it => it.by_month[sheet.month.name] = sheet.encode())
 }
+
+fn change_album(month: Month, change: fn(edit Album)) {
+  // A tab that was asleep may not have heard what another has kept.
+  @kept.read_again()
+  var changed = copy @albums
+  change(edit changed[Int(month)])
+
+  // Every month is written, which carries over what an earlier release left.
+  by_month = Map.of(Month.all, other => (Text(other.name), encode(changed[Int(other)])))
+  if by_month != @kept.value.by_month { @kept.set(Albums { by_month }) }
+}
+
+fn encode(album: Album) -> List<Text> { album.messages().map(message => message.sheet.encode()) }
 
 pub fn last_opened() -> Month { Month.from_name(@bookmark.value) else :january }
 

@@ -1,6 +1,6 @@
 import random
 import test_tabs { BrowserTab, css, open_blank_tab, open_tab }
-import ./helpers { days_with, letters, open_month, type_keys, words_of }
+import ./helpers { days_with, kept_messages, letters, open_month, stamps_in, type_keys, words_of }
 
 with test_tabs
 
@@ -76,9 +76,10 @@ test "a damaged save gives a blank sheet" {
   tab = open_tab("/")
   tab.store(:unsent, "drafts", `{"by_month": {"january": "not letters!"}}`)
   tab.store(:unsent, "bests", "[")
+  tab.store(:unsent, "kept", `{"by_month": {"january": ["not letters!", "QQ"]}}`)
   tab.reload()
   type_keys(tab, "hi")
-  expect letters(tab) == "HI"
+  expect letters(tab) == "HI" and tab.is_visible("0 of 36 stamps")
 }
 
 test "a save that's too long for its month leaves that month open, and blank" {
@@ -99,9 +100,8 @@ test "whatever a player does, nothing is saved where a crash could lose it" {
   tab = open_tab("/")
   open_month(tab, "may")
   tab.paste("Calendar", "a".repeat(31))
-  for control in ["See it her way", "Clear", "Bring back my best", "Undo", "Ideas", "How to play"] {
-    tab.click(control)
-  }
+  controls = ["See it her way", "Clear", css(".kept-message"), "Undo", "Ideas", "How to play"]
+  for control in controls { tab.click(control) }
 
   expect tab.stored_keys(:local) == [] and tab.stored_keys(:device) == []
 }
@@ -135,6 +135,43 @@ test "all that the first release saved is still there, before and after the next
   crash_and_reopen(tab)
   open_month(tab, "july")
   expect letters(tab) == "TEA" and tab.is_visible("4 of 36 stamps")
+}
+
+test "a best from the last release is the kept message for its set, and stays so" {
+  spoon = "SEND THE BREAD MY HEART DEAR SPOON"
+  tab = open_tab("/")
+  tab.store(:unsent, "month", `"february"`)
+  tab.store(:unsent, "drafts", `{"by_month": {"february": ""}}`)
+  tab.store(:unsent, "bests", `{"by_month": {"february": "SEND-THE-BREAD-MY-HEART-DEAR-SPOON"}}`)
+  tab.reload()
+  expect kept_messages(tab) == [spoon] and letters(tab) == "" and tab.is_visible("2 of 36 stamps")
+  expect stamps_in(tab, "[data-month=february]") == [:delivered, :secret_word]
+
+  tab.paste("Calendar", "bend the bread my heart dear spoon")
+  crash_and_reopen(tab)
+  expect kept_messages(tab) == [spoon]
+}
+
+test "a tab that missed what another kept doesn't replace it or drop it" {
+  tab = open_tab("/")
+  open_month(tab, "february")
+  theirs = `{"by_month": {"february": ["SEND-THE-BREAD-MY-HEART-DEAR-SPOON"]}}`
+  tab.store(:unsent, "kept", theirs, is_heard: false)
+  tab.paste("Calendar", each("bend the bread my heart dear spoon", "aaaaaaaaaaaaaaaaaaaaaaaaaaaa"))
+  tab.reload()
+  expect kept_messages(tab).has("SEND THE BREAD MY HEART DEAR SPOON")
+}
+
+test "messages are kept until a reload when nothing can be saved" {
+  tab = open_tab("/")
+  open_month(tab, "february")
+  tab.set_storage_full(true)
+  for ending in ["dear spoon", "heat heart"] {
+    tab.paste("Calendar", "send the bread my heart {ending}")
+    tab.click("Clear")
+  }
+
+  expect kept_messages(tab).size == 2 and tab.is_visible("3 of 36 stamps")
 }
 
 test "a Clear can still be undone after a look at another month" {

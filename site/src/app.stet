@@ -12,6 +12,7 @@ import ./rules/verdict { Stamp }
 import ./views/board { Board }
 import ./views/help { Help }
 import ./views/inventor_note { InventorNote }
+import ./views/kept_messages { KeptMessages }
 import ./views/month_tabs { MonthTabs }
 import ./views/postcard { LostPostcard, Postcard }
 import ./views/readings { Readings }
@@ -83,6 +84,7 @@ view Game() {
         />
         <InventorNote/>
       </div>
+      <KeptMessages/>
     </tabs.Panel>
   </main>
   <Typewriter/>

@@ -103,8 +103,8 @@ test "a click on any tool leaves the keys with the calendar" {
   open_month(tab, "may")
   tab.paste("Calendar", "a".repeat(31))
   tools = [
-    "Copy link", "Clear", "Bring back my best", "Undo", "See it her way", "Ideas", "Other ideas",
-    "Write down from Monday the 6th", "Q", "Space", "Backspace",
+    "Copy link", "Clear", "A ".repeat(31) + "Delivered", "Undo", "See it her way", "Ideas",
+    "Other ideas", "Write down from Monday the 6th", "Q", "Space", "Backspace",
   ]
 
   var took_the_focus = List<Text>()

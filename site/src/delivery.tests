@@ -1,5 +1,7 @@
 import test_tabs { BrowserTab, css, open_tab }
-import ./helpers { days_with, letters, open_month, pick_day, reaches, type_keys, words_of }
+import ./helpers {
+  days_with, kept_messages, letters, open_month, pick_day, pick_kept, reaches, type_keys, words_of,
+}
 
 with test_tabs
 
@@ -73,22 +75,21 @@ test "writing her word out in full gives it away" {
   expect tab.is_visible("You wrote HEAT yourself. Split it with a Monday’s letter.")
 }
 
-test "stamps outlast changes and a reload, and the best sheet can be brought back" {
+test "stamps outlast changes and a reload, and a kept message can be brought back" {
   tab = write_february("send the bread my heart dear heart")
-  expect not tab.is_visible("Bring back my best")
   pick_day(tab, 24)
   type_keys(tab, " spoon")
   expect stamps(tab) == ["Delivered", "Her eyes only"]
 
   tab.reload()
   expect tab.is_visible("3 of 36 stamps")
-  tab.click("Bring back my best")
+  pick_kept(tab, "SEND THE BREAD MY HEART DEAR HEART")
   expect words_of(tab, "writer") == "SEND THE BREAD MY HEART DEAR HEART"
   tab.click("Undo")
   expect words_of(tab, "writer") == "SEND THE BREAD MY HEART DEAR SPOON"
 }
 
-test "of two sheets with as many stamps, the later is the best" {
+test "of two sheets with the same stamps, the first is kept" {
   tab = write_february("send the bread my coast dear paint")
   pick_day(tab, 25)
   type_keys(tab, "o")
@@ -96,11 +97,10 @@ test "of two sheets with as many stamps, the later is the best" {
 
   tab.click("Clear")
   tab.reload()
-  tab.click("Bring back my best")
-  expect words_of(tab, "writer") == "SEND THE BREAD MY COAST DEAR POINT"
+  expect kept_messages(tab) == ["SEND THE BREAD MY COAST DEAR PAINT"]
 }
 
-test "a sheet with more stamps becomes the best, and each month keeps its own" {
+test "a sheet with more stamps is kept too, and each month keeps its own" {
   tab = write_february("send the bread my heart dear spoon")
   pick_day(tab, 24)
   tab.paste("Calendar", " heart")
@@ -111,7 +111,7 @@ test "a sheet with more stamps becomes the best, and each month keeps its own" {
   expect tab.count(css("[data-month=february] .earned")) == 3
   expect tab.count(css("[data-month=may] .earned")) == 1
 
-  tab.click("Bring back my best")
+  tab.click(css(".kept-message"))
   expect letters(tab) == "A".repeat(31)
 }
 

@@ -2,6 +2,7 @@
 import extra/undo
 import ./almanac
 import ./lexicon
+import ./rules/album { Message }
 import ./rules/calendar { Month }
 import ./rules/ideas { Idea }
 import ./rules/pen { Direction, Keystroke, Pen }
@@ -73,9 +74,7 @@ pub fn clear() { change_to(Draft(Sheet(@sheet.month))) }
 
 pub fn take_idea(idea: Idea) { change_to(Draft(idea.written_on(@sheet))) }
 
-pub fn restore_best() {
-  if almanac.best(@sheet.month) is some(best) { change_to(Draft(best)) }
-}
+pub fn bring_back(message: Message) { change_to(Draft(message.sheet)) }
 
 fn change_to(take next: Draft) {
   if next.sheet == @sheet {
@@ -86,7 +85,7 @@ fn change_to(take next: Draft) {
   }
 }
 
-fn save() { almanac.save(@sheet, @verdict.stamps()) }
+fn save() { almanac.save(@sheet) }
 
 pub fn step_back() {
   if @history.undo(edit @draft) { save() }

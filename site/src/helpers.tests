@@ -1,5 +1,6 @@
 // These read back what the page shows.
 import test_tabs { BrowserTab, css }
+import ./rules/verdict { Stamp }
 
 pub fn type_keys(tab: BrowserTab, text: Str) {
   for character in text.chars {
@@ -17,7 +18,15 @@ pub fn words_of(tab: BrowserTab, reader: Str) -> Text {
   tab.texts(css(".reading.{reader} .word")).join(" ")
 }
 
+pub fn kept_messages(tab: BrowserTab) -> List<Text> { tab.texts(css(".kept-message")) }
+
+pub fn pick_kept(tab: BrowserTab, words: Str) { tab.click(css(".kept-message", text: words)) }
+
 pub fn reaches(tab: BrowserTab) -> List<Text> { tab.texts(css(".reach")) }
+
+pub fn stamps_in(tab: BrowserTab, selector: Str) -> List<Stamp> {
+  Stamp.all.filter(stamp => tab.count(css("{selector} .earned.{stamp.name}")) > 0)
+}
 
 // Lists the days of the calendar that have something drawn on them.
 pub fn days_with(tab: BrowserTab, selector: Str) -> List<Int> {

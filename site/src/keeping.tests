@@ -1,7 +1,9 @@
 // What a month keeps: its stamps, and the messages that earned them.
 import random
-import test_tabs { BrowserTab, css, open_tab }
-import ./helpers { letters, open_month, pick_day, type_keys, words_of }
+import test_tabs { BoundingBox, BrowserTab, css, open_blank_tab, open_tab }
+import ./helpers {
+  kept_messages, letters, open_month, pick_day, pick_kept, stamps_in, type_keys, words_of,
+}
 import ./rules/verdict { Stamp }
 
 with test_tabs
@@ -29,6 +31,7 @@ test "a message with the Monday stamp doesn't take away Her eyes only" {
   tab.reload()
   expect tab.count(css("[data-month=february] .earned")) == 3 and tab.is_visible("3 of 36 stamps")
   expect tab.texts(css(".stamps .earned strong")) == ["Delivered", "Monday word"]
+  expect kept_messages(tab) == [heat, spoon]
 }
 
 test "typing over a finished message doesn't throw it away" {
@@ -37,13 +40,43 @@ test "typing over a finished message doesn't throw it away" {
   pick_day(tab, 1)
   type_keys(tab, "be good")
   tab.reload()
-  tab.click("Clear")
-  tab.click("Bring back my best")
+  expect kept_messages(tab) == [spoon]
+  pick_kept(tab, spoon)
   expect words_of(tab, "writer") == spoon
+  tab.click("Undo")
+  expect words_of(tab, "writer") == "BE GO ODE BREAD MY HEART DEAR SPOON"
 }
 
-fn stamps_in(tab: BrowserTab, selector: Str) -> List<Stamp> {
-  Stamp.all.filter(stamp => tab.count(css("{selector} .earned.{stamp.name}")) > 0)
+test "a month keeps four messages, which fit a phone or a desk and leave the calendar in place" {
+  (width, height) = each((390, 800), (1280, 720))
+  tab = open_blank_tab()
+  tab.add_touch_screen()
+  tab.resize(width, height)
+  tab.visit("/")
+  open_month(tab, "february")
+  before = calendar_on_page(tab)
+  all_as = "A ".repeat(27) + "A"
+  for text in [all_as, spoon, heat, heart] { write_afresh(tab, text) }
+  expect kept_messages(tab) == [all_as, heat, spoon, heart] and tab.is_visible("3 of 36 stamps")
+  expect [1, 2, 3, 4].map(place => stamps_in(tab, ".kept li:nth-child({place})")) == [
+    [:delivered],
+    [:delivered, :monday_word],
+    [:delivered, :secret_word],
+    [:delivered, :monday_word, :secret_word],
+  ]
+
+  for text in [all_as, heat, spoon, heart] {
+    tab.tap(css(".kept-message", text: text))
+    expect words_of(tab, "writer") == text and tab.texts(css(".kept [aria-current=true]")) == [text]
+  }
+
+  expect not tab.overflows_horizontally(css("html, .kept-message"))
+  expect calendar_on_page(tab) == before
+}
+
+fn calendar_on_page(tab: BrowserTab) -> BoundingBox {
+  calendar = tab.bounding_box("Calendar")
+  BoundingBox { ..calendar, y: (calendar.y - tab.bounding_box(css(".page")).y).round() }
 }
 
 // Each of these changes the sheet once at most, so a test that looks after each sees every sheet.

@@ -1,6 +1,5 @@
 // The inventor's request for this month, which gives way to her reply once a message is delivered.
 import icons { Icon }
-import ../almanac
 import ../game
 import ../links
 import ../rules/calendar { Month }
@@ -37,9 +36,6 @@ pub view InventorNote() {
         <button class="small" on.click={links.copy_link(game.sheet)}>
           <Icon name={icons.link}/>"Copy link"
         </button>
-      }
-      if almanac.stamps(month).size > game.verdict.stamps().size {
-        <button class="small" on.click={game.restore_best()}>"Bring back my best"</button>
       }
       <a class="button ghost small" href={links.link_to(month, sample_answer(month))}>
         <Icon name={icons.eye}/>"See an answer"

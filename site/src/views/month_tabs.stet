@@ -19,7 +19,7 @@ pub view MonthTabs() {
 }
 
 view MonthLabel(month: Month) {
-  earned = almanac.stamps(month)
+  earned = almanac.album_of(month).stamps()
 
   <span class="month" data-month={month.name} aria-hidden="true">
     {month.title[..3]}

@@ -24,6 +24,9 @@ svg { width: 3.2rem }
 .earned .face { fill: var(--dye) }
 .earned .engraving { stroke: var(--paper) }
 
+.small-stamps { display: flex }
+.small-stamps svg { display: block; width: 1.5rem; animation: none }
+
 @keyframes stick {
   from { opacity: 0; scale: 3; rotate: 25deg }
 }

@@ -1,4 +1,5 @@
 // The three postage stamps that a message can earn.
+import ../rules/album { StampSet }
 import ../rules/verdict { Stamp }
 
 table title(stamp: Stamp) -> Str {
@@ -18,12 +19,20 @@ pub view Stamps(earned: [Stamp], wanted: Str) {
   <ul class="stamps">
     for stamp in Stamp.all {
       <li class={stamp.name} class.earned={earned.has(stamp)}>
-        <Picture stamp={stamp} is_earned={earned.has(stamp)}/>
+        <Picture stamp={stamp} label={if earned.has(stamp) { "Earned" } else { "Not earned yet" }}/>
         <strong>{title(stamp)}</strong>
         <small>{task_for(stamp, wanted)}</small>
       </li>
     }
   </ul>
+}
+
+pub view SmallStamps(earned: StampSet) {
+  <span class="small-stamps">
+    for stamp in Stamp.all if earned.has(stamp) {
+      <span class="earned {stamp.name}"><Picture stamp={stamp} label={title(stamp)}/></span>
+    }
+  </span>
 }
 
 fn task_for(stamp: Stamp, wanted: Str) -> Text {
@@ -34,12 +43,8 @@ fn task_for(stamp: Stamp, wanted: Str) -> Text {
   }
 }
 
-view Picture(stamp: Stamp, is_earned: Bool) {
-  <svg
-    viewBox="0 0 64 72"
-    role="img"
-    aria-label={if is_earned { "Earned" } else { "Not earned yet" }}
-  >
+view Picture(stamp: Stamp, label: Str) {
+  <svg viewBox="0 0 64 72" role="img" aria-label={label}>
     <rect class="face" x="4" y="4" width="56" height="64"/>
     <rect class="perforations" x="4" y="4" width="56" height="64"/>
     <path class="engraving" d="M11 11h42v50H11z" stroke-width="1"/>
