@@ -50,12 +50,17 @@ pub fn draft(month: Month) -> Sheet {
   Sheet.decode(month, text) else Sheet(month)
 }
 
-pub fn save(sheet: Sheet) {
-  if Message.of(sheet, lexicon.dictionary) is some(message) {
-    change_album(sheet.month, (edit album) => album.keep_if_first(message))
+// `message` is the sheet as a Message, if it's delivered.
+pub fn save(sheet: Sheet, message: Message?) {
+  if message is some(delivered) {
+    change_album(sheet.month, (edit album) => album.keep_if_first(delivered))
   }
 
   @drafts.change(it => it.by_month[sheet.month.name] = sheet.encode())
+}
+
+pub fn replace_kept(message: Message) {
+  change_album(message.sheet.month, (edit album) => album.replace(message))
 }
 
 fn change_album(month: Month, change: fn(edit Album)) {

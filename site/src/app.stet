@@ -6,6 +6,7 @@ import ./almanac
 import ./game
 import ./keys
 import ./links
+import ./rules/album { Album }
 import ./rules/calendar { Month }
 import ./rules/pen { Direction }
 import ./rules/verdict { Stamp }
@@ -19,6 +20,9 @@ import ./views/readings { Readings }
 import ./views/typewriter { Typewriter }
 
 with links.Copier = links.BrowserCopier {}
+
+// No other way leads to replacing a kept message.
+claim never uses Album.replace except [game.keep_this_one]
 
 const config = site.Config { base: "./" }
 

@@ -25,6 +25,10 @@ var shelf = Map<Month, Shelved>()
 pub live sheet = @draft.sheet
 pub live pen = @draft.pen
 pub live verdict = judge(@sheet, lexicon.dictionary)
+live message = if @verdict.is_delivered() { Message.of(@sheet, lexicon.dictionary) } else { none }
+
+// This is the kept message that "Keep this one" would replace, if that's offered.
+pub live replaceable = almanac.album_of(@sheet.month).rival_of(@message)
 
 live saved = almanac.draft(@sheet.month)
 
@@ -74,7 +78,11 @@ pub fn clear() { change_to(Draft(Sheet(@sheet.month))) }
 
 pub fn take_idea(idea: Idea) { change_to(Draft(idea.written_on(@sheet))) }
 
-pub fn bring_back(message: Message) { change_to(Draft(message.sheet)) }
+pub fn bring_back(kept: Message) { change_to(Draft(kept.sheet)) }
+
+pub fn keep_this_one() {
+  if @message is some(message) { almanac.replace_kept(message) }
+}
 
 fn change_to(take next: Draft) {
   if next.sheet == @sheet {
@@ -85,7 +93,7 @@ fn change_to(take next: Draft) {
   }
 }
 
-fn save() { almanac.save(@sheet) }
+fn save() { almanac.save(@sheet, @message) }
 
 pub fn step_back() {
   if @history.undo(edit @draft) { save() }

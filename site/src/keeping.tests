@@ -1,9 +1,7 @@
 // What a month keeps: its stamps, and the messages that earned them.
 import random
 import test_tabs { BoundingBox, BrowserTab, css, open_blank_tab, open_tab }
-import ./helpers {
-  kept_messages, letters, open_month, pick_day, pick_kept, stamps_in, type_keys, words_of,
-}
+import ./helpers { kept_messages, open_month, pick_day, pick_kept, stamps_in, type_keys, words_of }
 import ./rules/verdict { Stamp }
 
 with test_tabs
@@ -40,11 +38,38 @@ test "typing over a finished message doesn't throw it away" {
   pick_day(tab, 1)
   type_keys(tab, "be good")
   tab.reload()
-  expect kept_messages(tab) == [spoon]
+  expect kept_messages(tab) == [spoon] and tab.is_visible("Keep this one")
   pick_kept(tab, spoon)
-  expect words_of(tab, "writer") == spoon
+  expect words_of(tab, "writer") == spoon and not tab.is_visible("Keep this one")
   tab.click("Undo")
   expect words_of(tab, "writer") == "BE GO ODE BREAD MY HEART DEAR SPOON"
+}
+
+test "Keep this one replaces the message with the same stamps, and no other" {
+  tab = open_february()
+  write_afresh(tab, heat)
+  write_afresh(tab, spoon)
+  pick_day(tab, 1)
+  type_keys(tab, "b")
+  expect tab.texts(css(".replaceable")) == [spoon]
+  tab.click("Keep this one")
+  expect not tab.is_visible("Keep this one") and tab.is_focused("Calendar")
+  tab.reload()
+  expect kept_messages(tab) == [heat, "BEND THE BREAD MY HEART DEAR SPOON"]
+  expect tab.is_visible("3 of 36 stamps")
+}
+
+test "a message is kept with its spaces, and other spaces make another message" {
+  tab = open_february()
+  write_afresh(tab, spoon)
+  pick_day(tab, 17)
+  type_keys(tab, " ")
+  expect kept_messages(tab) == [spoon]
+  tab.click("Keep this one")
+  tab.click("Clear")
+  tab.reload()
+  tab.click(css(".kept-message"))
+  expect words_of(tab, "writer") == "SEND THE BREAD MY HE ART DEAR SPOON"
 }
 
 test "a month keeps four messages, which fit a phone or a desk and leave the calendar in place" {
@@ -81,7 +106,7 @@ fn calendar_on_page(tab: BrowserTab) -> BoundingBox {
 
 // Each of these changes the sheet once at most, so a test that looks after each sees every sheet.
 fn play_at_random(tab: BrowserTab, edit rng: random.Rng) {
-  match rng.below(12) {
+  match rng.below(13) {
     0..=4 => {
       pick_day(tab, 1)
       tab.paste("Calendar", [paint, heat, spoon, heart][rng.below(4)])
@@ -97,6 +122,7 @@ fn play_at_random(tab: BrowserTab, edit rng: random.Rng) {
       open_month(tab, "march")
       open_month(tab, "february")
     }
+    11 => if kept_messages(tab).last() is some(words) { pick_kept(tab, words) }
     else => tab.reload()
   }
 }
@@ -114,16 +140,28 @@ test "whatever a player does, a month has just the stamps that its sheets have e
   }
 }
 
-test "whatever a player does, the first sheet to earn each set of stamps stays saved" {
+test "whichever of two tabs is used, a kept message changes only by Keep this one" {
   set_time_limit(120s)
   var rng = random.new(each(1, 2, 3, 4))
-  var firsts = Map<List<Stamp>, Text>()
-  tab = open_february()
+  var model = Map<List<Stamp>, Text>()
+  tabs = [open_february(), open_february()]
   for _ in 0..20 {
+    tab = tabs[rng.below(2)]
     play_at_random(tab, edit rng)
-    earned = stamps_in(tab, ".stamps")
-    if not earned.is_empty() { _ = firsts.get_or_insert(earned, letters(tab)) }
-    saved = tab.stored_keys(:unsent).filter_map(key => tab.stored(:unsent, key)).join("")
-    expect firsts.values().filter(first => not saved.replace("-", "").contains(first)) == []
+    (earned, words) = (stamps_in(tab, ".stamps"), words_of(tab, "writer"))
+    if not earned.is_empty() { _ = model.get_or_insert(earned, words) }
+    is_offered = not earned.is_empty() and model.get(earned) != words
+    expect tab.is_visible("Keep this one") == is_offered
+    if is_offered and rng.below(2) == 0 {
+      tab.click("Keep this one")
+      model[earned] = words
+    }
+
+    for shown in tabs {
+      expect kept_messages(shown).sorted() == model.values().sorted()
+    }
   }
+
+  tabs[0].reload()
+  expect kept_messages(tabs[0]).sorted() == model.values().sorted()
 }

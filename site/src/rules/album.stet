@@ -70,6 +70,13 @@ pub fn Album.new() -> Album {
 
 pub fn Album.kept_for(self, set: StampSet) -> Message? { @by_set.get(set) }
 
+// Finds a kept message with the same stamps but another sheet.
+pub fn Album.rival_of(self, message: Message?) -> Message? {
+  mine = try message
+  kept = try @kept_for(mine.stamps)
+  if kept.sheet == mine.sheet { none } else { kept }
+}
+
 pub fn Album.messages(self) -> List<Message> {
   claim every message in result { @kept_for(message.stamps) == message }
   claim every _, message in @by_set { result.has(message) }

@@ -27,6 +27,9 @@ pub view Help(on.close) {
       <li>"Space takes no day. It only tells the game where you meant your words to break."</li>
       <li>"To hide a word for her, split it with a Monday’s letter, as HOME is split above."</li>
       <li>
+        "A month keeps your first message for each set of stamps, until you choose to replace it."
+      </li>
+      <li>
         "The game knows {lexicon.dictionary.entries.size.with_commas()} words. If you’re stuck, open Ideas."
       </li>
     </ul>

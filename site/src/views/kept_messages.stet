@@ -1,4 +1,5 @@
 // The open month's kept messages. They come last on the page, so that they move nothing else.
+import icons { Icon }
 import ../almanac
 import ../game
 import ../rules/album { Message }
@@ -11,7 +12,21 @@ pub view KeptMessages() {
     <section class="paper kept" aria-labelledby="kept-title">
       <header>
         <h2 id="kept-title" class="caption">"Kept messages"</h2>
-        <p>"Pick one to put it on the calendar."</p>
+        if game.replaceable is none {
+          <p>"Pick one to put it on the calendar."</p>
+        } else {
+          <p id="offer">"Your sheet can replace the one with the same stamps."</p>
+          <button
+            class="small"
+            aria-describedby="offer"
+            on.click={
+              game.keep_this_one()
+              Window.focus("calendar")
+            }
+          >
+            <Icon name={icons.bookmark}/>"Keep this one"
+          </button>
+        }
       </header>
       <ul>
         for message in messages key message.stamps {
@@ -25,6 +40,7 @@ pub view KeptMessages() {
 view KeptMessage(message: Message) {
   <button
     class="plain kept-message"
+    class.replaceable={game.replaceable == message}
     aria-current={message.sheet == game.sheet}
     on.click={
       game.bring_back(message)
