@@ -27,15 +27,27 @@ live bookmark = storage.slot("month", @old_bookmark.value, area: :unsent)
 live bests = storage.slot("bests", @old_bests.value, area: :unsent)
 
 // The stamps are worked out from the sheets, so the two can't disagree.
+live saved_albums = Month.all.map(month => {
+  texts = kept_texts(month) + [@bests.value.by_month.get(month.name) else ""]
+  with_sheets(Album(), texts.filter_map(text => Sheet.decode(month, text)))
+})
+
+// An earlier release may have left a delivered sheet that wasn't the best, or that needed a word
+// that has been listed since. Only full sheets are looked at, so that most keys judge none of them.
+live full_drafts =
+  Month.all.map(month => draft(month)).filter(sheet => sheet.first_blank_day() is none)
+
 live albums = Month.all.map(month => {
-  var album = Album()
-  for text in kept_texts(month) + [@bests.value.by_month.get(month.name) else ""] {
-    sheet = Sheet.decode(month, text) else continue
+  with_sheets(@saved_albums[Int(month)], @full_drafts.filter(sheet => sheet.month == month))
+})
+
+fn with_sheets(take album: Album, sheets: [Sheet]) -> Album {
+  for sheet in sheets {
     if Message.of(sheet, lexicon.dictionary) is some(message) { album.keep_if_first(message) }
   }
 
   album
-})
+}
 
 pub live stamp_count = @albums.sum(album => album.stamps().size)
 
@@ -52,9 +64,10 @@ pub fn draft(month: Month) -> Sheet {
 
 // `message` is the sheet as a Message, if it's delivered.
 pub fn save(sheet: Sheet, message: Message?) {
-  if message is some(delivered) {
-    change_album(sheet.month, (edit album) => album.keep_if_first(delivered))
-  }
+  // The albums go first, since one may be counting on the draft that this replaces.
+  change_album(sheet.month, (edit album) => {
+    if message is some(delivered) { album.keep_if_first(delivered) }
+  })
 
   @drafts.change(it => it.by_month[sheet.month.name] = sheet.encode())
 }

@@ -1,6 +1,8 @@
 import random
 import test_tabs { BrowserTab, css, open_blank_tab, open_tab }
-import ./helpers { days_with, kept_messages, letters, open_month, stamps_in, type_keys, words_of }
+import ./helpers {
+  days_with, kept_messages, letters, open_month, pick_day, stamps_in, type_keys, words_of,
+}
 
 with test_tabs
 
@@ -150,6 +152,22 @@ test "a best from the last release is the kept message for its set, and stays so
   tab.paste("Calendar", "bend the bread my heart dear spoon")
   crash_and_reopen(tab)
   expect kept_messages(tab) == [spoon]
+}
+
+test "a delivered sheet that the last release left beside a better one is kept too" {
+  both: List<Text> = ["SEND THE BREAD MY HEART DEAR SPOON", "SEND THE BREAD MY HEART DEAR HEART"]
+  tab = open_tab("/")
+  tab.store(:unsent, "drafts", `{"by_month": {"february": "SEND-THE-BREAD-MY-HEART-DEAR-SPOON"}}`)
+  tab.store(:unsent, "bests", `{"by_month": {"february": "SEND-THE-BREAD-MY-HEART-DEAR-HEART"}}`)
+  tab.reload()
+  open_month(tab, "february")
+  expect kept_messages(tab) == both and tab.stored(:unsent, "kept") is none
+
+  // One of these leaves it delivered, with the same stamps.
+  pick_day(tab, 1)
+  tab.press(each("b", "delete"))
+  tab.reload()
+  expect kept_messages(tab) == both
 }
 
 test "a tab that missed what another kept doesn't replace it or drop it" {
