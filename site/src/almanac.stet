@@ -83,11 +83,21 @@ fn change_album(month: Month, change: fn(edit Album)) {
   change(edit changed[Int(month)])
 
   // Every month is written, which carries over what an earlier release left.
-  by_month = Map.of(Month.all, other => (Text(other.name), encode(changed[Int(other)])))
+  by_month =
+    Map.of(Month.all, other => (Text(other.name), texts_to_save(other, changed[Int(other)])))
   if by_month != @kept.value.by_month { @kept.set(Albums { by_month }) }
 }
 
-fn encode(album: Album) -> List<Text> { album.messages().map(message => message.sheet.encode()) }
+// Another release may list other words, so a saved sheet that has no place today stays saved.
+fn texts_to_save(month: Month, album: Album) -> List<Text> {
+  placed = encode(album_of(month))
+  encode(album) + kept_texts(month).filter(text => not placed.has(text))
+}
+
+// The most stamps go first, so that a message that a new word lifts to another set displaces none.
+fn encode(album: Album) -> List<Text> {
+  album.messages().reversed().map(message => message.sheet.encode())
+}
 
 pub fn last_opened() -> Month { Month.from_name(@bookmark.value) else :january }
 

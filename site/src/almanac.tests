@@ -170,6 +170,20 @@ test "a delivered sheet that the last release left beside a better one is kept t
   expect kept_messages(tab) == both
 }
 
+test "saved sheets that today's words give no place are hidden, and stay saved" {
+  tab = open_tab("/")
+  unplaced =
+    ["BEND-THE-BREAD-MY-HEART-DEAR-SPOON", "Q".repeat(28)].map(text => "\"{text}\"").join(",")
+  spoon = `"SEND-THE-BREAD-MY-HEART-DEAR-SPOON"`
+  tab.store(:unsent, "kept", `{"by_month": {"february": [` + "{spoon},{unplaced}" + `]}}`)
+  open_month(tab, "february")
+  expect kept_messages(tab) == ["SEND THE BREAD MY HEART DEAR SPOON"]
+
+  tab.paste("Calendar", "a".repeat(28))
+  saved = tab.stored(:unsent, "kept") else panic("nothing was saved")
+  expect saved.contains(`"february":[` + "{spoon},\"{"A".repeat(28)}\",{unplaced}]")
+}
+
 test "a tab that missed what another kept doesn't replace it or drop it" {
   tab = open_tab("/")
   open_month(tab, "february")
