@@ -1,5 +1,5 @@
 import test_tabs { css, open_blank_tab, open_tab, role, wait }
-import ./helpers { days_with, open_month, reaches, type_keys, words_of }
+import ./helpers { days_with, letters, open_month, reaches, type_keys, words_of }
 
 with test_tabs
 
@@ -72,6 +72,23 @@ test "on a phone, the page fits and the typewriter writes" {
   expect not tab.bounding_box("Calendar").overlaps(tab.bounding_box(css(".typewriter")))
 }
 
+test "on a phone, Redo is beside Undo, and works while there's a step to redo" {
+  tab = open_blank_tab()
+  tab.add_touch_screen()
+  tab.resize(360, 740)
+  tab.visit("/")
+  open_month(tab, "may")
+  for key in ["N", "O", "T"] { tab.tap(role(:button, key)) }
+  expect tab.is_disabled("Redo")
+  tab.tap("Undo")
+  expect letters(tab) == "NO"
+  tab.tap("Redo")
+  expect letters(tab) == "NOT" and tab.is_disabled("Redo")
+  expect ["Ideas", "Redo", "Clear"].all(
+    tool => tab.bounding_box(tool).y == tab.bounding_box("Undo").y
+  )
+}
+
 test "no sequence of clicks and keys breaks the page" {
   set_time_limit(120s)
   open_tab("/").run_random_steps(80)
@@ -103,8 +120,19 @@ test "a click on any tool leaves the keys with the calendar" {
   open_month(tab, "may")
   tab.paste("Calendar", "a".repeat(31))
   tools = [
-    "Copy link", "Clear", "A ".repeat(31) + "Delivered", "Undo", "See it her way", "Ideas",
-    "Other ideas", "Write down from Monday the 6th", "Q", "Space", "Backspace",
+    "Copy link",
+    "Clear",
+    "A ".repeat(31) + "Delivered",
+    "Undo",
+    "Redo",
+    "Undo",
+    "See it her way",
+    "Ideas",
+    "Other ideas",
+    "Write down from Monday the 6th",
+    "Q",
+    "Space",
+    "Backspace",
   ]
 
   var took_the_focus = List<Text>()

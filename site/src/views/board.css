@@ -1,6 +1,7 @@
 .board { display: grid; grid-template-columns: minmax(0, 1fr); gap: 0.4rem }
 
-footer { display: flex; gap: 0.3rem; align-items: center }
+footer { display: flex; gap: 0.2rem; align-items: center }
+footer button { gap: 0.25rem; padding-inline: 0.4rem }
 
 /* The pen shows the focus, by blinking. */
 #calendar { outline: none; cursor: pointer }
@@ -16,7 +17,8 @@ footer [aria-pressed="true"] { background: var(--gold) }
   50% { opacity: 0 }
 }
 
-@media (max-width: 34rem) {
+/* The board is narrow on a phone, and again where the side panels have just come beside it. */
+@media (max-width: 40rem), (50rem < width <= 64rem) {
   footer { flex-wrap: wrap; justify-content: center }
   #pen { flex-basis: 100%; font-size: 0.85rem; text-align: center }
 }

@@ -59,6 +59,13 @@ pub view Board(edit is_traveling: Bool, on.pick: Int) {
       >
         <Icon name={icons.undo_2}/>"Undo"
       </button>
+      <button
+        class="ghost small"
+        disabled={not game.history.can_redo()}
+        on.click={game.step_forward()}
+      >
+        <Icon name={icons.redo_2}/>"Redo"
+      </button>
       <button class="ghost small" disabled={game.sheet.is_empty()} on.click={game.clear()}>
         <Icon name={icons.eraser}/>"Clear"
       </button>
