@@ -199,3 +199,9 @@ test "whichever day is left blank, the note never says that the writer can read 
     expect letters(tab).size == gap + 1 and not tab.has_text(css("#pen"), "You can read")
   }
 }
+
+test "the calendar shows that it has the focus with the lever pulled" {
+  tab = open_tab("/")
+  tab.click("See it her way")
+  expect tab.is_focused("Calendar") and tab.is_visible(css(".focus-mark"))
+}
