@@ -205,3 +205,19 @@ test "the calendar shows that it has the focus with the lever pulled" {
   tab.click("See it her way")
   expect tab.is_focused("Calendar") and tab.is_visible(css(".focus-mark"))
 }
+
+test "the pen or a mark always shows the calendar's focus, and the mark goes with the focus" {
+  tab = open_tab("/")
+  steps = [
+    "See it her way", "Bring back Mondays", "Write down from Monday the 28th", "a", "Clear",
+    "a".repeat(31), "See it her way", css("[data-tile='9']"),
+  ]
+
+  for step in steps {
+    if step.starts_with("a") { tab.paste("Calendar", step) } else { tab.click(step) }
+    tab.focus("Calendar")
+    expect tab.is_visible(css(".pen")) != tab.is_visible(css(".focus-mark"))
+    tab.focus("How to play")
+    expect not tab.is_visible(css(".focus-mark"))
+  }
+}
