@@ -3,10 +3,11 @@
 footer { display: flex; gap: 0.2rem; align-items: center }
 footer button { gap: 0.25rem; padding-inline: 0.4rem }
 
-/* The pen shows the focus, by blinking. */
+/* The pen shows the focus, by blinking. Where there's no pen, a frame does. */
 #calendar { outline: none; cursor: pointer }
 #calendar:focus :global(.pen) { stroke-width: 4 }
 #calendar:focus :global(.caret) { animation: blink 1.1s steps(1) infinite }
+#calendar:focus :global(.focus-mark) { display: inline }
 
 #pen { flex: 1; color: var(--faded); font-style: italic; line-height: 1.15 }
 

@@ -27,6 +27,7 @@ svg {
 .writing, .date { pointer-events: none }
 .pen, .caret { fill: none; stroke: var(--pen); stroke-width: 2 }
 .caret { stroke-width: 3 }
+.focus-mark { display: none; fill: none; stroke: var(--pen); stroke-width: 3 }
 .pointer { fill: var(--pen) }
 
 .letter {

@@ -38,9 +38,10 @@ fn is_unreadable(day: Int, reading: Reading) -> Bool {
 
 pub view MonthGrid(sheet: Sheet, verdict: Verdict, viewer: Reader, pen: Pen?, on.pick: Int) {
   month = sheet.month
+  height = heading_height + month.weeks() * day_height + 2
 
   <svg
-    viewBox="-2 0 {7 * day_width + 4} {heading_height + month.weeks() * day_height + 2}"
+    viewBox="-2 0 {7 * day_width + 4} {height}"
     class.folded={viewer == :traveler}
     role="img"
     aria-label="The calendar for {month.title}"
@@ -69,6 +70,8 @@ pub view MonthGrid(sheet: Sheet, verdict: Verdict, viewer: Reader, pen: Pen?, on
     }
     if pen is some(held) and month.has_day(held.day) {
       <DayPlace month={month} day={held.day}><PenMark pen={held} sheet={sheet}/></DayPlace>
+    } else {
+      <rect class="focus-mark" x="-5" y="-3" width={7 * day_width + 10} height={height + 6} rx="8"/>
     }
   </svg>
 }
