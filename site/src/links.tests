@@ -1,5 +1,5 @@
 import test_tabs { css, open_tab }
-import ./helpers { days_with, letters, open_month, type_keys, words_of }
+import ./helpers { days_with, kept_messages, letters, open_month, type_keys, words_of }
 
 with test_tabs
 
@@ -63,6 +63,17 @@ test "reading an answer earns nothing, and leaves the player's own sheet alone" 
   tab.paste("See it her way", "zz")
   tab.click("Write my own")
   expect letters(tab) == "HELLOFRIENDS" and tab.is_visible("0 of 36 stamps")
+}
+
+test "an answer isn't said to have been left by someone, and keeps nothing" {
+  tab = open_tab("/")
+  open_month(tab, "february")
+  tab.click("See an answer")
+  expect tab.has_text(css("main"), "This is one possible answer for February.")
+  expect not tab.has_text(css("main"), "Someone left")
+  tab.click("Write my own")
+  expect tab.is_visible("February 1895") and letters(tab) == ""
+  expect kept_messages(tab) == [] and tab.is_visible("0 of 36 stamps")
 }
 
 test "a damaged link says so" {
