@@ -1,5 +1,6 @@
 import test_tabs { css, open_tab }
 import ./helpers { days_with, kept_messages, letters, open_month, type_keys, words_of }
+import ./rules/requests { sample_answer }
 
 with test_tabs
 
@@ -74,6 +75,24 @@ test "an answer isn't said to have been left by someone, and keeps nothing" {
   tab.click("Write my own")
   expect tab.is_visible("February 1895") and letters(tab) == ""
   expect kept_messages(tab) == [] and tab.is_visible("0 of 36 stamps")
+}
+
+test "every month's answer is called one, and the same words from a friend are a message" {
+  set_time_limit(120s)
+  tab = open_tab("/")
+  for month in Month.all {
+    open_month(tab, month.name)
+    tab.click("See an answer")
+    expect words_of(tab, "writer") == sample_answer(month).replace("-", " ")
+    expect tab.has_text(css("main"), "one possible answer for {month.title}")
+    expect not tab.has_text(css("main"), "Someone left")
+
+    tab.visit("/?month={month.name}&message={sample_answer(month)}")
+    expect tab.has_text(css("main"), "Someone left this message for a time traveler.")
+    expect not tab.has_text(css("main"), "answer")
+    tab.click("Write my own")
+    expect kept_messages(tab) == [] and tab.is_visible("0 of 36 stamps")
+  }
 }
 
 test "a damaged link says so" {
