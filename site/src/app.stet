@@ -37,7 +37,7 @@ view Page() {
   >
     <Masthead/>
     if links.received is some(sheet) {
-      <main class="desk"><Postcard sheet={sheet}/></main>
+      <main class="desk"><Postcard sheet={sheet} is_answer={links.is_answer}/></main>
     } else if links.has_message {
       <main class="desk"><LostPostcard/></main>
     } else {

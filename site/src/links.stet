@@ -3,18 +3,32 @@ import browser
 import router
 import widgets/toasts
 import ./rules/calendar { Month }
+import ./rules/requests { sample_answer }
 import ./rules/sheet { Sheet }
 
-pub live has_message = router.query("message") is not none
+// An answer has a link of its own, since a friend may send the very same words.
+pub live is_answer = router.query("answer") is not none and router.query("message") is none
+pub live has_message = @is_answer or router.query("message") is not none
 
 // This is none if the link was damaged on its way.
-pub live received = parse(router.query("month"), router.query("message"))
+pub live received = if @is_answer {
+  answer_for(router.query("answer"))
+} else {
+  parse(router.query("month"), router.query("message"))
+}
 
 fn parse(month: Text?, message: Text?) -> Sheet? {
   Sheet.decode(try Month.from_name(try month), try message)
 }
 
-pub fn link_to(month: Month, message: Str) -> Href { "?month={month.name}&message={message}" }
+fn answer_for(name: Text?) -> Sheet? {
+  month = try Month.from_name(try name)
+  Sheet.decode(month, sample_answer(month))
+}
+
+fn link_to(month: Month, message: Str) -> Href { "?month={month.name}&message={message}" }
+
+pub fn link_to_answer(month: Month) -> Href { "?answer={month.name}" }
 
 // The clipboard is behind a port, so that a test can have it refuse.
 pub port Copier {

@@ -96,7 +96,7 @@ test "every month's answer is called one, and the same words from a friend are a
 }
 
 test "a damaged link says so" {
-  query = each("month=may&message=1+1", "month=smarch&message=HI", "message=HI")
+  query = each("month=may&message=1+1", "month=smarch&message=HI", "message=HI", "answer=smarch")
   tab = open_tab("/?{query}")
   expect tab.has_text(css("main"), "Its link is damaged")
   tab.click("Write my own")

@@ -3,7 +3,7 @@ import icons { Icon }
 import ../game
 import ../links
 import ../rules/calendar { Month }
-import ../rules/requests { sample_answer, wanted_word }
+import ../rules/requests { wanted_word }
 import ../story
 import ./stamps { Stamps }
 
@@ -37,7 +37,7 @@ pub view InventorNote() {
           <Icon name={icons.link}/>"Copy link"
         </button>
       }
-      <a class="button ghost small" href={links.link_to(month, sample_answer(month))}>
+      <a class="button ghost small" href={links.link_to_answer(month)}>
         <Icon name={icons.eye}/>"See an answer"
       </a>
     </div>

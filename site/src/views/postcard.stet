@@ -9,7 +9,7 @@ import ./month_heading { MonthHeading }
 import ./readings { Readings }
 import ./stamps { Stamps }
 
-pub view Postcard(sheet: Sheet) {
+pub view Postcard(sheet: Sheet, is_answer: Bool) {
   var is_traveling = false
   live verdict = judge(sheet, lexicon.dictionary)
 
@@ -27,7 +27,14 @@ pub view Postcard(sheet: Sheet) {
   <div class="side">
     <Readings sheet={sheet} verdict={@verdict} is_editable={false}/>
     <section class="paper stack">
-      <p>"Someone left this message for a time traveler. Pull the lever to see it as she does."</p>
+      <p>
+        if is_answer {
+          "This is one possible answer for {sheet.month.title}."
+        } else {
+          "Someone left this message for a time traveler."
+        }
+        " Pull the lever to see it as she does."
+      </p>
       <Stamps earned={@verdict.stamps()} wanted={wanted_word(sheet.month)}/>
       <a class="button primary" href="?">"Write my own"</a>
     </section>
