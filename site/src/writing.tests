@@ -1,5 +1,5 @@
 import test_tabs { BrowserTab, css, open_tab, role }
-import ./helpers { days_with, letters, pick_day, reaches, type_keys, words_of }
+import ./helpers { days_with, letters, open_month, pick_day, reaches, type_keys, words_of }
 
 with test_tabs
 
@@ -220,4 +220,11 @@ test "the pen or a mark always shows the calendar's focus, and the mark goes wit
     tab.focus("How to play")
     expect not tab.is_visible(css(".focus-mark"))
   }
+}
+
+test "WORKBENCH, from her June note, is one word" {
+  tab = open_tab("/")
+  open_month(tab, "june")
+  type_keys(tab, "workbench")
+  expect words_of(tab, "writer") == "WORKBENCH"
 }
