@@ -1,0 +1,15 @@
+import ./words/english { english }
+
+test "every word that she writes is listed, unless it has an apostrophe" {
+  dictionary = english()
+  var unlisted = List<Text>()
+  for month in Month.all {
+    text = "{note(month)} {thanks(month)}".upper_ascii()
+    for piece in text.words() {
+      word = piece.bytes.filter(byte => byte is 'A'..='Z')
+      if not piece.contains("’") and not dictionary.has(word) { unlisted.push(piece) }
+    }
+  }
+
+  expect unlisted == []
+}
