@@ -38,6 +38,18 @@ test "TRANSMIT and UNPLUG double their last letter" {
   }
 }
 
+test "OK, EX, ID and some longer words have their ordinary forms, and no others" {
+  dictionary = english()
+  listed = """
+    OK OKS OKED OKING EX EXES ID IDS PARTWAY EXPERIMENTAL EXPERIMENTALLY
+    PROGRAMMER PROGRAMMERS WORKBENCH WORKBENCHES
+    """
+  for word in listed.words() { expect dictionary.has(word) }
+  for word in "OKKED OKKING EXS IDDED PARTWAYS EXPERIMENTALER WORKBENCHS".words() {
+    expect not dictionary.has(word)
+  }
+}
+
 fn ing_form(entry: Entry) -> Text {
   entry.inflections(:verb).last() else panic("every verb has forms")
 }

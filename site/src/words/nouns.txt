@@ -82,7 +82,7 @@ elephant elevator eleven elf/elves elixir elk ell elm ember emblem embryo emeral
 emir emission emotion emperor empire employee employer employment empress emu enamel encore ending
 enemy energy engine enigma ensign entrance entree entry envelope environment envoy eon epic episode
 epoch/epochs equation equator era eraser ermine errand error essay essence establishment estate
-ether ethic eve evening event evil evolution ewe ewer exam examination example exception excess
+ether ethic eve evening event evil evolution ewe ewer ex exam examination example exception excess
 exhibition expanse expectation expedition expense expert explanation explorer explosion expression
 extension extent exterior extra extreme eyeball eyebrow eyelash eyelet eyelid eyrie
 fable fabric facade facet facility fact factory fad failure fair fairground fairy faith faker fakir
@@ -125,7 +125,7 @@ holster homeland honey honeymoon hoof/hooves hopper horde horizon hornet horror 
 horseman/horsemen horseshoe hospital hostage hostel hostess hotel hour hourglass household
 housewife/housewives hovel hub hubbub hue hulk human hummingbird hundred hunk hunter hurrah
 hurricane husband husky hut hutch hybrid hydra hydrant hyena hymn hyphen
-ibex ibis iceberg icicle icing icon idea ideal identity idiom idiot idler idol idyll igloo iguana
+ibex ibis iceberg icicle icing icon id idea ideal identity idiom idiot idler idol idyll igloo iguana
 ill illness illusion image imagination immigrant imp impression improvement impulse incident income
 indication individual industry infant infection inferno ingot ingredient inhabitant initial
 initiative injury inkling inkwell inlay inlet inmate inn inner inning input inquiry insect inset
@@ -208,7 +208,8 @@ potion pouch poultice prairie pram prat prawn prayer preacher preface prefect pr
 prelude premise premium preparation presence presentation president pretzel preview priest prig
 primate primer primrose prince princess principal principle printer prior priority priory prism
 prison prisoner private privilege pro problem procedure procession prodigy producer product
-production profession professor profile prom promotion prong pronoun propeller property prophecy
+production profession professor profile programmer prom
+promotion prong pronoun propeller property prophecy
 prophet proportion proposal prospect protein proton proverb province prow prowler proxy prude psalm
 psyche pub publisher puck pudding puddle puffin pug pullet pulley pulpit puma pumpkin pundit
 punishment punk pup pupa/pupae pupil puppet puppy puree purple purpose purser pursuit pusher putter
@@ -305,7 +306,8 @@ weekend weevil weft weir welder welt wen west whaler wharf/wharves wheelbarrow w
 whelp whiff whim whinny whirlpool whirlwind whisker whiskey whit white whiz/whizzes whole whopper
 whorl wick wicket widget widower width wife/wives wig wight wigwam wildcat wilderness wile willow
 wimp winder windfall windmill window winery winger winner wiper wishbone wisp wit witch wizard woe
-wok wold wolf/wolves woman/women womb wombat wood woodcutter woodland woodpecker wool worker
+wok wold wolf/wolves woman/women womb wombat
+wood woodcutter woodland woodpecker wool workbench worker
 workman/workmen workshop world wraith wrapper wreath wren wrestler wretch wrist wristwatch writ
 writer writing
 xylophone

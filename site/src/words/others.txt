@@ -64,7 +64,8 @@ enthusiasm entire entirely entity envious equality equally equine equipment equi
 especially essential essentially eternal eternally eternity ethical ethnic ethos evenly eventual
 eventually everlasting evermore everybody everyday everyone everyplace everything everywhere
 evidence evident evilly exact exactly excellent except excessive excitement exclusive exempt
-existence exotic expensive explicit explosive exquisite extensive external extinct extraordinary
+existence exotic expensive experimental experimentally explicit
+explosive exquisite extensive external extinct extraordinary
 extremely eyesight
 fabulous facial faintly fairly faithful faithfully faithless fallow falsely fame famed familiar
 famished famous fanciful fantastic fantastical faraway farther farthest fascinating fatal fated
@@ -151,7 +152,8 @@ notable notably noticeable november nowadays nowhere noxious nth nuclear null nu
 numerous nutrition
 oaken oars oatmeal obedience obedient obese oblique oblivion oblong obsolete obtuse obvious
 obviously occasional occasionally occult ocher ochre october oddly odds odious offbeat offensive
-offhand offline offset offshore offspring oft often oho okay okra olden omega ominous oncoming
+offhand offline offset offshore offspring oft often oho ok
+okay oked oking okra oks olden omega ominous oncoming
 oneself ongoing online onshore onto onus onward onwards onyx oodles oof ooh oops opaque openly opium
 optical optimism optional opulent opus oral orally orderly ordinary oregano organic originally
 ornate ornery otherwise ouch ought ours ourselves outdid outdo outdone outdoor outdoors outer
@@ -160,7 +162,8 @@ outstanding outward outwards overall overboard overcast overdo overdue overeat o
 overjoyed overly overnight overrun overseas oversee overslept overt overtime overturn overweight ow
 ownership oxide oxygen ozone
 pa painful painfully painless paisley pajamas pallid pallor paltry panicked panicking pap papal
-papery paprika par parallel parchment paris parsley partake partial particular particularly partly
+papery paprika par parallel parchment paris
+parsley partake partial particular particularly partly partway
 passionate passive patchy paternal pathetic pathos patience patiently payday peace peaceful
 peacefully peacetime peachy pearly peat peaty peculiar peerless peevish pelvis penal penance pence
 pending penniless pensive pent peppermint peppery peppy per perchance perfection perfectly perhaps
