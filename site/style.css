@@ -25,8 +25,12 @@
   --red: #b3261e;
 }
 
-/* The calendar stays where it is when the page grows long enough to scroll. */
-html { background: var(--desk); scrollbar-gutter: stable }
+html { background: var(--desk) }
+
+/* The calendar stays put when the page grows long enough to scroll. A phone's bar takes no room. */
+@media (min-width: 34rem) {
+  html { scrollbar-gutter: stable }
+}
 
 body {
   min-height: 100dvh;
