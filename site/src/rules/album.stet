@@ -72,6 +72,11 @@ pub fn Album.kept_for(self, set: StampSet) -> Message? { @by_set.get(set) }
 
 // Finds a kept message with the same stamps but another sheet.
 pub fn Album.rival_of(self, message: Message?) -> Message? {
+  claim every kept: Message {
+    (result == kept)
+      == (message is some(open) and @kept_for(open.stamps) == kept and kept.sheet != open.sheet)
+  }
+
   mine = try message
   kept = try @kept_for(mine.stamps)
   if kept.sheet == mine.sheet { none } else { kept }
