@@ -1,0 +1,94 @@
+// One reader's way through a month that has blank days, as if nobody else had to read it.
+//
+// Days are counted from 0 here, and a reader is at a node of the trie on the morning of one.
+import ./calendar { Reader }
+import ./patterns { PatternIndex }
+import ./sheet { Sheet, blank }
+import ./trie { Trie, root }
+
+// Besides letters and blanks, a track has days that a word hops over, and days that none may cross.
+const hop: u8 = '^'
+const wall: u8 = '|'
+
+fn is_passed_over(cell: u8) -> Bool { cell == hop or cell == wall }
+
+pub type Track {
+  cells: List<u8>,
+  // This says for each morning, and for the month's end, whether a word may end just before it.
+  can_cut: List<Bool>,
+  known: Map<Int, Bool> = Map(),
+}
+
+// The reader takes `set_apart`, which are days of the month, as a word that's settled already.
+pub fn Track.new(
+  sheet: Sheet,
+  reader: Reader,
+  patterns: PatternIndex,
+  set_apart: [Int] = [],
+) -> Track {
+  cells = sheet.month.all_days().map(day => {
+    if set_apart.has(day) {
+      wall
+    } else if reader == :traveler and sheet.month.is_monday(day) {
+      hop
+    } else {
+      u8(sheet.at(day))
+    }
+  })
+
+  var can_cut = List.filled(cells.size + 1, true)
+  for start in reverse 0..cells.size {
+    can_cut[start] = if is_passed_over(cells[start]) {
+      can_cut[start + 1]
+    } else {
+      begins_a_word(start, cells, can_cut, patterns)
+    }
+  }
+
+  Track { cells, can_cut }
+}
+
+fn begins_a_word(start: Int, cells: [u8], can_cut: [Bool], patterns: PatternIndex) -> Bool {
+  var pattern = List<u8>()
+  for day in start..cells.size {
+    if cells[day] == wall { break }
+    if cells[day] == hop { continue }
+    pattern.push(cells[day])
+    if can_cut[day + 1] and patterns.has_match(pattern) { return true }
+  }
+
+  false
+}
+
+pub fn Track.is_readable(self) -> Bool { @can_cut[0] }
+
+// Returns everywhere that the reader could be after a day's letter, and still finish the month.
+pub fn Track.after(edit self, day: Int, node: Int, letter: u8, trie: Trie) -> List<Int> {
+  if is_passed_over(@cells[day]) { return [node] }
+  child = trie.child(node, letter) else return []
+  var nodes = List<Int>()
+  if @can_end(day + 1, child, trie) { nodes.push(root) }
+  if @can_go_on(day + 1, child, trie) { nodes.push(child) }
+  nodes
+}
+
+fn Track.can_end(self, day: Int, node: Int, trie: Trie) -> Bool {
+  @can_cut[day] and trie.familiarity(node) is not none
+}
+
+// Says whether more letters could make a word of the node, after which the month can be finished.
+fn Track.can_go_on(edit self, day: Int, node: Int, trie: Trie) -> Bool {
+  if day == @cells.size or @cells[day] == wall { return false }
+  if @cells[day] == hop { return @can_go_on(day + 1, node, trie) }
+  key = node * 32 + day
+  if @known.get(key) is some(answer) { return answer }
+
+  cell = @cells[day]
+  answer = trie.branches(node).any(branch => {
+    (cell == blank or cell == branch.letter)
+      and (@can_end(day + 1, branch.node, trie) or @can_go_on(day + 1, branch.node, trie))
+  })
+
+  @known[key] = answer
+  answer
+}
