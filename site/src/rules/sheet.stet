@@ -45,6 +45,20 @@ pub fn Sheet.set(edit self, day: Int, cell: Cell, follows_space: Bool = false) {
   @follows_space[day - 1] = follows_space
 }
 
+// Writes each letter on its day. Returns none if a day isn't in the month, or holds another letter.
+pub fn Sheet.with_letters(self, letters: [u8], days: [Int]) -> Sheet? {
+  require letters.size == days.size
+
+  var sheet = self
+  for index, day in days {
+    if not @month.has_day(day) { return none }
+    if sheet.at(day) != blank and sheet.at(day) != letters[index] { return none }
+    sheet.cells[day - 1] = Letter(letters[index])
+  }
+
+  sheet
+}
+
 pub fn Sheet.is_empty(self) -> Bool { @cells.all(cell => cell == blank) }
 
 pub fn Sheet.spells_out(self, word: [u8]) -> Bool {

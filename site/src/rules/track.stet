@@ -14,7 +14,7 @@ fn is_passed_over(cell: u8) -> Bool { cell == hop or cell == wall }
 
 pub type Track {
   cells: List<u8>,
-  // This says for each morning, and for the month's end, whether a word may end just before it.
+  // This says for each morning, and for the month's end, whether the reader may be between words.
   can_cut: List<Bool>,
   known: Map<Int, Bool> = Map(),
 }
@@ -48,6 +48,15 @@ pub fn Track.new(
   Track { cells, can_cut }
 }
 
+// The Mondays are like a third reader, who hops over every other day and must read just one word.
+pub fn Track.of_mondays(sheet: Sheet, patterns: PatternIndex) -> Track {
+  month = sheet.month
+  cells = month.all_days().map(day => if month.is_monday(day) { u8(sheet.at(day)) } else { hop })
+  var can_cut = List.filled_by(cells.size + 1, day => cells[day..].all(cell => cell == hop))
+  can_cut[0] = patterns.has_match(sheet.monday_text())
+  Track { cells, can_cut }
+}
+
 fn begins_a_word(start: Int, cells: [u8], can_cut: [Bool], patterns: PatternIndex) -> Bool {
   var pattern = List<u8>()
   for day in start..cells.size {
@@ -61,6 +70,12 @@ fn begins_a_word(start: Int, cells: [u8], can_cut: [Bool], patterns: PatternInde
 }
 
 pub fn Track.is_readable(self) -> Bool { @can_cut[0] }
+
+// Says whether a reader who's between words on a morning could finish the month.
+pub fn Track.is_readable_from(self, day: Int) -> Bool { @can_cut[day] }
+
+// This grows with the work that looking ahead has taken.
+pub fn Track.nodes_visited(self) -> Int { @known.size }
 
 // Returns everywhere that the reader could be after a day's letter, and still finish the month.
 pub fn Track.after(edit self, day: Int, node: Int, letter: u8, trie: Trie) -> List<Int> {
