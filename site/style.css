@@ -61,6 +61,13 @@ h1, h2, p { margin: 0 }
   text-transform: uppercase;
 }
 
+/* Most searches are over before anyone could read that they're running. */
+.pending { animation: hold-back 400ms step-end }
+
+@keyframes hold-back {
+  from { opacity: 0 }
+}
+
 .writer { --reader: var(--dark-gold); --ribbon: var(--gold) }
 .traveler { --reader: var(--teal); --ribbon: var(--pale-teal) }
 

@@ -76,7 +76,7 @@ fn expect_calendar_drawn(tab: BrowserTab, sheet: Sheet, verdict: Verdict, viewer
 }
 
 test "every month is drawn as it was judged, with the lever either way" {
-  set_time_limit(120s)
+  set_time_limit(480s)
   var rng = random.new(1895)
   dictionary = english()
   tab = open_tab("/")

@@ -1,5 +1,5 @@
 // These read back what the page shows.
-import test_tabs { BrowserTab, css }
+import test_tabs { BrowserTab, css, wait }
 import ./rules/verdict { Stamp }
 
 pub fn type_keys(tab: BrowserTab, text: Str) {
@@ -7,6 +7,11 @@ pub fn type_keys(tab: BrowserTab, text: Str) {
     tab.press(if character == ' ' { "space" } else { "{character}" })
   }
 }
+
+// A search's result may come this late.
+pub fn wait_for_results() { wait(1s) }
+
+pub fn prospects(tab: BrowserTab) -> List<Text> { tab.texts(css(".stamps .prospect")) }
 
 pub fn pick_day(tab: BrowserTab, day: Int) { tab.click(css("[data-tile='{day}']")) }
 

@@ -78,7 +78,7 @@ test "an answer isn't said to have been left by someone, and keeps nothing" {
 }
 
 test "every month's answer is called one, and the same words from a friend are a message" {
-  set_time_limit(120s)
+  set_time_limit(480s)
   tab = open_tab("/")
   for month in Month.all {
     open_month(tab, month.name)

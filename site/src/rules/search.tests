@@ -1,5 +1,4 @@
 import ../words/english { english }
-import ./calendar { Month }
 import ./dictionary { Dictionary }
 import ./samples { sheet_of }
 import ./worlds { every_aim, stamp_world }

@@ -59,7 +59,19 @@ pub fn Sheet.with_letters(self, letters: [u8], days: [Int]) -> Sheet? {
   sheet
 }
 
+// Says whether this is the earlier sheet, perhaps with some of its blank days filled.
+pub fn Sheet.keeps_letters_of(self, earlier: Sheet) -> Bool {
+  claim result
+    == (@month == earlier.month
+      and every day in 1..=@month.days { earlier.at(day) == blank or @at(day) == earlier.at(day) })
+
+  @month == earlier.month
+    and @month.all_days().all(day => earlier.at(day) == blank or @at(day) == earlier.at(day))
+}
+
 pub fn Sheet.is_empty(self) -> Bool { @cells.all(cell => cell == blank) }
+
+pub fn Sheet.is_full(self) -> Bool { @first_blank_day() is none }
 
 pub fn Sheet.spells_out(self, word: [u8]) -> Bool {
   letters: [u8] = @cells
@@ -72,6 +84,10 @@ pub fn Sheet.has_space_before(self, day: Int) -> Bool {
   require @month.has_day(day)
 
   @follows_space[day - 1]
+}
+
+pub fn Sheet.without_spaces(self) -> Sheet {
+  Sheet { ..self, follows_space: List.filled(@month.days, false) }
 }
 
 // Counts the letters that come before each space.

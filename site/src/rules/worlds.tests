@@ -1,4 +1,5 @@
-// Small worlds in which every stamp is in reach, and a slow model that tries every way to earn them.
+// Small worlds in which every stamp is in reach, and a slow model that tries every way to earn
+// them.
 import random
 import ./aim { Aim }
 import ./calendar { Month, Reader }
@@ -22,8 +23,8 @@ pub data World { words: List<Text>, sheet: Sheet }
 
 pub fn World.dictionary(self) -> Dictionary { Dictionary.of(@words.join(" ")) }
 
-// The words are cut from two drafts in the letters of her word. The sheet is the last of those, with
-// some days rubbed out, a few changed, and spaces anywhere.
+// The words are cut from two drafts in the letters of her word. The sheet is the last of those,
+// with some days rubbed out, a few changed, and spaces anywhere.
 pub fn stamp_world(seed: u64) -> World {
   var rng = random.new(seed)
   month = Month.all[rng.below(12)]

@@ -13,6 +13,7 @@ footer button { gap: 0.25rem; padding-inline: 0.4rem }
 
 footer [aria-pressed="true"] { background: var(--gold) }
 #pen strong { color: var(--teal) }
+.loss { color: var(--red) }
 
 @keyframes blink {
   50% { opacity: 0 }

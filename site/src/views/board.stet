@@ -1,5 +1,6 @@
 // The calendar that the player writes on, with its tools.
 import icons { Icon }
+import ../advisor
 import ../game
 import ../keys
 import ../lexicon
@@ -9,6 +10,7 @@ import ./idea_tray { IdeaTray }
 import ./machine { Machine }
 import ./month_grid { MonthGrid }
 import ./month_heading { MonthHeading }
+import ./stamps { names_of }
 
 pub view Board(edit is_traveling: Bool, on.pick: Int) {
   var shows_ideas = false
@@ -89,6 +91,8 @@ view PenNote() {
       "Without Mondays, she can’t read that."
     } else if lexicon.trie.is_stuck(game.verdict.traveler) {
       "You can read that, but without Mondays she can’t."
+    } else if not advisor.lost.is_empty() and not game.sheet.is_full() {
+      <span class="loss">"That rules out {names_of(advisor.lost)}."</span>
     } else if not game.sheet.month.has_day(day) {
       "That’s the end of the month. Pick a day to change it."
     } else if game.pen.direction == :down {

@@ -1,5 +1,6 @@
 // The inventor's request for this month, which gives way to her reply once a message is delivered.
 import icons { Icon }
+import ../advisor
 import ../game
 import ../links
 import ../rules/calendar { Month }
@@ -19,7 +20,12 @@ pub view InventorNote() {
         "You wrote {wanted_word(month)} yourself. Split it with a Monday’s letter."
       </p>
     }
-    <Stamps earned={game.verdict.stamps()} wanted={wanted_word(month)}/>
+    <Stamps
+      earned={game.verdict.stamps()}
+      wanted={wanted_word(month)}
+      is_unfinished={not game.sheet.is_full()}
+      outlook={advisor.outlook}
+    />
     <div class="actions" role="presentation" on.mousedown.prevent={}>
       if game.verdict.is_delivered() and month.next() is some(next) {
         <button

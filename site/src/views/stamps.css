@@ -12,6 +12,12 @@ strong { font-size: 0.9rem; line-height: 1.4 }
 small { color: var(--faded); font-size: 0.8rem; line-height: 1.1 }
 svg { width: 3.2rem }
 
+/* A reason takes the place of the task, and there's room for the longest, so nothing shifts. */
+.unfinished small { min-height: 3.3em }
+.prospect { margin-bottom: 0.15rem; color: var(--faded); font-size: 0.85rem; font-style: italic; line-height: 1.2 }
+.possible { color: var(--teal) }
+.ruled-out { color: var(--red) }
+
 .delivered { --dye: #b57a12; --tilt: -5deg }
 .monday_word { --dye: var(--plum); --tilt: 3deg }
 .secret_word { --dye: var(--teal); --tilt: -2deg }

@@ -1,8 +1,9 @@
 // The three postage stamps that a message can earn.
 import ../rules/album { StampSet }
+import ../rules/prospects { Obstacle, Outlook, Prospect }
 import ../rules/verdict { Stamp }
 
-table title(stamp: Stamp) -> Str {
+pub table title(stamp: Stamp) -> Str {
   :delivered   => "Delivered"
   :monday_word => "Monday word"
   :secret_word => "Her eyes only"
@@ -15,16 +16,57 @@ table emblem(stamp: Stamp) -> Literal {
   :secret_word => "M32 20a7 7 0 1 0 .01 0zM32 34v17m0-2h7m-7-6h5"
 }
 
-pub view Stamps(earned: [Stamp], wanted: Str) {
-  <ul class="stamps">
+// The stamps of an unfinished sheet leave room for its outlook, which may still be on its way.
+pub view Stamps(
+  earned: [Stamp],
+  wanted: Str,
+  is_unfinished: Bool = false,
+  outlook: Outlook? = none,
+) {
+  <ul class="stamps" class.unfinished={is_unfinished}>
     for stamp in Stamp.all {
+      prospect = if is_unfinished { outlook.map(found => found.of(stamp)) } else { none }
       <li class={stamp.name} class.earned={earned.has(stamp)}>
         <Picture stamp={stamp} label={if earned.has(stamp) { "Earned" } else { "Not earned yet" }}/>
         <strong>{title(stamp)}</strong>
-        <small>{task_for(stamp, wanted)}</small>
+        if is_unfinished { <ProspectLabel prospect={prospect}/> }
+        <small>
+          if prospect is some(:ruled_out(obstacle)) {
+            {explain(obstacle, wanted)}
+          } else {
+            {task_for(stamp, wanted)}
+          }
+        </small>
       </li>
     }
   </ul>
+}
+
+view ProspectLabel(prospect: Prospect?) {
+  match prospect {
+    some(:possible(_)) => <span class="prospect possible">"Still possible"</span>
+    some(:ruled_out(_)) => <span class="prospect ruled-out">"Ruled out"</span>
+    some(:unknown) => <span class="prospect">"Can’t tell"</span>
+    none => <span class="prospect pending">"Checking…"</span>
+  }
+}
+
+pub fn explain(obstacle: Obstacle, wanted: Str) -> Text {
+  match obstacle {
+    :unreadable(:writer) => "You couldn’t read the month, however it’s filled"
+    :unreadable(:traveler) => "She couldn’t read the month, however it’s filled"
+    :no_monday_word => "No listed word fits the Monday letters"
+    :written_out => "{wanted} is written out"
+    :no_hiding_place => "No Monday is left that could split {wanted}"
+    :no_way => "No way to fill the blank days will do"
+  }
+}
+
+// Gives the stamps' names, as in "Monday word and Her eyes only".
+pub fn names_of(stamps: [Stamp]) -> Text {
+  names = stamps.map(stamp => Text(title(stamp)))
+  if names.size < 2 { return names.join("") }
+  "{names[..names.size - 1].join(", ")} and {names[names.size - 1]}"
 }
 
 pub view SmallStamps(earned: StampSet) {

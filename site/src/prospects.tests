@@ -1,0 +1,145 @@
+// What the large stamps and the line under the calendar say is still possible.
+import test_tabs { BrowserTab, css, open_tab, wait }
+import ./helpers { open_month, pick_day, prospects, type_keys, wait_for_results }
+import ./rules/calendar { Month }
+
+with test_tabs
+
+const possible = "Still possible"
+const ruled_out = "Ruled out"
+
+fn write_in(month: Str, text: Str) -> BrowserTab {
+  tab = open_tab("/")
+  open_month(tab, month)
+  tab.paste("Calendar", text)
+  wait_for_results()
+  tab
+}
+
+fn type_and_wait(tab: BrowserTab, text: Str) {
+  type_keys(tab, text)
+  wait_for_results()
+}
+
+fn reason(tab: BrowserTab, stamp: Str) -> Text { tab.texts(css(".stamps .{stamp} small")).join("") }
+
+fn line(tab: BrowserTab) -> Text { tab.texts(css("#pen")).join("") }
+
+test "every month begins with all three still possible, and a search earns and keeps nothing" {
+  tab = open_tab("/")
+  for month in Month.all {
+    open_month(tab, month.name)
+    wait_for_results()
+    expect prospects(tab) == [possible, possible, possible] and tab.is_visible("0 of 36 stamps")
+  }
+
+  expect tab.stored(:unsent, "kept") is none and tab.stored(:unsent, "drafts") is none
+}
+
+test "a letter that no Monday word fits rules that stamp out, until it's undone" {
+  tab = write_in("february", "send the bread my heart dear s")
+  expect prospects(tab) == [possible, possible, possible]
+  type_and_wait(tab, "p")
+  expect prospects(tab) == [possible, ruled_out, possible]
+  expect reason(tab, "monday_word") == "No listed word fits the Monday letters"
+  expect line(tab) == "That rules out Monday word."
+  tab.click("Undo")
+  wait_for_results()
+  expect prospects(tab) == [possible, possible, possible]
+  expect reason(tab, "monday_word") == "The skipped letters spell a word"
+  expect line(tab) == "Type a letter for Monday the 25th. She’ll skip it."
+}
+
+test "Her eyes only is ruled out once her word is written out, or no Monday can split it" {
+  tab = write_in("february", "heat")
+  expect prospects(tab) == [possible, possible, ruled_out]
+  expect reason(tab, "secret_word") == "HEAT is written out"
+  tab.click("Clear")
+  type_and_wait(tab, "a".repeat(23))
+  expect prospects(tab) == [possible, ruled_out, possible]
+  type_and_wait(tab, "a")
+  expect prospects(tab) == [possible, ruled_out, ruled_out]
+  expect reason(tab, "secret_word") == "No Monday is left that could split HEAT"
+  expect line(tab) == "That rules out Her eyes only."
+}
+
+test "letters that are planned ahead count" {
+  tab = write_in("may", "")
+  pick_day(tab, 19)
+  type_and_wait(tab, "quiz")
+  expect prospects(tab) == [ruled_out, ruled_out, ruled_out]
+  expect tab.texts(css(".stamps small"))
+    .all(text => text == "She couldn’t read the month, however it’s filled")
+  expect line(tab) == "That rules out Delivered, Monday word and Her eyes only."
+  tab.click("Clear")
+  pick_day(tab, 20)
+  type_and_wait(tab, "quiz")
+  expect prospects(tab) == [possible, ruled_out, possible]
+}
+
+test "a search that gives up says that it can't tell" {
+  tab = write_in("december", "")
+  pick_day(tab, 22)
+  type_and_wait(tab, "takes")
+  expect prospects(tab) == ["Can’t tell", "Can’t tell", "Can’t tell"]
+  expect line(tab) == "Type a letter for the 27th."
+}
+
+test "a reader who's stuck comes before a lost stamp" {
+  tab = write_in("may", "qq")
+  expect prospects(tab) == [ruled_out, ruled_out, ruled_out]
+  expect reason(tab, "delivered") == "You couldn’t read the month, however it’s filled"
+  expect line(tab) == "Those letters don’t make listed words. Go back and change one."
+}
+
+test "a loss is told through a space, but not after another letter, a move or a return" {
+  tab = write_in("february", "heat")
+  type_and_wait(tab, " ")
+  expect line(tab) == "That rules out Her eyes only."
+  match each(0, 1, 2, 3) {
+    0 => type_keys(tab, "a")
+    1 => pick_day(tab, 6)
+    2 => tab.reload()
+    else => {
+      open_month(tab, "march")
+      wait_for_results()
+      open_month(tab, "february")
+    }
+  }
+
+  wait_for_results()
+  expect line(tab).starts_with("Type a letter") and prospects(tab)[2] == ruled_out
+}
+
+test "a full sheet, a link and an answer say nothing of what's possible" {
+  tab = write_in("february", "send the bread my heart dear spoon")
+  expect prospects(tab) == [] and reason(tab, "monday_word") == "The skipped letters spell a word"
+  for address in ["/?month=may&message=QQ", "/?answer=may"] {
+    tab.visit(address)
+    wait_for_results()
+    expect prospects(tab) == [] and tab.count(css(".stamps li")) == 3
+  }
+}
+
+test "a result for another sheet is never shown, however soon the next key comes" {
+  tab = write_in("february", "send the bread my heart dear s")
+  for pause in 0..25 by 3 {
+    type_keys(tab, "p")
+    expect prospects(tab)[1] == "Checking…"
+    wait(Duration.from_ms(pause))
+    expect prospects(tab)[1] != possible
+    tab.press("backspace")
+    for _ in 0..10 {
+      expect prospects(tab)[1] != ruled_out and not line(tab).contains("rules out")
+      wait(3ms)
+    }
+
+    expect prospects(tab)[1] == possible
+  }
+}
+
+test "what another tab writes is assessed too" {
+  first = write_in("february", "hea")
+  type_and_wait(open_tab("/"), "t")
+  expect prospects(first) == [possible, possible, ruled_out]
+}

@@ -1,0 +1,108 @@
+// Says whether stamps are still possible on a sheet, and if not, why.
+import ./aim { Aim }
+import ./calendar { Reader }
+import ./dictionary { Dictionary }
+import ./hiding { hiding_places }
+import ./patterns { fits_pattern }
+import ./requests { wanted_word }
+import ./search { Search }
+import ./sheet { Sheet }
+import ./track { Track }
+import ./verdict { Stamp, judge }
+import ./vocabulary { Vocabulary }
+
+// The last is for when a search has tried everything. The others need no search.
+pub type Obstacle = unreadable(Reader) | no_monday_word | written_out | no_hiding_place | no_way
+
+// What's `possible` comes with a finished sheet that shows it.
+pub type Prospect = possible(Sheet) | ruled_out(Obstacle) | unknown
+
+// A search of this many steps takes about a tenth of a second.
+pub const max_steps = 40_000
+
+// Says whether `finish` is the sheet with its blank days filled, so that it earns those stamps.
+pub fn is_finish(finish: Sheet, sheet: Sheet, aim: Aim, dictionary: Dictionary) -> Bool {
+  finish.keeps_letters_of(sheet) and aim.is_met_by(judge(finish, dictionary))
+}
+
+// The search only proposes. It's the judge who decides what its letters earn.
+pub fn checked_finish(letters: [u8], sheet: Sheet, aim: Aim, dictionary: Dictionary) -> Sheet {
+  claim is_finish(result, sheet, aim, dictionary)
+
+  finish = sheet.with_letters(letters, sheet.month.all_days()) else panic("a letter was changed")
+  if not is_finish(finish, sheet, aim, dictionary) { panic("a search missed its aim") }
+  finish
+}
+
+// `hint` is a finished sheet that may suit this one, such as the one that an idea was leading to.
+pub fn assess(sheet: Sheet, aim: Aim, words: Vocabulary, hint: Sheet? = none) -> Prospect {
+  claim if result is :possible(finish) { is_finish(finish, sheet, aim, words.dictionary) }
+  claim if hint is some(finish) and is_finish(finish, sheet, aim, words.dictionary) {
+    result is :possible(_)
+  }
+
+  if hint is some(finish) and is_finish(finish, sheet, aim, words.dictionary) {
+    return :possible(finish)
+  }
+
+  if plain_obstacle(sheet, aim, words) is some(obstacle) { return :ruled_out(obstacle) }
+  var search = Search(sheet, aim, max_steps)
+  match search.finish([], words) {
+    :found(letters) => :possible(checked_finish(letters, sheet, aim, words.dictionary))
+    :impossible => :ruled_out(:no_way)
+    :gave_up => :unknown
+  }
+}
+
+fn plain_obstacle(sheet: Sheet, aim: Aim, words: Vocabulary) -> Obstacle? {
+  for reader in Reader.all {
+    if not Track(sheet, reader, words.patterns).is_readable() { return :unreadable(reader) }
+  }
+
+  if aim.monday_word and not fits_a_word(sheet.monday_text(), words.dictionary) {
+    return :no_monday_word
+  }
+
+  if aim.secret_word and sheet.spells_out(wanted_word(sheet.month)) { return :written_out }
+  if aim.secret_word and hiding_places(sheet).is_empty() { return :no_hiding_place }
+  none
+}
+
+fn fits_a_word(pattern: [u8], dictionary: Dictionary) -> Bool {
+  dictionary.entries.any((word, _) => fits_pattern(word, pattern))
+}
+
+pub type Outlook {
+  by_stamp: List<Prospect>,
+  // These are ruled out, and weren't on the sheet before.
+  pub readonly lost: List<Stamp>,
+}
+
+pub fn Outlook.new(sheet: Sheet, before: Sheet, words: Vocabulary, hint: Sheet? = none) -> Outlook {
+  by_stamp = assess_each(sheet, words, hint)
+  var lost = Stamp.all.filter(stamp => by_stamp[Int(stamp)] is :ruled_out(_))
+  if before == sheet { lost.clear() }
+  if not lost.is_empty() {
+    earlier = assess_each(before, words, hint)
+    lost.retain(stamp => earlier[Int(stamp)] is not :ruled_out(_))
+  }
+
+  Outlook { by_stamp, lost }
+}
+
+pub fn Outlook.of(self, stamp: Stamp) -> read Prospect { @by_stamp[Int(stamp)] }
+
+// Each of the other stamps needs Delivered, so one search can settle what another gave up on.
+fn assess_each(sheet: Sheet, words: Vocabulary, hint: Sheet?) -> List<Prospect> {
+  var prospects = Stamp.all.map(stamp => assess(sheet, Aim.of(stamp), words, hint: hint))
+  delivered = Int(Stamp.delivered)
+  for other in 0..prospects.size {
+    match (prospects[delivered], prospects[other]) {
+      (:unknown, :possible(_)) => prospects[delivered] = prospects[other]
+      (:ruled_out(_), :unknown) => prospects[other] = prospects[delivered]
+      else => {}
+    }
+  }
+
+  prospects
+}
