@@ -1,10 +1,17 @@
-// Suggests the writer's next word. Each idea leaves a way to finish the month for both readers.
+// Suggests the writer's next word. Each idea leaves a way to earn the stamps aimed at.
+import ./aim { Aim }
 import ./dictionary { Dictionary, Familiarity }
-import ./lookahead { Lookahead, Position, fits, traveler_after }
+import ./division { Taste }
+import ./hiding { HidingPlace, hiding_places }
 import ./pen { Pen }
+import ./prospects { checked_finish, is_finish }
+import ./reading { Reading }
+import ./requests { wanted_word }
+import ./search { Search }
 import ./sheet { Letter, Sheet, blank }
 import ./trie { Trie, root }
 import ./verdict { judge }
+import ./vocabulary { Vocabulary }
 
 // The word covers the first blank day, and may begin with letters that are already there.
 pub type Idea {
@@ -71,64 +78,113 @@ pub fn Idea.as_traveler_reads(self, sheet: Sheet, dictionary: Dictionary) -> Tex
   words.join(" ")
 }
 
-// Returns the most promising ideas first.
-pub fn find_ideas(sheet: Sheet, trie: Trie, limit: Int) -> List<Idea> {
-  claim limit < 0 or result.size <= limit
-  claim every idea in result { idea.fills_a_gap(sheet) }
+// An idea with a finished sheet that it leads to. It has a key if it completes her word.
+pub data Lead { idea: Idea, finish: Sheet, has_key: Bool }
 
-  // Taking an idea changes no letter that's already written.
-  claim every idea in result {
-    if idea.written_on(sheet) returns next {
-      every day in 1..=sheet.month.days { sheet.at(day) == blank or next.at(day) == sheet.at(day) }
-    }
-  }
+// Taking the idea changes no letter that's already written, and the aim can be met from there.
+pub spec fn Lead.is_sound(self, sheet: Sheet, aim: Aim, dictionary: Dictionary) -> Bool {
+  @idea.fills_a_gap(sheet)
+    and @idea.written_on(sheet).keeps_letters_of(sheet)
+    and is_finish(@finish, @idea.written_on(sheet), aim, dictionary)
+}
+
+fn Lead.new(idea: Idea, letters: [u8], sheet: Sheet, aim: Aim, dictionary: Dictionary) -> Lead {
+  proved require idea.fills_a_gap(sheet)
+  claim result.idea == idea and result.is_sound(sheet, aim, dictionary)
+
+  next = idea.written_on(sheet)
+  finish = checked_finish(letters, next, aim, dictionary)
+  has_key = aim.secret_word and completes_her_word(sheet, next, judge(finish, dictionary).traveler)
+  Lead { idea, finish, has_key }
+}
+
+// Her reading of the finished sheet says where the word counts, since TEA doesn't in STEAM.
+fn completes_her_word(sheet: Sheet, next: Sheet, finished: Reading) -> Bool {
+  hers = finished.words().filter(word => word.text == wanted_word(sheet.month))
+  hers.any(word => word.days.all(day => next.at(day) != blank))
+    and not hers.any(word => word.days.all(day => sheet.at(day) != blank))
+}
+
+// Gives the next word of a finished sheet, which takes no search.
+pub fn Lead.toward(finish: Sheet, sheet: Sheet, aim: Aim, dictionary: Dictionary) -> Lead {
+  require not sheet.is_full() and finish.keeps_letters_of(sheet)
+  claim result.is_sound(sheet, aim, dictionary)
+
+  gap = sheet.first_blank_day() else panic("the sheet isn't full")
+  cuts = Reading(finish, :writer, dictionary, Taste { intended_cuts: sheet.spaces() }).cuts
+  from = cuts.last_where(cut => cut < gap) else panic("the first cut is 0")
+  to = cuts.first_where(cut => cut >= gap) else panic("a finished sheet is all words")
+  idea = Idea { first_day: from + 1, word: finish.cells[from..to], traveler: [] }
+  Lead(idea, finish.cells, sheet, aim, dictionary)
+}
+
+// The searches for all of a sheet's ideas share this many steps.
+pub const max_steps_for_ideas = 100_000
+
+// Returns the ideas with a key first, and then the most promising. It can miss some if it gives up.
+pub fn find_ideas(sheet: Sheet, aim: Aim, words: Vocabulary, limit: Int) -> List<Lead> {
+  claim limit < 0 or result.size <= limit
+  claim every lead in result { lead.is_sound(sheet, aim, words.dictionary) }
 
   // The ideas keep to the writer's latest space, unless that leaves no way on.
   written = (sheet.first_blank_day() else return []) - 1
-  var lookahead = Lookahead(), tried = Set<Int>()
+  var search = Search(sheet, aim, max_steps_for_ideas), tried = Set<Int>()
   for space in reverse [0] + sheet.spaces() {
-    if space > written or not trie.divides(sheet.cells[..space]) { continue }
-    untried =
-      beginnings_between(space, written, sheet, trie).filter(((node, _)) => not tried.has(node))
-    ideas = best_ideas(untried, sheet, trie, limit, edit lookahead)
-    if not ideas.is_empty() { return ideas }
+    if space > written or not words.trie.divides(sheet.cells[..space]) { continue }
+    untried = beginnings_between(space, written, sheet, words.trie)
+      .filter(((node, _)) => not tried.has(node))
+    leads = best_ideas(untried, sheet, aim, words, limit, edit search)
+    if not leads.is_empty() { return leads }
     for (node, _) in untried { tried.add(node) }
   }
 
   []
 }
 
-// Completes the beginnings, and returns the best words that leave a way to finish.
+// Completes the beginnings, and returns the best words that leave a way to meet the aim.
 fn best_ideas(
   beginnings: [(Int, Idea)],
   sheet: Sheet,
-  trie: Trie,
+  aim: Aim,
+  words: Vocabulary,
   limit: Int,
-  edit lookahead: Lookahead,
-) -> List<Idea> {
+  edit search: Search,
+) -> List<Lead> {
   proved require every found in beginnings {
     found.1.suits(sheet) and sheet.first_blank_day() == found.1.first_day + found.1.word.size
   }
 
   claim limit < 0 or result.size <= limit
-  claim every idea in result { idea.fills_a_gap(sheet) }
+  claim every lead in result { lead.is_sound(sheet, aim, words.dictionary) }
 
   var candidates = List<(Int, Idea)>()
-  for (node, start) in beginnings { collect_words(node, start, sheet, trie, edit candidates) }
-
-  candidates.sort_by(((rank, _)) => rank)
-  var ideas = List<Idea>()
-  for (_, idea) in candidates {
-    if ideas.size == limit { break }
-    day = idea.last_day() + 1
-    leads_on = idea.traveler.any(traveler => {
-      lookahead.can_finish(Position { day, writer: root, traveler }, sheet, trie)
-    })
-
-    if leads_on and not ideas.any(other => other.word == idea.word) { ideas.push(idea) }
+  for (node, start) in beginnings {
+    collect_words(node, start, sheet, words.trie, edit candidates)
   }
 
-  ideas
+  candidates.sort_by(((rank, _)) => rank)
+  places = if aim.secret_word { hiding_places(sheet) } else { [] }
+  var leads = List<Lead>()
+  for needs_key in [true, false] {
+    for (_, idea) in candidates {
+      if leads.size == limit { break }
+      if needs_key and not places.any(place => idea.fills(place, sheet)) { continue }
+      if leads.any(other => other.idea.word == idea.word) { continue }
+      opening = sheet.text_for(:writer)[..idea.first_day - 1] + idea.word
+      :found(letters) = search.finish(opening, words) else continue
+      lead = Lead(idea, letters, sheet, aim, words.dictionary)
+      if lead.has_key == needs_key { leads.push(lead) }
+    }
+  }
+
+  leads
+}
+
+// Says whether the idea has every letter of her word that the place still lacks.
+fn Idea.fills(self, place: HidingPlace, sheet: Sheet) -> Bool {
+  place.days.all(day => {
+    sheet.at(day) != blank or @word.get(day - @first_day) == place.sheet.at(day)
+  })
 }
 
 // Returns each way that the writer's next word could have begun, with its node in the trie.
@@ -171,6 +227,15 @@ fn collect_words(node: Int, idea: Idea, sheet: Sheet, trie: Trie, edit found: Li
   }
 }
 
+fn fits(letter: u8, day: Int, sheet: Sheet) -> Bool {
+  sheet.month.has_day(day) and (sheet.at(day) == blank or sheet.at(day) == letter)
+}
+
+// Returns everywhere that the traveler could be once a letter has been written on a day.
+fn traveler_after(nodes: [Int], letter: u8, day: Int, sheet: Sheet, trie: Trie) -> List<Int> {
+  if sheet.month.is_monday(day) { nodes } else { trie.advance(nodes, letter) }
+}
+
 // The lowest rank is best. It goes to fresh, familiar words that get past the hard parts, which are
 // Mondays and the end of the month, and that leave the traveler between words too.
 fn rank(idea: Idea, familiarity: Familiarity, sheet: Sheet) -> Int {
@@ -180,12 +245,12 @@ fn rank(idea: Idea, familiarity: Familiarity, sheet: Sheet) -> Int {
   if not idea.traveler.has(root) { points += 5 }
   if idea.word.size < 3 { points += 2 }
   if sheet.spells_out(idea.word) { points += 6 }
-  points * 10 + scatter(idea)
+  points * 10 + scatter(idea.word, idea.first_day)
 }
 
 // This mixes ideas of about the same merit, so that they don't all begin with A.
-fn scatter(idea: Idea) -> Int {
-  var hash = idea.first_day
-  for letter in idea.word { hash = (hash * 131 + letter) % 1009 }
+pub fn scatter(word: [u8], seed: Int) -> Int {
+  var hash = seed
+  for letter in word { hash = (hash * 131 + letter) % 1009 }
   hash % 50
 }

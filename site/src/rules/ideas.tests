@@ -4,12 +4,18 @@ import ./calendar { Month }
 import ./requests { sample_answer }
 import ./samples { sheet_of }
 import ./verdict { judge }
+import ./worlds { World, every_aim, is_words, stamp_world }
+
+// These are the ideas with both switches off.
+fn plain_ideas(sheet: Sheet, words: Vocabulary, limit: Int) -> List<Idea> {
+  find_ideas(sheet, Aim {}, words, limit).map(lead => lead.idea)
+}
 
 // February has 28 days, and its last Monday is the 25th.
 fn ideas_from_day_23(ending: Str) -> List<Text> {
-  trie = Trie(Dictionary.of("a at boat bat boats bats coat hope hoe hopes heart heat"))
+  words = Vocabulary(Dictionary.of("a at boat bat boats bats coat hope hoe hopes heart heat"))
   sheet = sheet_of(:february, "A".repeat(22) + ending)
-  find_ideas(sheet, trie, 99).map(idea => idea.word.utf8_lossy()).sorted()
+  plain_ideas(sheet, words, 99).map(idea => idea.word.utf8_lossy()).sorted()
 }
 
 // She would read BOT for BOAT, COT for COAT and HOES for HOPES, and none of those is listed.
@@ -27,14 +33,14 @@ expect ideas_from_day_23("AAAAAA") == []
 test "following any ideas delivers the month, and never changes a letter" {
   set_time_limit(120s)
   dictionary = english()
-  trie = Trie(dictionary)
+  words = Vocabulary(dictionary)
   for month in Month.all {
     // The Monday word is planned first.
     var sheet = Sheet(month)
     for index, day in month.mondays() { sheet.set(day, Letter("STARS"[index])) }
 
     while sheet.first_blank_day() is some(day) {
-      ideas = find_ideas(sheet, trie, 8)
+      ideas = plain_ideas(sheet, words, 8)
       expect not ideas.is_empty()
       next = ideas[day % ideas.size].written_on(sheet)
       expect month.all_days()
@@ -46,21 +52,23 @@ test "following any ideas delivers the month, and never changes a letter" {
   }
 }
 
-test "the search gives up on a sheet that's doomed weeks ahead" {
-  expect find_ideas(sheet_of(:may, "_".repeat(28) + "QQQ"), Trie(english()), 8).is_empty()
+test "a sheet that's doomed weeks ahead has no ideas" {
+  expect plain_ideas(sheet_of(:may, "_".repeat(28) + "QQQ"), Vocabulary(english()), 8).is_empty()
 }
 
 test "an idea never leaves the month to end in the middle of the writer's word" {
   // September ends on a Monday, so she could finish on the 29th while the writer began AT.
-  trie = Trie(Dictionary.of("i at"))
-  ideas = find_ideas(sheet_of(:september, "I".repeat(28) + "_A"), trie, 9)
+  words = Vocabulary(Dictionary.of("i at"))
+  ideas = plain_ideas(sheet_of(:september, "I".repeat(28) + "_A"), words, 9)
   expect ideas.is_empty()
-  expect find_ideas(sheet_of(:september, "I".repeat(28) + "_I"), trie, 9).size == 1
+  expect plain_ideas(sheet_of(:september, "I".repeat(28) + "_I"), words, 9).size == 1
 }
 
 fn ideas_from_day_26(ending: Str) -> List<Text> {
   sheet = sheet_of(:february, "I".repeat(25) + ending)
-  find_ideas(sheet, Trie(Dictionary.of("a aha i")), 99).map(idea => idea.word.utf8_lossy()).sorted()
+  plain_ideas(sheet, Vocabulary(Dictionary.of("a aha i")), 99)
+    .map(idea => idea.word.utf8_lossy())
+    .sorted()
 }
 
 test "ideas keep to the writer's latest space, unless no words end there" {
@@ -74,14 +82,14 @@ test "ideas keep to the writer's latest space, unless no words end there" {
 
 test "an idea is written as a word of its own, with a space on each side" {
   sheet = sheet_of(:february, "I".repeat(22))
-  ideas = find_ideas(sheet, Trie(Dictionary.of("i aha")), 99)
+  ideas = plain_ideas(sheet, Vocabulary(Dictionary.of("i aha")), 99)
   expect ideas.map(idea => idea.written_on(sheet).encode()) == ["I".repeat(22) + "-I-"]
 }
 
 test "an idea shows her words on its own days, and marks one that she hasn't finished" {
   dictionary = Dictionary.of("a at heat hoe")
   sheet = sheet_of(:february, "A".repeat(23) + "-___AT")
-  ideas = find_ideas(sheet, Trie(dictionary), 99)
+  ideas = plain_ideas(sheet, Vocabulary(dictionary), 99)
   expect ideas
       .map(idea => "{idea.word.utf8_lossy()}: {idea.as_traveler_reads(sheet, dictionary)}")
       .sorted()
@@ -91,8 +99,6 @@ test "an idea shows her words on its own days, and marks one that she hasn't fin
 // A small world has a few words of As and Bs, and only its last days are open. The days before
 // those are one long word of Zs for each reader, which is too long to be written again.
 const open_days = 7
-
-data World { words: List<Text>, sheet: Sheet }
 
 fn small_world(seed: u64) -> World {
   var rng = random.new(seed)
@@ -117,11 +123,6 @@ fn without_mondays(text: Str, month: Month) -> Text {
   }
 
   kept
-}
-
-fn is_words(text: Str, words: [Text]) -> Bool {
-  text.is_empty()
-    or words.any(word => text.strip_prefix(word) is some(rest) and is_words(rest, words))
 }
 
 fn fillings(text: Str) -> List<Text> {
@@ -156,7 +157,7 @@ test "in a small world, the ideas are just the words that some delivered month h
 ) {
   world = small_world(seed)
   possible = possible_ideas(world)
-  ideas = find_ideas(world.sheet, Trie(Dictionary.of(world.words.join(" "))), 99)
+  ideas = plain_ideas(world.sheet, Vocabulary(Dictionary.of(world.words.join(" "))), 99)
     .map(idea => (idea.first_day, idea.word.utf8_lossy()))
   expect ideas.all(idea => possible.has(idea))
   expect possible.all(((_, word)) => ideas.count(idea => idea.1 == word) == 1)
@@ -187,7 +188,7 @@ fn carelessly_spaced_world(seed: u64) -> World {
 test "wherever the spaces are, there's an idea just when the month can be finished" (seed: u64) {
   world = carelessly_spaced_world(seed)
   possible = possible_ideas(world)
-  ideas = find_ideas(world.sheet, Trie(Dictionary.of(world.words.join(" "))), 99)
+  ideas = plain_ideas(world.sheet, Vocabulary(Dictionary.of(world.words.join(" "))), 99)
   expect ideas.is_empty() == possible.is_empty()
   expect ideas.all(idea => possible.has((idea.first_day, idea.word.utf8_lossy())))
 }
@@ -195,12 +196,12 @@ test "wherever the spaces are, there's an idea just when the month can be finish
 test "on the way through each month's answer, every idea shows what she then reads on its days" {
   set_time_limit(120s)
   dictionary = english()
-  trie = Trie(dictionary)
+  words = Vocabulary(dictionary)
   for month in Month.all {
     answer = sample_answer(month)
     for size in 0..answer.size {
       sheet = sheet_of(month, answer[..size])
-      for idea in find_ideas(sheet, trie, 16) {
+      for idea in plain_ideas(sheet, words, 16) {
         reading = judge(idea.written_on(sheet), dictionary).traveler
         hers = (reading.words() + [reading.leftover()])
           .filter(word => word.days.any(day => day >= idea.first_day))
@@ -208,5 +209,73 @@ test "on the way through each month's answer, every idea shows what she then rea
         expect idea.as_traveler_reads(sheet, dictionary).replace("…", "") == hers.join(" ")
       }
     }
+  }
+}
+
+// This gives each word that covers the first blank day in some way to meet the aim.
+fn words_toward(world: World, aim: Aim) -> List<(Int, Text)> {
+  gap = world.sheet.cells.find(blank) else return []
+  var possible = Set<(Int, Text)>()
+  for delivery in world.deliveries() {
+    if not delivery.meets(aim) { continue }
+    text = delivery.sheet.text_for(:writer).utf8_lossy()
+    for start in 0..=gap {
+      for word in world.words {
+        rest = text[start..].strip_prefix(word) else continue
+        if start + word.size > gap
+            and is_words(text[..start], world.words)
+            and is_words(rest, world.words) {
+          possible.add((start + 1, word))
+        }
+      }
+    }
+  }
+
+  var all = List<(Int, Text)>()
+  for found in possible { all.push(found) }
+  all
+}
+
+test "in a small world, the ideas for an aim are just the next words of the ways to meet it" (
+  seed: u64,
+) {
+  set_time_limit(120s)
+  world = stamp_world(seed)
+  words = Vocabulary(world.dictionary())
+  for aim in every_aim {
+    possible = words_toward(world, aim)
+    leads = find_ideas(world.sheet.without_spaces(), aim, words, 99)
+    ideas = leads.map(lead => (lead.idea.first_day, lead.idea.word.utf8_lossy()))
+    expect ideas.all(idea => possible.has(idea))
+    expect possible.all(((_, word)) => ideas.count(idea => idea.1 == word) == 1)
+    expect find_ideas(world.sheet, aim, words, 99).is_empty() == possible.is_empty()
+
+    keys = leads.count(lead => lead.has_key)
+    expect leads[..keys].all(lead => lead.has_key) and (aim.secret_word or keys == 0)
+  }
+}
+
+// July's last Monday is the 29th, and she asks for TEA.
+fn keys_in_july(start: Str, listed: Str) -> List<Text> {
+  sheet = sheet_of(:july, start + "I".repeat(19 - start.size) + "I-")
+  find_ideas(sheet, Aim { secret_word: true }, Vocabulary(Dictionary.of(listed)), 99)
+    .map(lead => "{lead.idea.word.utf8_lossy()}{if lead.has_key { "!" } else { "" }}")
+}
+
+test "an idea has a key if it completes her word where she can read it, for the first time" {
+  // The ideas begin on the 21st, and the 22nd is a Monday. She would read TEAM for TREAM.
+  listed = "i tea team txea tream"
+  expect keys_in_july("", listed)[0] == "TXEA!"
+  expect keys_in_july("", listed)[1..].sorted() == ["I", "TREAM"]
+  expect keys_in_july("IIIIIITXEA", listed).sorted() == ["I", "TREAM", "TXEA"]
+}
+
+test "the next word of a finished sheet is an idea, and keeps to the writer's spaces" {
+  dictionary = Dictionary.of("a aha i ha")
+  finish = sheet_of(:february, "I".repeat(25) + "AHA")
+  for (ending, first_day, word) in [("A", 26, "AHA"), ("A-", 27, "HA"), ("_HA", 26, "AHA")] {
+    idea =
+      Lead.toward(finish, sheet_of(:february, "I".repeat(25) + ending), Aim {}, dictionary).idea
+    expect idea.first_day == first_day and idea.word == word.bytes
   }
 }

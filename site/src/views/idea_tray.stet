@@ -2,14 +2,17 @@
 import icons { Icon }
 import ../game
 import ../lexicon
+import ../rules/aim { Aim }
 import ../rules/ideas { Idea, find_ideas }
+import ../rules/vocabulary { Vocabulary }
 
 const ideas_shown = 8
 const most_ideas = 5 * ideas_shown
 
 pub view IdeaTray() {
   var page = 0
-  live ideas = find_ideas(game.sheet, lexicon.trie, most_ideas)
+  live words = Vocabulary(lexicon.dictionary)
+  live ideas = find_ideas(game.sheet, Aim {}, @words, most_ideas).map(lead => lead.idea)
   live pages = @ideas.size.ceil_div(ideas_shown)
 
   task start_at_the_best {
