@@ -1,10 +1,13 @@
-// Asks a worker what's still possible, so that typing never waits for a search. Each answer is
-// kept with its question, and is only given out while that's still the question.
+// Asks a worker what's still possible and what to suggest, so that typing never waits for a search.
+// Each answer is kept with its question, and is only given out while that's still the question.
 import worker
 import ./game
 import ./links
+import ./rules/advice { Advice, Request, Suggestion, advise }
+import ./rules/aim { Aim }
+import ./rules/calendar { Month }
 import ./rules/prospects { Outlook }
-import ./rules/sheet { Sheet }
+import ./rules/sheet { Sheet, blank }
 import ./rules/verdict { Stamp }
 import ./rules/vocabulary { Vocabulary }
 import ./words/english { english }
@@ -41,7 +44,42 @@ task drop_old_news {
   @is_news = false
 }
 
-task advise {
+pub var switches = Aim {}
+var wants_ideas = false
+
+live is_choosing_mondays = game.pen.direction == :down and game.sheet.monday_text().has(blank)
+
+pub live request = Request {
+  sheet: game.sheet,
+  switches: @switches,
+  topic: if @is_choosing_mondays { :monday_word } else { :next_word },
+}
+
+var advised: (Request, Advice)? = none
+
+// This is none until the search is done.
+pub live ideas: Advice? = if @advised is some((asked, found)) and asked == @request {
+  found
+} else {
+  none
+}
+
+// This has the finished sheet that each month's latest suggestion was leading to.
+var hints = Map<Month, Sheet>()
+live latest_hint: Sheet? = @hints.get(@month)
+
+pub fn set_switches(aim: Aim) { @switches = aim }
+
+pub fn ask_for_ideas(is_wanted: Bool) { @wants_ideas = is_wanted }
+
+pub fn accept(suggestion: Suggestion) {
+  // A click may have been aimed at a button that was drawn for an earlier sheet.
+  if not (@ideas is some(:offer(offered)) and offered.has(suggestion)) { return }
+  @hints[@month] = suggestion.finish
+  game.take_suggestion(suggestion)
+}
+
+task answer_questions {
   await until not links.has_message
   loop {
     var helper = await worker.keep(() => Vocabulary(english())) else {
@@ -51,8 +89,12 @@ task advise {
     }
 
     loop {
-      await until @outlook is none
-      await assess_stamps(edit helper)
+      await until @outlook is none or (@wants_ideas and @ideas is none)
+      if @outlook is none {
+        await assess_stamps(edit helper)
+      } else {
+        await find_ideas(edit helper)
+      }
     }
   }
 }
@@ -60,9 +102,17 @@ task advise {
 fn assess_stamps(edit helper: worker.Kept<Vocabulary>) {
   sheet = @letters
   before = @last_seen
-  found = await helper.run(words => Outlook(sheet, before, words))
+  hint = @latest_hint
+  found = await helper.run(words => Outlook(sheet, before, words, hint: hint))
   if sheet != @letters { return }
   @assessed = (sheet, found)
   @last_seen = sheet
   @is_news = true
+}
+
+fn find_ideas(edit helper: worker.Kept<Vocabulary>) {
+  asked = @request
+  hint = @latest_hint
+  found = await helper.run(words => advise(asked, words, hint: hint))
+  @advised = (asked, found)
 }

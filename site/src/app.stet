@@ -2,6 +2,7 @@ import icons { Icon }
 import site
 import widgets/tabs
 import widgets/toasts
+import ./advisor
 import ./almanac
 import ./game
 import ./keys
@@ -23,6 +24,9 @@ with links.Copier = links.BrowserCopier {}
 
 // No other way leads to replacing a kept message.
 claim never uses Album.replace except [game.keep_this_one]
+
+// A suggestion is only taken once it has been checked against the open sheet and the switches.
+claim never uses game.take_suggestion except [advisor.accept]
 
 const config = site.Config { base: "./" }
 

@@ -1,5 +1,5 @@
 import test_tabs { css, open_blank_tab, open_tab, role, wait }
-import ./helpers { days_with, letters, open_month, reaches, type_keys, words_of }
+import ./helpers { days_with, letters, open_month, reaches, type_keys, wait_for_results, words_of }
 
 with test_tabs
 
@@ -68,6 +68,7 @@ test "on a phone, the page fits and the typewriter writes" {
   expect words_of(tab, "writer") == "HELLO FRIEND SO"
   expect tab.texts(css(".keys button")).sorted().join("") == "ABCDEFGHIJKLMNOPQRSTUVWXYZ"
   tab.tap("Ideas")
+  wait_for_results(tab)
   expect not tab.overflows_horizontally(css("html"))
   expect not tab.bounding_box("Calendar").overlaps(tab.bounding_box(css(".typewriter")))
 }
@@ -138,6 +139,7 @@ test "a click on any tool leaves the keys with the calendar" {
   var took_the_focus = List<Text>()
   for tool in tools {
     tab.focus("Calendar")
+    wait_for_results(tab)
     tab.click(role(:button, tool))
     if not tab.is_focused("Calendar") { took_the_focus.push(tool) }
   }

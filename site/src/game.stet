@@ -2,9 +2,9 @@
 import extra/undo
 import ./almanac
 import ./lexicon
+import ./rules/advice { Suggestion }
 import ./rules/album { Message }
 import ./rules/calendar { Month }
-import ./rules/ideas { Idea }
 import ./rules/pen { Direction, Keystroke, Pen }
 import ./rules/sheet { Sheet }
 import ./rules/verdict { judge }
@@ -76,7 +76,7 @@ pub fn write(text: Str) {
 
 pub fn clear() { change_to(Draft(Sheet(@sheet.month))) }
 
-pub fn take_idea(idea: Idea) { change_to(Draft(idea.written_on(@sheet))) }
+pub fn take_suggestion(suggestion: Suggestion) { change_to(Draft(suggestion.next)) }
 
 pub fn bring_back(kept: Message) { change_to(Draft(kept.sheet)) }
 

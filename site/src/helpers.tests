@@ -1,5 +1,5 @@
 // These read back what the page shows.
-import test_tabs { BrowserTab, css, wait }
+import test_tabs { BrowserTab, becomes_true, css }
 import ./rules/verdict { Stamp }
 
 pub fn type_keys(tab: BrowserTab, text: Str) {
@@ -8,10 +8,14 @@ pub fn type_keys(tab: BrowserTab, text: Str) {
   }
 }
 
-// A search's result may come this late.
-pub fn wait_for_results() { wait(1s) }
+// A search's result may come up to a second late.
+pub fn wait_for_results(tab: BrowserTab) {
+  expect becomes_true(1s, () => tab.count(css(".pending")) == 0)
+}
 
 pub fn prospects(tab: BrowserTab) -> List<Text> { tab.texts(css(".stamps .prospect")) }
+
+pub fn ideas(tab: BrowserTab) -> List<Text> { tab.texts(css(".idea .mine")) }
 
 pub fn pick_day(tab: BrowserTab, day: Int) { tab.click(css("[data-tile='{day}']")) }
 

@@ -1,5 +1,5 @@
 import test_tabs { css, open_tab }
-import ./helpers { letters, open_month, type_keys, words_of }
+import ./helpers { letters, open_month, type_keys, wait_for_results, words_of }
 
 with test_tabs
 
@@ -8,6 +8,7 @@ test "an idea shows what she would read, and is written by a click" {
   expect tab.count(css(".idea")) == 0
   tab.click("Ideas")
   type_keys(tab, " spoo")
+  wait_for_results(tab)
   expect tab.texts(css(".mine")).all(word => word.starts_with("SPOO"))
   expect tab.texts(css("[aria-label='Write SPOOKY'] .hers")) == ["FIENDS POKY"]
   tab.click("Write SPOOKY")
@@ -22,6 +23,7 @@ test "taking the first idea each time delivers a month" {
   open_month(tab, "june")
   tab.click("Ideas")
   for _ in 0..30 {
+    wait_for_results(tab)
     if tab.count(css(".idea")) == 0 { break }
     tab.click(css(".idea:first-of-type"))
   }
@@ -32,10 +34,12 @@ test "taking the first idea each time delivers a month" {
 test "there are other ideas, until the sheet has no way on" {
   tab = open_tab("/")
   tab.click("Ideas")
+  wait_for_results(tab)
   first = tab.texts(css(".mine"))
   tab.click("Other ideas")
   expect first.size == 8 and tab.texts(css(".mine")).count(word => not first.has(word)) == 8
   type_keys(tab, "qqq")
+  wait_for_results(tab)
   expect tab.count(css(".idea")) == 0 and tab.has_text(css(".tray"), "No next word was found")
 }
 
@@ -44,6 +48,7 @@ test "a word that's typed after an idea doesn't run into it" {
   open_month(tab, "may")
   tab.click("Ideas")
   type_keys(tab, "su")
+  wait_for_results(tab)
   tab.click("Write SUN")
   type_keys(tab, "day")
   expect words_of(tab, "writer") == "SUN DAY"
@@ -52,10 +57,12 @@ test "a word that's typed after an idea doesn't run into it" {
 test "the ideas start again from the best after each letter" {
   tab = open_tab("/")
   tab.click("Ideas")
+  wait_for_results(tab)
   first = tab.texts(css(".mine"))
   tab.click("Other ideas")
   type_keys(tab, "s")
   tab.press("backspace")
+  wait_for_results(tab)
   expect tab.texts(css(".mine")) == first
 }
 
@@ -64,6 +71,7 @@ test "a space doesn't hide the only ways to finish the month" {
   open_month(tab, "february")
   tab.paste("Calendar", "send the bread my heart dear hear ")
   tab.click("Ideas")
+  wait_for_results(tab)
   expect tab.texts(css(".mine")).has("HEART")
 }
 
@@ -72,6 +80,7 @@ test "an idea shows the words that she goes on to read, even beside the one that
   open_month(tab, "october")
   tab.paste("Calendar", "tea with chale")
   tab.click("Ideas")
+  wait_for_results(tab)
   shown = tab.texts(css("[aria-label='Write CHALETS'] .hers"))
   tab.click("Write CHALETS")
   expect words_of(tab, "traveler") == "TEA WITCH A LET" and shown == ["WITCH A LET"]

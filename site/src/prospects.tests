@@ -12,13 +12,13 @@ fn write_in(month: Str, text: Str) -> BrowserTab {
   tab = open_tab("/")
   open_month(tab, month)
   tab.paste("Calendar", text)
-  wait_for_results()
+  wait_for_results(tab)
   tab
 }
 
 fn type_and_wait(tab: BrowserTab, text: Str) {
   type_keys(tab, text)
-  wait_for_results()
+  wait_for_results(tab)
 }
 
 fn reason(tab: BrowserTab, stamp: Str) -> Text { tab.texts(css(".stamps .{stamp} small")).join("") }
@@ -29,7 +29,7 @@ test "every month begins with all three still possible, and a search earns and k
   tab = open_tab("/")
   for month in Month.all {
     open_month(tab, month.name)
-    wait_for_results()
+    wait_for_results(tab)
     expect prospects(tab) == [possible, possible, possible] and tab.is_visible("0 of 36 stamps")
   }
 
@@ -44,7 +44,7 @@ test "a letter that no Monday word fits rules that stamp out, until it's undone"
   expect reason(tab, "monday_word") == "No listed word fits the Monday letters"
   expect line(tab) == "That rules out Monday word."
   tab.click("Undo")
-  wait_for_results()
+  wait_for_results(tab)
   expect prospects(tab) == [possible, possible, possible]
   expect reason(tab, "monday_word") == "The skipped letters spell a word"
   expect line(tab) == "Type a letter for Monday the 25th. She’ll skip it."
@@ -102,12 +102,12 @@ test "a loss is told through a space, but not after another letter, a move or a 
     2 => tab.reload()
     else => {
       open_month(tab, "march")
-      wait_for_results()
+      wait_for_results(tab)
       open_month(tab, "february")
     }
   }
 
-  wait_for_results()
+  wait_for_results(tab)
   expect line(tab).starts_with("Type a letter") and prospects(tab)[2] == ruled_out
 }
 
@@ -116,7 +116,7 @@ test "a full sheet, a link and an answer say nothing of what's possible" {
   expect prospects(tab) == [] and reason(tab, "monday_word") == "The skipped letters spell a word"
   for address in ["/?month=may&message=QQ", "/?answer=may"] {
     tab.visit(address)
-    wait_for_results()
+    wait(1s)
     expect prospects(tab) == [] and tab.count(css(".stamps li")) == 3
   }
 }
@@ -140,6 +140,7 @@ test "a result for another sheet is never shown, however soon the next key comes
 
 test "what another tab writes is assessed too" {
   first = write_in("february", "hea")
-  type_and_wait(open_tab("/"), "t")
+  type_keys(open_tab("/"), "t")
+  wait_for_results(first)
   expect prospects(first) == [possible, possible, ruled_out]
 }

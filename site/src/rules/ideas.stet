@@ -180,11 +180,11 @@ fn best_ideas(
   leads
 }
 
-// Says whether the idea has every letter of her word that the place still lacks.
+// Says whether the place lacks some letters of her word, and the idea has them all.
 fn Idea.fills(self, place: HidingPlace, sheet: Sheet) -> Bool {
   place.days.all(day => {
     sheet.at(day) != blank or @word.get(day - @first_day) == place.sheet.at(day)
-  })
+  }) and place.days.any(day => sheet.at(day) == blank)
 }
 
 // Returns each way that the writer's next word could have begun, with its node in the trie.

@@ -270,6 +270,11 @@ test "an idea has a key if it completes her word where she can read it, for the 
   expect keys_in_july("IIIIIITXEA", listed).sorted() == ["I", "TREAM", "TXEA"]
 }
 
+test "once she has her word, no steps are wasted on looking for a key" {
+  sheet = sheet_of(:february, "HEARTH-")
+  expect find_ideas(sheet, Aim { secret_word: true }, Vocabulary(english()), 40).size == 40
+}
+
 test "the next word of a finished sheet is an idea, and keeps to the writer's spaces" {
   dictionary = Dictionary.of("a aha i ha")
   finish = sheet_of(:february, "I".repeat(25) + "AHA")

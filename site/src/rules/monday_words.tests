@@ -1,5 +1,4 @@
 import ../words/english { english }
-import ./calendar { Month }
 import ./samples { sheet_of }
 import ./worlds { stamp_world }
 

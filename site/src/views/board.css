@@ -9,7 +9,8 @@ footer button { gap: 0.25rem; padding-inline: 0.4rem }
 #calendar:focus :global(.caret) { animation: blink 1.1s steps(1) infinite }
 #calendar:focus :global(.focus-mark) { display: inline }
 
-#pen { flex: 1; color: var(--faded); font-style: italic; line-height: 1.15 }
+/* It has room for two lines, so that the page keeps its height as the line changes. */
+#pen { flex: 1; align-content: center; min-height: 2.3em; color: var(--faded); font-style: italic; line-height: 1.15 }
 
 footer [aria-pressed="true"] { background: var(--gold) }
 #pen strong { color: var(--teal) }

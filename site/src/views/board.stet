@@ -14,6 +14,13 @@ import ./stamps { names_of }
 
 pub view Board(edit is_traveling: Bool, on.pick: Int) {
   var shows_ideas = false
+  live has_tray = @shows_ideas and not game.verdict.is_delivered()
+
+  task search_only_for_an_open_tray {
+    restart on @has_tray
+
+    advisor.ask_for_ideas(@has_tray)
+  }
 
   // Nobody should write on a Monday that they can't see, so any writing switches the machine off.
   task stop_machine {
@@ -72,7 +79,7 @@ pub view Board(edit is_traveling: Bool, on.pick: Int) {
         <Icon name={icons.eraser}/>"Clear"
       </button>
     </footer>
-    if @shows_ideas and not game.verdict.is_delivered() { <IdeaTray/> }
+    if @has_tray { <IdeaTray/> }
   </section>
 }
 

@@ -42,7 +42,7 @@ pub view Stamps(
   </ul>
 }
 
-view ProspectLabel(prospect: Prospect?) {
+view ProspectLabel(prospect: read Prospect?) {
   match prospect {
     some(:possible(_)) => <span class="prospect possible">"Still possible"</span>
     some(:ruled_out(_)) => <span class="prospect ruled-out">"Ruled out"</span>
@@ -58,7 +58,7 @@ pub fn explain(obstacle: Obstacle, wanted: Str) -> Text {
     :no_monday_word => "No listed word fits the Monday letters"
     :written_out => "{wanted} is written out"
     :no_hiding_place => "No Monday is left that could split {wanted}"
-    :no_way => "No way to fill the blank days will do"
+    :no_way => "No way to finish the month earns it"
   }
 }
 
