@@ -4,7 +4,7 @@ import ./dictionary { Dictionary, Familiarity }
 import ./division { Taste }
 import ./hiding { HidingPlace, hiding_places }
 import ./pen { Pen }
-import ./prospects { checked_finish, is_finish }
+import ./prospects { checked_finish, is_finish, max_steps_for_ideas }
 import ./reading { Reading }
 import ./requests { wanted_word }
 import ./search { Search }
@@ -117,9 +117,6 @@ pub fn Lead.toward(finish: Sheet, sheet: Sheet, aim: Aim, dictionary: Dictionary
   idea = Idea { first_day: from + 1, word: finish.cells[from..to], traveler: [] }
   Lead(idea, finish.cells, sheet, aim, dictionary)
 }
-
-// The searches for all of a sheet's ideas share this many steps.
-pub const max_steps_for_ideas = 100_000
 
 // Returns the ideas with a key first, and then the most promising. It can miss some if it gives up.
 pub fn find_ideas(sheet: Sheet, aim: Aim, words: Vocabulary, limit: Int) -> List<Lead> {

@@ -1,11 +1,10 @@
 // Suggests a word for the Mondays to spell.
 import ./aim { Aim }
-import ./dictionary { Dictionary }
-import ./ideas { max_steps_for_ideas, scatter }
-import ./patterns { fits_pattern }
-import ./prospects { checked_finish, is_finish }
+import ./ideas { scatter }
+import ./prospects { checked_finish, is_finish, max_steps_for_ideas }
 import ./search { Search, has_few_blanks }
-import ./sheet { Sheet }
+import ./sheet { Sheet, alphabet }
+import ./track { Track }
 import ./vocabulary { Vocabulary }
 
 // Returns a finished sheet for each word, with the most familiar first. It can miss some if it
@@ -16,12 +15,12 @@ pub fn find_monday_words(sheet: Sheet, aim: Aim, words: Vocabulary, limit: Int) 
   claim every finish in result { is_finish(finish, sheet, aim, words.dictionary) }
 
   var finishes = List<Sheet>(), steps_left = max_steps_for_ideas
-  for word in fitting_words(sheet.monday_text(), words.dictionary) {
+  for word in candidates(sheet, words) {
     if finishes.size == limit or (steps_left <= 0 and not has_few_blanks(sheet)) { break }
     planned = sheet.with_letters(word, sheet.month.mondays()) else panic("the word fits")
 
     // One hard word leaves most of the steps for the others.
-    var search = Search(planned, aim, max_steps_for_ideas / 20)
+    var search = Search(planned, aim, max_steps_for_ideas / 10)
     if search.finish([], words) is :found(letters) {
       finishes.push(checked_finish(letters, sheet, aim, words.dictionary))
     }
@@ -32,11 +31,29 @@ pub fn find_monday_words(sheet: Sheet, aim: Aim, words: Vocabulary, limit: Int) 
   finishes
 }
 
-fn fitting_words(pattern: [u8], dictionary: Dictionary) -> List<List<u8>> {
+// A word is passed over at once if the writer couldn't have one of its letters on that Monday.
+fn candidates(sheet: Sheet, words: Vocabulary) -> List<List<u8>> {
+  choices = sheet.month.mondays().map(day => {
+    alphabet.filter(letter => {
+      sheet.with_letters([letter], [day]) is some(planned)
+        and Track(planned, :writer, words.patterns).is_readable()
+    })
+  })
+
   var ranked = List<(Int, Int, List<u8>)>()
-  for word, familiarity in dictionary.entries {
-    if fits_pattern(word, pattern) { ranked.push((familiarity.cost, scatter(word, 0), word)) }
+  for word, familiarity in words.dictionary.entries {
+    if word.size == choices.size and is_spelled_from(word, choices) {
+      ranked.push((familiarity.cost, scatter(word, 0), word))
+    }
   }
 
   ranked.sorted().map(((_, _, word)) => word)
+}
+
+fn is_spelled_from(word: [u8], choices: [List<u8>]) -> Bool {
+  for index, letter in word {
+    if not choices[index].has(letter) { return false }
+  }
+
+  true
 }

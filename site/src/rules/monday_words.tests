@@ -32,3 +32,10 @@ test "the most familiar Monday words come first" {
     .map(finish => words.dictionary.familiarity(finish.monday_text())?.cost else 0)
   expect costs == costs.sorted() and [4, 6, 7].all(cost => costs.has(cost))
 }
+
+test "no steps are wasted on Monday words that the writer has no use for" {
+  // Few letters can follow QUI on the 4th, and ZOOS is among the last words to be tried.
+  words = Vocabulary(english())
+  found = find_monday_words(sheet_of(:february, "QUI_T"), Aim { monday_word: true }, words, 999)
+  expect spelled(found).has("ZOOS")
+}

@@ -17,8 +17,10 @@ pub type Obstacle = unreadable(Reader) | no_monday_word | written_out | no_hidin
 // What's `possible` comes with a finished sheet that shows it.
 pub type Prospect = possible(Sheet) | ruled_out(Obstacle) | unknown
 
-// A search of this many steps takes about a tenth of a second.
-pub const max_steps = 40_000
+// A step takes about 5 µs in a browser. A result has to come within a second, and may have to wait
+// for the searches of the sheet before, so both have to be short.
+const max_steps_for_a_stamp = 24_000
+pub const max_steps_for_ideas = 40_000
 
 // Says whether `finish` is the sheet with its blank days filled, so that it earns those stamps.
 pub fn is_finish(finish: Sheet, sheet: Sheet, aim: Aim, dictionary: Dictionary) -> Bool {
@@ -46,7 +48,7 @@ pub fn assess(sheet: Sheet, aim: Aim, words: Vocabulary, hint: Sheet? = none) ->
   }
 
   if plain_obstacle(sheet, aim, words) is some(obstacle) { return :ruled_out(obstacle) }
-  var search = Search(sheet, aim, max_steps)
+  var search = Search(sheet, aim, max_steps_for_a_stamp)
   match search.finish([], words) {
     :found(letters) => :possible(checked_finish(letters, sheet, aim, words.dictionary))
     :impossible => :ruled_out(:no_way)
@@ -92,17 +94,18 @@ pub fn Outlook.new(sheet: Sheet, before: Sheet, words: Vocabulary, hint: Sheet? 
 
 pub fn Outlook.of(self, stamp: Stamp) -> read Prospect { @by_stamp[Int(stamp)] }
 
-// Each of the other stamps needs Delivered, so one search can settle what another gave up on.
+// Every stamp needs Delivered, so the others are only searched for if that's possible.
 fn assess_each(sheet: Sheet, words: Vocabulary, hint: Sheet?) -> List<Prospect> {
-  var prospects = Stamp.all.map(stamp => assess(sheet, Aim.of(stamp), words, hint: hint))
-  delivered = Int(Stamp.delivered)
-  for other in 0..prospects.size {
-    match (prospects[delivered], prospects[other]) {
-      (:unknown, :possible(_)) => prospects[delivered] = prospects[other]
-      (:ruled_out(_), :unknown) => prospects[other] = prospects[delivered]
-      else => {}
+  delivered = assess(sheet, Aim {}, words, hint: hint)
+  Stamp.all.map(stamp => {
+    if stamp == :delivered {
+      delivered
+    } else if delivered is :possible(_) {
+      assess(sheet, Aim.of(stamp), words, hint: hint)
+    } else if plain_obstacle(sheet, Aim.of(stamp), words) is some(obstacle) {
+      :ruled_out(obstacle)
+    } else {
+      delivered
     }
-  }
-
-  prospects
+  })
 }

@@ -3,7 +3,7 @@ import ./aim { Aim }
 import ./hiding { hiding_places }
 import ./patterns { fits_pattern }
 import ./requests { wanted_word }
-import ./sheet { Sheet, blank }
+import ./sheet { Sheet, alphabet, blank }
 import ./vocabulary { Vocabulary }
 import ./walk { Outcome, Walk }
 
@@ -35,7 +35,7 @@ pub fn has_few_blanks(sheet: Sheet) -> Bool {
 fn plans_to_hide(sheet: Sheet) -> List<Plan> {
   var plans = List<Plan>()
   for place in hiding_places(sheet) {
-    for letter in "ABCDEFGHIJKLMNOPQRSTUVWXYZ".bytes {
+    for letter in alphabet {
       planned = place.sheet.with_letters([letter], [place.monday]) else continue
       if not planned.spells_out(wanted_word(sheet.month)) {
         plans.push(Plan { sheet: planned, her_days: place.days })

@@ -4,6 +4,8 @@ import ./calendar { Month, Reader }
 // A day that has no letter yet holds this, which is in no word.
 pub const blank: u8 = '_'
 
+pub const alphabet: [u8] = "ABCDEFGHIJKLMNOPQRSTUVWXYZ".bytes
+
 pub type Letter = u8 where 'A' <= it <= 'Z'
 pub type Cell = u8 where it == blank or 'A' <= it <= 'Z'
 
