@@ -1,8 +1,8 @@
 // The Ideas tray's switches, and its Monday words.
-import test_tabs { BrowserTab, css, open_tab, role, wait }
+import test_tabs { BrowserTab, css, open_blank_tab, open_tab, role, wait }
 import ./helpers {
-  days_with, ideas, letters, open_month, pick_day, prospects, stamps_in, type_keys,
-  wait_for_results,
+  calendar_on_page, days_with, ideas, letters, open_month, pick_day, prospects, stamps_in,
+  type_keys, wait_for_results,
 }
 import ./rules/calendar { Month }
 
@@ -178,4 +178,79 @@ test "a click on a switch or its label leaves the keys with the calendar" {
   tab.pointer_down()
   tab.pointer_up()
   expect switches(tab) == [true, true] and tab.is_focused("Calendar")
+}
+
+fn open_by_touch(width: Int, height: Int) -> BrowserTab {
+  tab = open_blank_tab()
+  tab.add_touch_screen()
+  tab.resize(width, height)
+  tab.visit("/")
+  tab.tap(css("[data-month=february]"))
+  tab
+}
+
+fn expect_tray_to_fit(tab: BrowserTab) {
+  expect not tab.overflows_horizontally(css("html, .tray, .idea, .stamps li"))
+  tray = tab.bounding_box(css(".tray"))
+  boxes = tab.bounding_boxes(css(".tray label, .idea, .more"))
+  for index, box in boxes {
+    expect box.height >= 30.0 and tray.x <= box.x and box.x + box.width <= tray.x + tray.width + 0.5
+    expect not boxes[..index].any(other => other.overlaps(box))
+  }
+
+  // Other ideas is never on a row of its own.
+  (more, first) = (boxes[boxes.size - 1], boxes[0])
+  expect more.y < first.y + first.height
+}
+
+test "by touch, on a phone or a desk, the tray fits and nothing moves as results come" {
+  set_time_limit(240s)
+  (width, height) = each((390, 800), (900, 700), (1280, 720))
+  tab = open_by_touch(width, height)
+  calendar = calendar_on_page(tab)
+  tab.paste("Calendar", "{heart} ")
+  tab.tap("Ideas")
+  page_height = tab.bounding_box(css(".page")).height
+  steps = [
+    (role(:button, "S"), "Still possible"),
+    (role(:button, "P"), "Ruled out"),
+    (role(:switch, "Monday word"), "Ruled out"),
+    ("Undo", "Still possible"),
+    (role(:switch, "Her eyes only"), "Still possible"),
+    ("Undo", "Still possible"),
+    (role(:button, "G"), "Still possible"),
+    ("Write down from Monday the 25th", "Still possible"),
+    ("Write DARN down the Mondays", "Still possible"),
+  ]
+
+  for (target, monday_word) in steps {
+    tab.tap(target)
+    expect tab.bounding_box(css(".page")).height == page_height
+    wait_for_results(tab)
+    expect prospects(tab)[1] == monday_word and calendar_on_page(tab) == calendar
+    expect tab.bounding_box(css(".page")).height == page_height
+    expect_tray_to_fit(tab)
+  }
+
+  tab.tap("Write GNASH")
+  expect tab.is_visible("3 of 36 stamps") and calendar_on_page(tab) == calendar
+}
+
+test "on a phone, the longest ideas fit their buttons" {
+  tab = open_by_touch(390, 800)
+  tab.paste("Calendar", "a conversat")
+  tab.tap("Ideas")
+  wait_for_results(tab)
+  expect ideas(tab).has("CONVERSATIONS")
+  expect_tray_to_fit(tab)
+}
+
+test "How to play explains the labels, the switches and the Monday words" {
+  tab = open_tab("/")
+  tab.click("How to play")
+  for words in [
+    "Still possible", "Ruled out", "Can’t tell", "switch on", "A key", "blank Mondays",
+  ] {
+    expect tab.has_text(css("dialog"), words)
+  }
 }

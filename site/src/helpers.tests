@@ -1,5 +1,5 @@
 // These read back what the page shows.
-import test_tabs { BrowserTab, becomes_true, css }
+import test_tabs { BoundingBox, BrowserTab, becomes_true, css }
 import ./rules/verdict { Stamp }
 
 pub fn type_keys(tab: BrowserTab, text: Str) {
@@ -42,4 +42,9 @@ pub fn days_with(tab: BrowserTab, selector: Str) -> List<Int> {
   List
     .filled_by(31, index => index + 1)
     .filter(day => tab.count(css("[data-day='{day}'] {selector}")) > 0)
+}
+
+pub fn calendar_on_page(tab: BrowserTab) -> BoundingBox {
+  calendar = tab.bounding_box("Calendar")
+  BoundingBox { ..calendar, y: (calendar.y - tab.bounding_box(css(".page")).y).round() }
 }

@@ -1,7 +1,7 @@
 // What a month keeps: its stamps, and the messages that earned them.
 import random
-import test_tabs { BoundingBox, BrowserTab, css, open_blank_tab, open_tab }
-import ./helpers { kept_messages, open_month, pick_day, pick_kept, stamps_in, type_keys, words_of }
+import test_tabs { BrowserTab, css, open_blank_tab, open_tab }
+import ./helpers { calendar_on_page, kept_messages, open_month, pick_day, pick_kept, stamps_in, type_keys, words_of }
 import ./rules/verdict { Stamp }
 
 with test_tabs
@@ -97,11 +97,6 @@ test "a month keeps four messages, which fit a phone or a desk and leave the cal
 
   expect not tab.overflows_horizontally(css("html, .kept-message"))
   expect calendar_on_page(tab) == before
-}
-
-fn calendar_on_page(tab: BrowserTab) -> BoundingBox {
-  calendar = tab.bounding_box("Calendar")
-  BoundingBox { ..calendar, y: (calendar.y - tab.bounding_box(css(".page")).y).round() }
 }
 
 // Each of these changes the sheet once at most, so a test that looks after each sees every sheet.

@@ -27,6 +27,15 @@ pub view Help(on.close) {
       <li>"Space takes no day. It only tells the game where you meant your words to break."</li>
       <li>"To hide a word for her, split it with a Monday’s letter, as HOME is split above."</li>
       <li>
+        "While a day is blank, each large stamp says “Still possible” if some way of filling the blanks earns it, or “Ruled out” if none does. It says “Can’t tell” if there are too many ways to try."
+      </li>
+      <li>
+        "In Ideas, switch on Monday word, Her eyes only or both, and every idea keeps those stamps within reach. A key marks one that completes her word."
+      </li>
+      <li>
+        "While you write down the Mondays, Ideas offers words for them to spell. Taking one fills just the blank Mondays."
+      </li>
+      <li>
         "A month keeps your first message for each set of stamps, until you choose to replace it."
       </li>
       <li>

@@ -84,8 +84,10 @@ view Switch(stamp: Stamp, is_on: Bool, on.flip: Bool) {
 view IdeaButton(suggestion: Suggestion, topic: Topic) {
   word = suggestion.word
 
+  // The buttons are drawn afresh for each sheet, and quick presses on one place should all count.
   <button
     class="plain idea"
+    data-allow-double-press=""
     aria-label={
       if topic == :monday_word { "Write {word} down the Mondays" } else { "Write {word}" }
     }
