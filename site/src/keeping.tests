@@ -1,7 +1,9 @@
 // What a month keeps: its stamps, and the messages that earned them.
 import random
 import test_tabs { BrowserTab, css, open_blank_tab, open_tab }
-import ./helpers { calendar_on_page, kept_messages, open_month, pick_day, pick_kept, stamps_in, type_keys, words_of }
+import ./helpers {
+  calendar_on_page, kept_messages, open_month, pick_day, pick_kept, stamps_in, type_keys, words_of,
+}
 import ./rules/verdict { Stamp }
 
 with test_tabs

@@ -68,8 +68,7 @@ test "letters that are planned ahead count" {
   pick_day(tab, 19)
   type_and_wait(tab, "quiz")
   expect prospects(tab) == [ruled_out, ruled_out, ruled_out]
-  expect tab.texts(css(".stamps small"))
-    .all(text => text == "She couldn’t read the month, however it’s filled")
+  expect tab.texts(css(".stamps small")).all(text => text == "She couldn’t read the month")
   expect line(tab) == "That rules out Delivered, Monday word and Her eyes only."
   tab.click("Clear")
   pick_day(tab, 20)
@@ -88,7 +87,7 @@ test "a search that gives up says that it can't tell" {
 test "a reader who's stuck comes before a lost stamp" {
   tab = write_in("may", "qq")
   expect prospects(tab) == [ruled_out, ruled_out, ruled_out]
-  expect reason(tab, "delivered") == "You couldn’t read the month, however it’s filled"
+  expect reason(tab, "delivered") == "You couldn’t read the month"
   expect line(tab) == "Those letters don’t make listed words. Go back and change one."
 }
 

@@ -82,6 +82,8 @@ pub fn advise(request: Request, words: Vocabulary, hint: Sheet? = none) -> Advic
 }
 
 fn suggest_next_word(lead: Lead, sheet: Sheet, dictionary: Dictionary) -> Suggestion {
+  claim result.next == lead.idea.written_on(sheet) and result.finish == lead.finish
+
   Suggestion {
     word: lead.idea.word.utf8_lossy(),
     hers: lead.idea.as_traveler_reads(sheet, dictionary),
@@ -93,9 +95,22 @@ fn suggest_next_word(lead: Lead, sheet: Sheet, dictionary: Dictionary) -> Sugges
 
 fn suggest_monday_word(finish: Sheet, sheet: Sheet) -> Suggestion {
   proved require finish.month == sheet.month
+  claim result.finish == finish and result.next.month == sheet.month
+  claim every day in 1..=sheet.month.days {
+    result.next.at(day) == if sheet.month.is_monday(day) { finish.at(day) } else { sheet.at(day) }
+  }
 
   var next = sheet
   for day in 1..=sheet.month.days {
+    invariant next.month == sheet.month and every other in 1..=sheet.month.days {
+      next.at(other)
+        == if other < day and sheet.month.is_monday(other) {
+          finish.at(other)
+        } else {
+          sheet.at(other)
+        }
+    }
+
     if not sheet.month.is_monday(day) { continue }
     next.set(day, finish.at(day), follows_space: sheet.has_space_before(day))
   }

@@ -4,6 +4,8 @@ import ./verdict { Stamp, Verdict }
 pub data Aim { monday_word: Bool = false, secret_word: Bool = false }
 
 pub fn Aim.of(stamp: Stamp) -> Aim {
+  claim every verdict: Verdict { result.is_met_by(verdict) == verdict.earns(stamp) }
+
   Aim { monday_word: stamp == :monday_word, secret_word: stamp == :secret_word }
 }
 

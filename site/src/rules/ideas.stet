@@ -39,6 +39,7 @@ spec fn Idea.fills_a_gap(self, sheet: Sheet) -> Bool {
 
 pub fn Idea.written_on(self, take sheet: Sheet) -> Sheet {
   claim result.month == (old sheet).month
+  claim every letter in @word { letter != blank }
   claim if @suits(old sheet) {
     every day in 1..=result.month.days {
       result.at(day)
@@ -85,6 +86,7 @@ pub data Lead { idea: Idea, finish: Sheet, has_key: Bool }
 pub spec fn Lead.is_sound(self, sheet: Sheet, aim: Aim, dictionary: Dictionary) -> Bool {
   @idea.fills_a_gap(sheet)
     and @idea.written_on(sheet).keeps_letters_of(sheet)
+    and (sheet.first_blank_day() is some(day) and @idea.written_on(sheet).at(day) != blank)
     and is_finish(@finish, @idea.written_on(sheet), aim, dictionary)
 }
 
@@ -163,7 +165,11 @@ fn best_ideas(
   places = if aim.secret_word { hiding_places(sheet) } else { [] }
   var leads = List<Lead>()
   for needs_key in [true, false] {
+    invariant every lead in leads { lead.is_sound(sheet, aim, words.dictionary) }
+
     for (_, idea) in candidates {
+      invariant every lead in leads { lead.is_sound(sheet, aim, words.dictionary) }
+
       if leads.size == limit { break }
       if needs_key and not places.any(place => idea.fills(place, sheet)) { continue }
       if leads.any(other => other.idea.word == idea.word) { continue }

@@ -2,14 +2,15 @@
 import ./aim { Aim }
 import ./calendar { Reader }
 import ./dictionary { Dictionary }
-import ./hiding { hiding_places }
-import ./patterns { fits_pattern }
+import ./hiding { can_hide, hiding_places, has_a_place, reads_at, stays_written_out }
+import ./patterns { could_be_words, fits_pattern }
 import ./requests { wanted_word }
 import ./search { Search }
-import ./sheet { Sheet }
-import ./track { Track }
+import ./sheet { Sheet, blank }
 import ./verdict { Stamp, judge }
 import ./vocabulary { Vocabulary }
+
+part proofs/prospects
 
 // The last is for when a search has tried everything. The others need no search.
 pub type Obstacle = unreadable(Reader) | no_monday_word | written_out | no_hiding_place | no_way
@@ -43,6 +44,13 @@ pub fn assess(sheet: Sheet, aim: Aim, words: Vocabulary, hint: Sheet? = none) ->
     result is :possible(_)
   }
 
+  // Whatever is ruled out for a plain reason can't be earned, however the blank days are filled.
+  claim if result is :ruled_out(obstacle) and obstacle != :no_way {
+    every finish: Sheet { not is_finish(finish, sheet, aim, words.dictionary) }
+  }
+
+  claim if sheet.cells.count(cell => cell == blank) <= 5 { result != :unknown }
+
   if hint is some(finish) and is_finish(finish, sheet, aim, words.dictionary) {
     return :possible(finish)
   }
@@ -57,12 +65,29 @@ pub fn assess(sheet: Sheet, aim: Aim, words: Vocabulary, hint: Sheet? = none) ->
 }
 
 fn plain_obstacle(sheet: Sheet, aim: Aim, words: Vocabulary) -> Obstacle? {
+  claim if result is not none {
+    every finish: Sheet { not is_finish(finish, sheet, aim, words.dictionary) }
+  }
+
   for reader in Reader.all {
-    if not Track(sheet, reader, words.patterns).is_readable() { return :unreadable(reader) }
+    if not could_be_words(sheet.text_for(reader), words.patterns, words.dictionary) {
+      return :unreadable(reader)
+    }
   }
 
   if aim.monday_word and not fits_a_word(sheet.monday_text(), words.dictionary) {
     return :no_monday_word
+  }
+
+  prove every finish: Sheet {
+    if aim.secret_word and is_finish(finish, sheet, aim, words.dictionary) {
+      not sheet.spells_out(wanted_word(sheet.month)) and can_hide(sheet)
+    }
+  } by {
+    if aim.secret_word and is_finish(finish, sheet, aim, words.dictionary) {
+      stays_written_out(sheet, finish)
+      is_hidden_somewhere(sheet, finish, aim, words.dictionary)
+    }
   }
 
   if aim.secret_word and sheet.spells_out(wanted_word(sheet.month)) { return :written_out }

@@ -28,6 +28,8 @@ pub fn Search.new(sheet: Sheet, aim: Aim, max_steps: Int) -> Search {
   }
 }
 
+pub spec fn Search.may_give_up(self) -> Bool { @max_steps is not none }
+
 pub fn has_few_blanks(sheet: Sheet) -> Bool {
   sheet.cells.count(cell => cell == blank) <= few_blanks
 }
@@ -49,6 +51,8 @@ fn plans_to_hide(sheet: Sheet) -> List<Plan> {
 // The month begins with `opening`, which must be whole words for the writer. Her word is hidden as
 // early as it easily can be.
 pub fn Search.finish(edit self, opening: [u8], words: Vocabulary) -> Outcome {
+  claim if not (old self).may_give_up() { result is not :gave_up }
+
   var outcome = Outcome.impossible
   for is_second_round in [false, true] {
     for edit plan in @plans {
@@ -57,23 +61,21 @@ pub fn Search.finish(edit self, opening: [u8], words: Vocabulary) -> Outcome {
       if @max_steps is some(most) and @steps >= most { return :gave_up }
 
       // A hard plan leaves half of the steps for other plans and other openings.
-      allowance =
-        @max_steps.map(most => if plan.is_hard { (most - @steps) / 2 } else { first_allowance })
       before = plan.walk?.steps() else 0
+      last_step = @max_steps.map(most => {
+        before + if is_second_round { (most - @steps) / 2 } else { first_allowance }
+      })
+
       if plan.walk is none {
         plan.walk = Walk(plan.sheet, plan.her_days, @aim, words.patterns)
       }
 
-      edit walk = plan.walk else panic("every plan that's tried has a walk")
-      tried = walk.finish(
-        opening,
-        allowance.map(steps => before + steps) else Int.max_value(),
-        words.trie,
-      )
+      edit walk = plan.walk else panic("the plan has just been given a walk")
+      tried = walk.finish(opening, last_step, words.trie)
       @steps += walk.steps() - before
       match tried {
         :found(_) => return tried
-        :gave_up if plan.is_hard => outcome = :gave_up
+        :gave_up if is_second_round => outcome = :gave_up
         :gave_up => plan.is_hard = true
         :impossible => {}
       }

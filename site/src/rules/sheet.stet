@@ -47,12 +47,30 @@ pub fn Sheet.set(edit self, day: Int, cell: Cell, follows_space: Bool = false) {
   @follows_space[day - 1] = follows_space
 }
 
+pub spec fn Sheet.holds(self, letters: [u8], days: [Int]) -> Bool {
+  letters.size == days.size
+    and every i, day in days { @month.has_day(day) and @at(day) == letters[i] }
+}
+
 // Writes each letter on its day. Returns none if a day isn't in the month, or holds another letter.
 pub fn Sheet.with_letters(self, letters: [u8], days: [Int]) -> Sheet? {
   require letters.size == days.size
 
+  // A sheet that has both its letters and these is never ruled out.
+  claim every other: Sheet {
+    if other.keeps_letters_of(self) and other.holds(letters, days) {
+      result is some(sheet) and other.keeps_letters_of(sheet)
+    }
+  }
+
   var sheet = self
   for index, day in days {
+    invariant sheet.month == @month and every other: Sheet {
+      if other.keeps_letters_of(self) and other.holds(letters, days) {
+        other.keeps_letters_of(sheet)
+      }
+    }
+
     if not @month.has_day(day) { return none }
     if sheet.at(day) != blank and sheet.at(day) != letters[index] { return none }
     sheet.cells[day - 1] = Letter(letters[index])

@@ -10,8 +10,6 @@ import ./trie { Trie, root }
 const hop: u8 = '^'
 const wall: u8 = '|'
 
-fn is_passed_over(cell: u8) -> Bool { cell == hop or cell == wall }
-
 pub type Track {
   cells: List<u8>,
   // This says for each morning, and for the month's end, whether the reader may be between words.
@@ -36,13 +34,18 @@ pub fn Track.new(
     }
   })
 
-  var can_cut = List.filled(cells.size + 1, true)
-  for start in reverse 0..cells.size {
-    can_cut[start] = if is_passed_over(cells[start]) {
-      can_cut[start + 1]
-    } else {
-      begins_a_word(start, cells, can_cut, patterns)
+  // Each stretch between walls has to be whole words, or there's no way on from before it.
+  var can_cut = List<Bool>()
+  for stretch in cells.split(wall) {
+    cuts = patterns.cuts_in(stretch.filter(cell => cell != hop))
+    if not cuts[0] { can_cut.fill(false) }
+    var letters_read = 0
+    for cell in stretch {
+      can_cut.push(cuts[letters_read])
+      if cell != hop { letters_read += 1 }
     }
+
+    can_cut.push(true)
   }
 
   Track { cells, can_cut }
@@ -57,18 +60,6 @@ pub fn Track.of_mondays(sheet: Sheet, patterns: PatternIndex) -> Track {
   Track { cells, can_cut }
 }
 
-fn begins_a_word(start: Int, cells: [u8], can_cut: [Bool], patterns: PatternIndex) -> Bool {
-  var pattern = List<u8>()
-  for day in start..cells.size {
-    if cells[day] == wall { break }
-    if cells[day] == hop { continue }
-    pattern.push(cells[day])
-    if can_cut[day + 1] and patterns.has_match(pattern) { return true }
-  }
-
-  false
-}
-
 pub fn Track.is_readable(self) -> Bool { @can_cut[0] }
 
 // Says whether a reader who's between words on a morning could finish the month.
@@ -79,7 +70,7 @@ pub fn Track.nodes_visited(self) -> Int { @known.size }
 
 // Returns everywhere that the reader could be after a day's letter, and still finish the month.
 pub fn Track.after(edit self, day: Int, node: Int, letter: u8, trie: Trie) -> List<Int> {
-  if is_passed_over(@cells[day]) { return [node] }
+  if @cells[day] == hop or @cells[day] == wall { return [node] }
   child = trie.child(node, letter) else return []
   var nodes = List<Int>()
   if @can_end(day + 1, child, trie) { nodes.push(root) }

@@ -8,6 +8,7 @@ pub type Vocabulary {
   pub readonly trie: Trie,
   pub readonly patterns: PatternIndex,
 }
+  claim @patterns.covers(@dictionary)
 
 pub fn Vocabulary.new(take dictionary: Dictionary) -> Vocabulary {
   Vocabulary { trie: Trie(dictionary), patterns: PatternIndex(dictionary), dictionary }

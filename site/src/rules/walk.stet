@@ -49,8 +49,10 @@ pub fn Walk.steps(self) -> Int {
 }
 
 // The month begins with `opening`, which must fit the sheet and be whole words for the writer. It
-// gives up once the walk has taken `last_step` steps in all.
-pub fn Walk.finish(edit self, opening: [u8], last_step: Int, trie: Trie) -> Outcome {
+// gives up once the walk has taken `last_step` steps in all, if that's given.
+pub fn Walk.finish(edit self, opening: [u8], last_step: Int?, trie: Trie) -> Outcome {
+  claim if last_step is none { result is not :gave_up }
+
   if not (@writer.is_readable_from(opening.size) and @traveler.is_readable()) { return :impossible }
   if @mondays is some(mondays) and not mondays.is_readable() { return :impossible }
 
@@ -75,13 +77,15 @@ fn Walk.go_on_from_any(
   edit self,
   positions: [Position],
   edit letters: List<u8>,
-  last_step: Int,
+  last_step: Int?,
   trie: Trie,
 ) -> Outcome {
+  claim if last_step is none { result is not :gave_up }
+
   for from in positions {
     if from.day == @cells.size { return :found(letters) }
     if @dead_ends.has(from) { continue }
-    if @steps() >= last_step { return :gave_up }
+    if last_step is some(last) and @steps() >= last { return :gave_up }
     @own_steps += 1
 
     cell = @cells[from.day]

@@ -53,8 +53,8 @@ view ProspectLabel(prospect: read Prospect?) {
 
 pub fn explain(obstacle: Obstacle, wanted: Str) -> Text {
   match obstacle {
-    :unreadable(:writer) => "You couldn’t read the month, however it’s filled"
-    :unreadable(:traveler) => "She couldn’t read the month, however it’s filled"
+    :unreadable(:writer) => "You couldn’t read the month"
+    :unreadable(:traveler) => "She couldn’t read the month"
     :no_monday_word => "No listed word fits the Monday letters"
     :written_out => "{wanted} is written out"
     :no_hiding_place => "No Monday is left that could split {wanted}"
