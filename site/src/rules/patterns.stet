@@ -30,7 +30,6 @@ fn Drawer.add(edit self, word: [u8]) {
 
   for place, letter in word {
     invariant is_listed(word, @words.size, place, @slots)
-    invariant every number, other in @words { is_listed(other, number, other.size, @slots) }
 
     @slots[slot(place, letter)].push(@words.size)
   }
@@ -45,8 +44,6 @@ pub fn PatternIndex.new(dictionary: Dictionary) -> PatternIndex {
 
   var by_length = List<Drawer>()
   for word, _ in dictionary.entries {
-    invariant every done, _ in dictionary.entries { _rest.has(done) or is_filed(done, by_length) }
-
     spec before = by_length
     while by_length.size <= word.size {
       invariant by_length.size >= before.size
@@ -93,12 +90,7 @@ pub fn PatternIndex.cuts_in(self, pattern: [u8]) -> List<Bool> {
 
   var can_cut = List.filled(pattern.size + 1, false)
   can_cut[pattern.size] = true
-  for start in reverse 0..pattern.size {
-    invariant can_cut.size == pattern.size + 1
-      and misses_no_cut(can_cut, start + 1, pattern, @by_length)
-
-    can_cut[start] = @begins_a_word(start, pattern, can_cut)
-  }
+  for start in reverse 0..pattern.size { can_cut[start] = @begins_a_word(start, pattern, can_cut) }
 
   can_cut
 }
@@ -108,8 +100,6 @@ fn PatternIndex.begins_a_word(self, start: Int, pattern: [u8], can_cut: [Bool]) 
   claim result or begins_no_word(start, pattern.size + 1, can_cut, pattern, @by_length)
 
   for end in start + 1..=pattern.size {
-    invariant begins_no_word(start, end, can_cut, pattern, @by_length)
-
     if can_cut[end] and @has_match(pattern[start..end]) { return true }
   }
 

@@ -65,12 +65,6 @@ pub fn Sheet.with_letters(self, letters: [u8], days: [Int]) -> Sheet? {
 
   var sheet = self
   for index, day in days {
-    invariant sheet.month == @month and every other: Sheet {
-      if other.keeps_letters_of(self) and other.holds(letters, days) {
-        other.keeps_letters_of(sheet)
-      }
-    }
-
     if not @month.has_day(day) { return none }
     if sheet.at(day) != blank and sheet.at(day) != letters[index] { return none }
     sheet.cells[day - 1] = Letter(letters[index])

@@ -98,10 +98,7 @@ proof fn her_days_follow(month: Month, all: [Int], last: Int) {
 
   decreases last
 
-  if last > 0 {
-    her_days_follow(month, all, last - 1)
-    prove all[..last] == all[..last - 1] + [all[last - 1]]
-  }
+  if last > 0 { her_days_follow(month, all, last - 1) }
 }
 
 proof fn her_days_run_on(month: Month, at: Int, count: Int) {

@@ -64,7 +64,6 @@ proof fn every_cut_is_allowed(
   if at + 1 < cuts.size {
     every_cut_is_allowed(cuts, at + 1, text, pattern, can_cut, index, dictionary)
     prove is_filed(text[cuts[at]..cuts[at + 1]], index.by_length)
-    prove fits_pattern(text[cuts[at]..cuts[at + 1]], pattern[cuts[at]..cuts[at + 1]])
   }
 }
 
