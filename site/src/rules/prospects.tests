@@ -3,7 +3,9 @@ import ../words/english { english }
 import ./calendar { Month }
 import ./requests { sample_answer }
 import ./samples { sheet_of, typed_in_order }
-import ./sheet { blank }
+import ./sheet { Letter, alphabet, blank }
+import ./trie { root }
+import ./verdict { Verdict }
 import ./worlds { World, agrees, every_aim, stamp_world, texts_for }
 
 // These are the four reasons that need no search, worked out slowly from the rules' own words.
@@ -60,6 +62,50 @@ test "no stamp is ruled out while a month's answer fits, whichever days are rubb
       }
     }
   }
+}
+
+// This tries every letter on every blank day, and stops only where a reader is already stuck.
+fn all_finishes(sheet: Sheet, words: Vocabulary) -> List<Verdict> {
+  for reader in Reader.all {
+    (written, rest) = sheet.text_for(reader).cut(blank)
+    nodes = words.trie.follow(written)
+    if nodes.is_empty() or (rest is none and not nodes.has(root)) { return [] }
+  }
+
+  day = sheet.first_blank_day() else return [judge(sheet, words.dictionary)]
+  alphabet.flat_map(letter => {
+    var next = sheet
+    next.set(day, Letter(letter))
+    all_finishes(next, words)
+  })
+}
+
+// Each sheet is a month's answer with a letter changed, and some days near that one rubbed out.
+fn count_no_ways(sheets: Int, blanks: Int) -> Int {
+  words = Vocabulary(english())
+  var rng = random.new(1895), no_ways = 0
+  for _ in 0..sheets {
+    month = Month.all[rng.below(12)]
+    var sheet = sheet_of(month, sample_answer(month))
+    first = 1 + rng.below(month.days - 6)
+    sheet.set(first + rng.below(7), Letter(alphabet[rng.below(26)]))
+    for _ in 0..blanks { sheet.set(first + rng.below(7), blank) }
+    finishes = all_finishes(sheet, words)
+    for aim in every_aim {
+      prospect = assess(sheet, aim, words)
+      expect (prospect is :possible(_)) == finishes.any(verdict => aim.is_met_by(verdict))
+      if prospect == :ruled_out(:no_way) { no_ways += 1 }
+    }
+  }
+
+  no_ways
+}
+
+test "with the real words and a few blank days, the answer is that of trying every letter" {
+  set_time_limit(240s)
+
+  // Plenty of them are ruled out by the search, and not for a plain reason.
+  expect count_no_ways(150, 3) >= 25
 }
 
 // README.md gives this count for a larger sample.
