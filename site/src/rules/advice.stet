@@ -3,7 +3,7 @@ import ./aim { Aim }
 import ./dictionary { Dictionary }
 import ./ideas { Lead, find_ideas }
 import ./monday_words { find_monday_words }
-import ./prospects { Obstacle, assess, is_finish }
+import ./prospects { Obstacle, Prospect, assess, is_finish }
 import ./sheet { Sheet, blank }
 import ./vocabulary { Vocabulary }
 
@@ -50,6 +50,10 @@ spec fn Suggestion.answers(self, request: Request, dictionary: Dictionary) -> Bo
 pub fn advise(request: Request, words: Vocabulary, hint: Sheet? = none) -> Advice {
   claim if result is :offer(suggestions) {
     every suggestion in suggestions { suggestion.answers(request, words.dictionary) }
+  }
+
+  claim if result is :ruled_out(obstacle) {
+    Prospect.ruled_out(obstacle).is_sound(request.sheet, request.aim(), words.dictionary)
   }
 
   claim if hint is some(finish)

@@ -28,6 +28,17 @@ pub fn is_finish(finish: Sheet, sheet: Sheet, aim: Aim, dictionary: Dictionary) 
   finish.keeps_letters_of(sheet) and aim.is_met_by(judge(finish, dictionary))
 }
 
+// What's possible can be earned, and what's ruled out for a plain reason can't, however the blank
+// days are filled.
+pub spec fn Prospect.is_sound(self, sheet: Sheet, aim: Aim, dictionary: Dictionary) -> Bool {
+  match self {
+    :possible(finish) => is_finish(finish, sheet, aim, dictionary)
+    :ruled_out(obstacle) => obstacle == :no_way
+      or every finish: Sheet { not is_finish(finish, sheet, aim, dictionary) }
+    :unknown => true
+  }
+}
+
 // The search only proposes. It's the judge who decides what its letters earn.
 pub fn checked_finish(letters: [u8], sheet: Sheet, aim: Aim, dictionary: Dictionary) -> Sheet {
   claim is_finish(result, sheet, aim, dictionary)
@@ -39,14 +50,9 @@ pub fn checked_finish(letters: [u8], sheet: Sheet, aim: Aim, dictionary: Diction
 
 // `hint` is a finished sheet that may suit this one, such as the one that an idea was leading to.
 pub fn assess(sheet: Sheet, aim: Aim, words: Vocabulary, hint: Sheet? = none) -> Prospect {
-  claim if result is :possible(finish) { is_finish(finish, sheet, aim, words.dictionary) }
+  claim result.is_sound(sheet, aim, words.dictionary)
   claim if hint is some(finish) and is_finish(finish, sheet, aim, words.dictionary) {
     result is :possible(_)
-  }
-
-  // Whatever is ruled out for a plain reason can't be earned, however the blank days are filled.
-  claim if result is :ruled_out(obstacle) and obstacle != :no_way {
-    every finish: Sheet { not is_finish(finish, sheet, aim, words.dictionary) }
   }
 
   claim if sheet.cells.count(cell => cell == blank) <= 5 { result != :unknown }
@@ -106,6 +112,10 @@ pub type Outlook {
 }
 
 pub fn Outlook.new(sheet: Sheet, before: Sheet, words: Vocabulary, hint: Sheet? = none) -> Outlook {
+  claim every stamp: Stamp {
+    result.of(stamp).is_sound(sheet, Aim.of(stamp), words.dictionary)
+  }
+
   by_stamp = assess_each(sheet, words, hint)
   var lost = Stamp.all.filter(stamp => by_stamp[Int(stamp)] is :ruled_out(_))
   if before == sheet { lost.clear() }
@@ -121,6 +131,10 @@ pub fn Outlook.of(self, stamp: Stamp) -> read Prospect { @by_stamp[Int(stamp)] }
 
 // Every stamp needs Delivered, so the others are only searched for if that's possible.
 fn assess_each(sheet: Sheet, words: Vocabulary, hint: Sheet?) -> List<Prospect> {
+  claim result.size == Stamp.all.size and every stamp: Stamp {
+    result[Int(stamp)].is_sound(sheet, Aim.of(stamp), words.dictionary)
+  }
+
   delivered = assess(sheet, Aim {}, words, hint: hint)
   Stamp.all.map(stamp => {
     if stamp == :delivered {
