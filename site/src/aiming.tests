@@ -60,6 +60,25 @@ test "with both switches on, the first idea or the last each time earns every st
   expect tab.is_visible("36 of 36 stamps")
 }
 
+test "ideas go on to the stamp, even from a sheet that a fresh search gives up on" {
+  set_time_limit(120s)
+  tab = open_ideas("september", "")
+  pick_day(tab, 17)
+  type_keys(tab, "deliberately")
+  flip(tab, "Monday word")
+  press(tab, "Write ITS")
+
+  // Another tab has the same sheet, but didn't come to it by an idea.
+  fresh = open_ideas("september", "")
+  flip(fresh, "Monday word")
+  expect excuse(fresh).starts_with("Can’t tell")
+  fresh.close()
+
+  expect prospects(tab)[1] == "Still possible"
+  while letters(tab).size < 30 { press(tab, css(".idea:last-of-type")) }
+  expect stamps_in(tab, ".stamps").has(:monday_word)
+}
+
 test "stamps that are each possible may be ruled out together" {
   tab = open_ideas("february", coast)
   expect prospects(tab) == ["Still possible", "Still possible", "Still possible"]
