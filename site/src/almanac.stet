@@ -10,7 +10,7 @@ import ./lexicon
 data Sheets { by_month: Map<Text, Text> = Map() }
 Sheets is Json
 
-// This maps a month's name to the encoded sheets of its kept messages.
+// This maps a month's name to its kept messages, encoded.
 data Albums { by_month: Map<Text, List<Text>> = Map() }
 Albums is Json
 
@@ -29,7 +29,7 @@ live bests = storage.slot("bests", @old_bests.value, area: :unsent)
 // The stamps are worked out from the sheets, so the two can't disagree.
 live saved_albums = Month.all.map(month => {
   texts = kept_texts(month) + [@bests.value.by_month.get(month.name) else ""]
-  with_sheets(Album(), texts.filter_map(text => Sheet.decode(month, text)))
+  with_messages(Album(), texts.filter_map(text => Message.decode(month, text, lexicon.dictionary)))
 })
 
 // An earlier release may have left a delivered sheet that wasn't the best, or that needed a word
@@ -38,14 +38,13 @@ live full_drafts =
   Month.all.map(month => draft(month)).filter(sheet => sheet.first_blank_day() is none)
 
 live albums = Month.all.map(month => {
-  with_sheets(@saved_albums[Int(month)], @full_drafts.filter(sheet => sheet.month == month))
+  sheets = @full_drafts.filter(sheet => sheet.month == month)
+  messages = sheets.filter_map(sheet => Message.of(sheet, lexicon.dictionary))
+  with_messages(@saved_albums[Int(month)], messages)
 })
 
-fn with_sheets(take album: Album, sheets: [Sheet]) -> Album {
-  for sheet in sheets {
-    if Message.of(sheet, lexicon.dictionary) is some(message) { album.keep_if_first(message) }
-  }
-
+fn with_messages(take album: Album, messages: [Message]) -> Album {
+  for message in messages { album.keep_if_first(message) }
   album
 }
 
@@ -96,7 +95,7 @@ fn texts_to_save(month: Month, album: Album) -> List<Text> {
 
 // The most stamps go first, so that a message that a new word lifts to another set displaces none.
 fn encode(album: Album) -> List<Text> {
-  album.messages().reversed().map(message => message.sheet.encode())
+  album.messages().reversed().map(message => message.encode())
 }
 
 pub fn last_opened() -> Month { Month.from_name(@bookmark.value) else :january }

@@ -1,5 +1,7 @@
 // What a month keeps: one message for each set of stamps that a sheet can earn.
+import ./calendar { Month }
 import ./dictionary { Dictionary }
+import ./own_words { OwnWords }
 import ./sheet { Sheet }
 import ./verdict { Stamp, judge }
 
@@ -32,9 +34,12 @@ pub type Message {
   pub readonly stamps: StampSet,
   // This is how the writer reads it.
   pub readonly words: List<Text>,
+  // These are the writer's own words that it uses. They go wherever it's kept or sent.
+  pub readonly own: OwnWords,
 }
 
-pub fn Message.of(sheet: Sheet, dictionary: Dictionary) -> Message? {
+pub fn Message.of(sheet: Sheet, built_in: Dictionary, own: OwnWords = OwnWords()) -> Message? {
+  spec dictionary = own.added_to(built_in)
   claim (result is not none) == judge(sheet, dictionary).earns(:delivered)
   claim if result is some(message) {
     message.sheet == sheet and every stamp: Stamp {
@@ -42,13 +47,24 @@ pub fn Message.of(sheet: Sheet, dictionary: Dictionary) -> Message? {
     }
   }
 
-  verdict = judge(sheet, dictionary)
+  verdict = own.verdict_on(sheet, built_in)
   if not verdict.is_delivered() { return none }
   Message {
     sheet,
     stamps: stamp_set(verdict.earns(:monday_word), verdict.earns(:secret_word)),
     words: verdict.writer.words().map(word => word.text),
+    own: own.used_by(sheet, verdict),
   }
+}
+
+// This is how a message is saved: its sheet, and any words of its own, as in "…-BLAKE+BLAKE-DARA".
+pub fn Message.encode(self) -> Text {
+  if @own.list.is_empty() { @sheet.encode() } else { "{@sheet.encode()}+{@own.encode()}" }
+}
+
+pub fn Message.decode(month: Month, text: Str, built_in: Dictionary) -> Message? {
+  (sheet, own) = text.cut('+')
+  Message.of(try Sheet.decode(month, sheet), built_in, own: try OwnWords.decode(own else ""))
 }
 
 pub type Album { by_set: Map<StampSet, Message> }

@@ -40,6 +40,20 @@ pub fn Dictionary.add(edit self, word: Str, familiarity: Familiarity) {
   _ = @entries.get_or_insert(capitals, familiarity)
 }
 
+// Returns just the words that stand somewhere in one of the texts.
+pub fn Dictionary.excerpt(self, texts: [List<u8>]) -> Dictionary {
+  var entries = Map<List<u8>, Familiarity>()
+  for text in texts {
+    for from in 0..=text.size {
+      for to in from..=text.size {
+        if @familiarity(text[from..to]) is some(familiarity) { entries[text[from..to]] = familiarity }
+      }
+    }
+  }
+
+  Dictionary { entries }
+}
+
 pub fn Dictionary.has(self, word: [u8]) -> Bool { @entries.has(word) }
 
 pub fn Dictionary.familiarity(self, word: [u8]) -> Familiarity? { @entries.get(word) }

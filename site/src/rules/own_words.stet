@@ -1,6 +1,8 @@
 // The player's own words, which count as listed beside the game's.
 import unicode
 import ./dictionary { Dictionary }
+import ./sheet { Sheet }
+import ./verdict { Verdict, judge }
 
 pub const fewest_letters = 2
 pub const most_letters = 12
@@ -73,6 +75,23 @@ pub fn OwnWords.added_to(self, take dictionary: Dictionary) -> Dictionary {
 
   for word in @list { dictionary.add(word.utf8_lossy(), :everyday) }
   dictionary
+}
+
+// Adding words to the game's whole list copies it, which is too slow to do for each kept message.
+pub fn OwnWords.verdict_on(self, sheet: Sheet, built_in: Dictionary) -> Verdict {
+  if @list.is_empty() { return judge(sheet, built_in) }
+  texts = [sheet.text_for(:writer), sheet.text_for(:traveler), sheet.monday_text()]
+  judge(sheet, @added_to(built_in.excerpt(texts)))
+}
+
+// Returns those that one of the readers reads, or that the Mondays spell.
+pub fn OwnWords.used_by(self, sheet: Sheet, verdict: Verdict) -> OwnWords {
+  words_read = verdict.writer.words() + verdict.traveler.words()
+  OwnWords {
+    list: @list.filter(word => {
+      word == sheet.monday_text() or words_read.any(other => other.text.bytes == word)
+    }),
+  }
 }
 
 // This is how the words are saved and sent, as in "BLAKE-DARA".
