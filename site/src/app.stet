@@ -40,8 +40,8 @@ view Page() {
     on.paste={if @is_writing { game.write(event.text) }}
   >
     <Masthead/>
-    if links.received is some(sheet) {
-      <main class="desk"><Postcard sheet={sheet} is_answer={links.is_answer}/></main>
+    if links.received is some(received) {
+      <main class="desk"><Postcard sheet={received.sheet} is_answer={links.is_answer}/></main>
     } else if links.has_message {
       <main class="desk"><LostPostcard/></main>
     } else {

@@ -1,5 +1,7 @@
 import test_tabs { css, open_tab }
-import ./helpers { days_with, kept_messages, letters, open_month, type_keys, words_of }
+import ./helpers {
+  days_with, kept_messages, letters, open_month, reaches, stamps_in, type_keys, words_of,
+}
 import ./rules/requests { sample_answer }
 
 with test_tabs
@@ -93,6 +95,26 @@ test "every month's answer is called one, and the same words from a friend are a
     tab.click("Write my own")
     expect kept_messages(tab) == [] and tab.is_visible("0 of 36 stamps")
   }
+}
+
+test "a link is read with the words that it carries, for as long as it's open" {
+  blake = "/?month=february&message=SEND-THE-BREAD-MY-HEART-DEAR-BLAKE"
+  tab = open_tab("{blake}&words=BLAKE")
+  expect words_of(tab, "writer") == "SEND THE BREAD MY HEART DEAR BLAKE"
+  expect stamps_in(tab, ".stamps") == [:delivered, :secret_word]
+  tab.click("Write my own")
+  type_keys(tab, " zelda")
+  expect reaches(tab)[0].starts_with("Stuck")
+
+  tab.visit(blake)
+  expect reaches(tab)[0] == "Stuck after the 23rd" and stamps_in(tab, ".stamps") == []
+  tab.visit("/?month=may&message=ZELD&words=BREAD-ZELDA")
+  expect reaches(tab)[0] == "No whole word yet"
+}
+
+test "a link whose words are damaged says so" {
+  words = each("O'NEIL", "X", "AL-", "ZO%C3%8B", "WOLFESCHLEGEL")
+  expect open_tab("/?month=may&message=HI&words={words}").has_text(css("main"), "is damaged")
 }
 
 test "a damaged link says so" {

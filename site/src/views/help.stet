@@ -39,7 +39,7 @@ pub view Help(on.close) {
         "A month keeps your first message for each set of stamps, until you choose to replace it."
       </li>
       <li>
-        "The game knows {lexicon.dictionary.entries.size.with_commas()} words. If you’re stuck, open Ideas."
+        "The game knows {lexicon.built_in.entries.size.with_commas()} words. If you’re stuck, open Ideas."
       </li>
     </ul>
     <shortcuts.Sheet class="wide-only" commands={keys.commands}/>

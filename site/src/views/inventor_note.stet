@@ -38,8 +38,8 @@ pub view InventorNote() {
           "On to {next.title}" <Icon name={icons.arrow_right}/>
         </button>
       }
-      if game.verdict.is_delivered() {
-        <button class="small" on.click={links.copy_link(game.sheet)}>
+      if game.message is some(message) {
+        <button class="small" on.click={links.copy_link(message)}>
           <Icon name={icons.link}/>"Copy link"
         </button>
       }

@@ -11,7 +11,7 @@ import ./stamps { Stamps }
 
 pub view Postcard(sheet: Sheet, is_answer: Bool) {
   var is_traveling = false
-  live verdict = judge(sheet, lexicon.dictionary)
+  live verdict = judge(sheet, lexicon.on_screen)
 
   <section class="paper">
     <MonthHeading month={sheet.month} is_delivered={@verdict.is_delivered()}>
