@@ -1,8 +1,10 @@
-// What the browser keeps between visits: each month's sheet as it was left, and its album.
+// What the browser keeps between visits: each month's sheet as it was left, its album, and the
+// player's own words.
 import json { Json }
 import storage
 import ./rules/album { Album, Message }
 import ./rules/calendar { Month }
+import ./rules/own_words { OwnWords, Refusal }
 import ./rules/sheet { Sheet }
 import ./lexicon
 
@@ -22,14 +24,18 @@ live old_bookmark = storage.slot("month", "")
 live drafts = storage.slot("drafts", @old_drafts.value, area: :unsent)
 live kept = storage.slot("kept", Albums {}, area: :unsent)
 live bookmark = storage.slot("month", @old_bookmark.value, area: :unsent)
+live saved_words = storage.slot("words", "", area: :unsent)
+
+pub live own_words = OwnWords.decode(@saved_words.value) else OwnWords()
 
 // Earlier releases kept one best sheet for each month. This is only read.
 live bests = storage.slot("bests", @old_bests.value, area: :unsent)
 
-// The stamps are worked out from the sheets, so the two can't disagree.
+// The stamps are worked out from the sheets, so the two can't disagree. Each is read with the own
+// words that it was kept with, and not with today's, so that removing a word takes nothing away.
 live saved_albums = Month.all.map(month => {
   texts = kept_texts(month) + [@bests.value.by_month.get(month.name) else ""]
-  with_messages(Album(), texts.filter_map(text => Message.decode(month, text, lexicon.dictionary)))
+  with_messages(Album(), texts.filter_map(text => Message.decode(month, text, lexicon.built_in)))
 })
 
 // An earlier release may have left a delivered sheet that wasn't the best, or that needed a word
@@ -39,9 +45,10 @@ live full_drafts =
 
 live albums = Month.all.map(month => {
   sheets = @full_drafts.filter(sheet => sheet.month == month)
-  messages = sheets.filter_map(sheet => Message.of(sheet, lexicon.dictionary))
-  with_messages(@saved_albums[Int(month)], messages)
+  with_messages(@saved_albums[Int(month)], sheets.filter_map(sheet => message_of(sheet)))
 })
+
+pub fn message_of(sheet: Sheet) -> Message? { Message.of(sheet, lexicon.built_in, own: @own_words) }
 
 fn with_messages(take album: Album, messages: [Message]) -> Album {
   for message in messages { album.keep_if_first(message) }
@@ -75,13 +82,40 @@ pub fn replace_kept(message: Message) {
   change_album(message.sheet.month, (edit album) => album.replace(message))
 }
 
+// Returns the reason if the word is refused.
+pub fn add_word(typed: Str) -> Refusal? {
+  @saved_words.read_again()
+  var changed = copy @own_words
+  refusal = changed.add(typed, lexicon.built_in)
+  if refusal is none { save_words(changed) }
+  refusal
+}
+
+pub fn remove_word(word: Str) {
+  @saved_words.read_again()
+  var changed = copy @own_words
+  changed.remove(word)
+  save_words(changed)
+}
+
+// An album may be counting on how a draft reads, so they're saved with the old words and the new.
+fn save_words(own: OwnWords) {
+  @kept.read_again()
+  save_albums(@albums)
+  @saved_words.set(own.encode())
+  save_albums(@albums)
+}
+
 fn change_album(month: Month, change: fn(edit Album)) {
   // A tab that was asleep may not have heard what another has kept.
   @kept.read_again()
   var changed = copy @albums
   change(edit changed[Int(month)])
+  save_albums(changed)
+}
 
-  // Every month is written, which carries over what an earlier release left.
+// Every month is written, which carries over what an earlier release left.
+fn save_albums(changed: [Album]) {
   by_month =
     Map.of(Month.all, other => (Text(other.name), texts_to_save(other, changed[Int(other)])))
   if by_month != @kept.value.by_month { @kept.set(Albums { by_month }) }

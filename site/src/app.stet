@@ -16,6 +16,7 @@ import ./views/help { Help }
 import ./views/inventor_note { InventorNote }
 import ./views/kept_messages { KeptMessages }
 import ./views/month_tabs { MonthTabs }
+import ./views/my_words { MyWords }
 import ./views/postcard { LostPostcard, Postcard }
 import ./views/readings { Readings }
 import ./views/typewriter { Typewriter }
@@ -36,8 +37,8 @@ live is_writing = not links.has_message and not @shows_help
 view Page() {
   <div
     class="page light"
-    on.keydown={if @is_writing { keys.press(event) }}
-    on.paste={if @is_writing { game.write(event.text) }}
+    on.keydown={if @is_writing and not event.in_text_field { keys.press(event) }}
+    on.paste={if @is_writing and not event.in_text_field { game.write(event.text) }}
   >
     <Masthead/>
     if links.received is some(received) {
@@ -92,6 +93,7 @@ view Game() {
         />
         <InventorNote/>
       </div>
+      <MyWords/>
       <KeptMessages/>
     </tabs.Panel>
   </main>

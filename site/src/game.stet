@@ -25,7 +25,7 @@ var shelf = Map<Month, Shelved>()
 pub live sheet = @draft.sheet
 pub live pen = @draft.pen
 pub live verdict = judge(@sheet, lexicon.dictionary)
-pub live message = if @verdict.is_delivered() { Message.of(@sheet, lexicon.dictionary) } else { none }
+pub live message = if @verdict.is_delivered() { almanac.message_of(@sheet) } else { none }
 
 // This is the kept message that "Keep this one" would replace, if that's offered.
 pub live replaceable = almanac.album_of(@sheet.month).rival_of(@message)

@@ -31,6 +31,15 @@ pub fn kept_messages(tab: BrowserTab) -> List<Text> { tab.texts(css(".kept-messa
 
 pub fn pick_kept(tab: BrowserTab, words: Str) { tab.click(css(".kept-message", text: words)) }
 
+pub const word_box = "A word of your own"
+
+pub fn add_word(tab: BrowserTab, word: Str) {
+  tab.type(word_box, word)
+  tab.click("Add")
+}
+
+pub fn my_words(tab: BrowserTab) -> List<Text> { tab.texts(css(".own-word")) }
+
 pub fn reaches(tab: BrowserTab) -> List<Text> { tab.texts(css(".reach")) }
 
 pub fn stamps_in(tab: BrowserTab, selector: Str) -> List<Stamp> {
