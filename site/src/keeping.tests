@@ -2,7 +2,8 @@
 import random
 import test_tabs { BrowserTab, css, open_blank_tab, open_tab }
 import ./helpers {
-  calendar_on_page, kept_messages, open_month, pick_day, pick_kept, stamps_in, type_keys, words_of,
+  add_word, calendar_on_page, kept_messages, letters, my_words, open_month, pick_day, pick_kept,
+  stamps_in, type_keys, words_of,
 }
 import ./rules/verdict { Stamp }
 
@@ -12,6 +13,10 @@ const spoon = "SEND THE BREAD MY HEART DEAR SPOON"
 const heat = "SEND THE BREAD MY HEART HEAT HEART"
 const heart = "SEND THE BREAD MY HEART DEAR HEART"
 const paint = "SEND THE BREAD MY COAST DEAR PAINT"
+const blake = "SEND THE BREAD MY HEART DEAR BLAKE"
+
+// Its Mondays spell DARA.
+const dara = "SEND THE BREAD MY HEART DEAR PAINT"
 
 fn open_february() -> BrowserTab {
   tab = open_tab("/")
@@ -156,6 +161,90 @@ test "whichever of two tabs is used, a kept message changes only by Keep this on
 
     for shown in tabs {
       expect kept_messages(shown).sorted() == model.values().sorted()
+    }
+  }
+
+  tabs[0].reload()
+  expect kept_messages(tabs[0]).sorted() == model.values().sorted()
+}
+
+test "removing a word takes away no stamp and no kept message" {
+  tab = open_february()
+  write_afresh(tab, blake)
+  add_word(tab, "BLAKE")
+  tab.click("Remove BLAKE")
+  expect stamps_in(tab, ".stamps") == [] and tab.is_visible("2 of 36 stamps")
+  write_afresh(tab, spoon)
+  tab.reload()
+  expect kept_messages(tab) == [blake] and tab.is_visible("2 of 36 stamps")
+
+  pick_kept(tab, blake)
+  expect words_of(tab, "writer") == "SEND THE BREAD MY HEART DEAR" and my_words(tab) == []
+  expect tab.is_visible("This one was kept with BLAKE, which is no longer in My words.")
+  add_word(tab, "BLAKE")
+  expect words_of(tab, "writer") == blake and tab.is_visible("Pick one to put it on the calendar.")
+}
+
+test "a word delivers a month that isn't open, for good" {
+  tab = open_february()
+  write_afresh(tab, blake)
+  open_month(tab, "may")
+  add_word(tab, "BLAKE")
+  expect tab.is_visible("2 of 36 stamps")
+
+  // A tab that was asleep may write over the month without having heard of the word.
+  if each(false, true) { tab.store(:unsent, "drafts", `{"by_month": {}}`) }
+  tab.click("Remove BLAKE")
+  tab.reload()
+  open_month(tab, "february")
+  expect kept_messages(tab) == [blake] and tab.is_visible("2 of 36 stamps")
+}
+
+test "a word that lifts a kept message's sheet to another set displaces nothing" {
+  tab = open_february()
+  for text in [heart, dara] { write_afresh(tab, text) }
+  add_word(tab, "DARA")
+  tab.reload()
+  expect kept_messages(tab) == [dara, heart] and tab.texts(css(".replaceable")) == [heart]
+  tab.click("Keep this one")
+  tab.click("Remove DARA")
+  tab.click("Clear")
+  tab.reload()
+  expect kept_messages(tab) == [dara, dara] and tab.is_visible("3 of 36 stamps")
+}
+
+test "a sheet that an earlier release left delivered keeps its place when a word lifts it" {
+  tab = open_february()
+  tab.store(:unsent, "drafts", `{"by_month": {"february": "SEND-THE-BREAD-MY-HEART-DEAR-PAINT"}}`)
+  add_word(tab, "DARA")
+  expect stamps_in(tab, ".kept li:first-child") == [:delivered, :secret_word]
+  expect stamps_in(tab, ".kept li:last-child") == [:delivered, :monday_word, :secret_word]
+}
+
+test "as two tabs write and change the words, no letter moves and no kept message is lost" {
+  set_time_limit(240s)
+  var rng = random.new(each(1, 2, 3))
+  var model = Map<List<Stamp>, Text>()
+  tabs = [open_february(), open_february()]
+  for _ in 0..20 {
+    tab = tabs[rng.below(2)]
+    match rng.below(7) {
+      0..=2 => write_afresh(tab, [blake, dara, heat][rng.below(3)])
+      3 => tab.press("ctrl+z")
+      else => {
+        (drafts, shown) = (tab.stored(:unsent, "drafts"), letters(tab))
+        word = ["BLAKE", "DARA", "DARL"][rng.below(3)]
+        if my_words(tab).has(word) { tab.click("Remove {word}") } else { add_word(tab, word) }
+        expect tab.stored(:unsent, "drafts") == drafts and letters(tab) == shown
+      }
+    }
+
+    earned = stamps_in(tab, ".stamps")
+    if not earned.is_empty() { _ = model.get_or_insert(earned, words_of(tab, "writer")) }
+    count = Stamp.all.count(stamp => model.any((set, _) => set.has(stamp)))
+    for shown in tabs {
+      expect kept_messages(shown).sorted() == model.values().sorted()
+      expect shown.is_visible("{count} of 36 stamps")
     }
   }
 

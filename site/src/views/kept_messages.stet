@@ -7,12 +7,18 @@ import ./stamps { SmallStamps }
 
 pub view KeptMessages() {
   messages = almanac.album_of(game.sheet.month).messages()
+  missing = messages
+    .filter(message => message.sheet == game.sheet)
+    .flat_map(message => message.own.list)
+    .first_where(word => not almanac.own_words.list.has(word))
 
   if not messages.is_empty() {
     <section class="paper kept" aria-labelledby="kept-title">
       <header>
         <h2 id="kept-title" class="caption">"Kept messages"</h2>
-        if game.replaceable is none {
+        if game.replaceable is none and missing is some(word) {
+          <p>"This one was kept with {word.utf8_lossy()}, which is no longer in My words."</p>
+        } else if game.replaceable is none {
           <p>"Pick one to put it on the calendar."</p>
         } else {
           <p id="offer">"Your sheet can replace the one with the same stamps."</p>
