@@ -1,11 +1,13 @@
 // Asks a worker what's still possible and what to suggest, so that typing never waits for a search.
 // Each answer is kept with its question, and is only given out while that's still the question.
 import worker
+import ./almanac
 import ./game
 import ./links
 import ./rules/advice { Advice, Request, Suggestion, advise }
 import ./rules/aim { Aim }
 import ./rules/calendar { Month }
+import ./rules/own_words { OwnWords }
 import ./rules/prospects { Outlook }
 import ./rules/sheet { Sheet, blank }
 import ./rules/verdict { Stamp }
@@ -16,10 +18,10 @@ live letters = game.sheet.without_spaces()
 live month = game.sheet.month
 live pen_place = (game.pen.day, game.pen.direction)
 
-var assessed: (Sheet, Outlook)? = none
+var assessed: (Sheet, OwnWords, Outlook)? = none
 
 // This is none until the search is done.
-pub live outlook: Outlook? = if @assessed is some((sheet, found)) and sheet == @letters {
+pub live outlook: Outlook? = if @assessed is some((sheet, own, found)) and sheet == @letters and own == almanac.own_words {
   found
 } else {
   none
@@ -55,10 +57,10 @@ pub live request = Request {
   topic: if @is_choosing_mondays { :monday_word } else { :next_word },
 }
 
-var advised: (Request, Advice)? = none
+var advised: (Request, OwnWords, Advice)? = none
 
 // This is none until the search is done.
-pub live ideas: Advice? = if @advised is some((asked, found)) and asked == @request {
+pub live ideas: Advice? = if @advised is some((asked, own, found)) and asked == @request and own == almanac.own_words {
   found
 } else {
   none
@@ -82,7 +84,8 @@ pub fn accept(suggestion: Suggestion) {
 task answer_questions {
   await until not links.has_message
   loop {
-    var helper = await worker.keep(() => Vocabulary(english())) else {
+    var known = almanac.own_words
+    var helper = await worker.keep(() => vocabulary_with(known)) else {
       // Its script didn't load, which may be mended by the time of the next try.
       await sleep(2s)
       continue
@@ -90,7 +93,10 @@ task answer_questions {
 
     loop {
       await until @outlook is none or (@wants_ideas and @ideas is none)
-      if @outlook is none {
+      if known != almanac.own_words {
+        known = almanac.own_words
+        await helper.run((edit words) => { words = vocabulary_with(known) })
+      } else if @outlook is none {
         await assess_stamps(edit helper)
       } else {
         await find_ideas(edit helper)
@@ -99,20 +105,28 @@ task answer_questions {
   }
 }
 
+fn vocabulary_with(own: OwnWords) -> Vocabulary { Vocabulary(own.added_to(english())) }
+
 fn assess_stamps(edit helper: worker.Kept<Vocabulary>) {
-  sheet = @letters
+  (sheet, own) = (@letters, almanac.own_words)
   before = @last_seen
   hint = @latest_hint
-  found = await helper.run(words => Outlook(sheet, before, words, hint: hint))
-  if sheet != @letters { return }
-  @assessed = (sheet, found)
+  var found = await helper.run(words => Outlook(sheet, before, words, hint: hint))
+  if sheet != @letters or own != almanac.own_words { return }
+
+  // The worker only has today's words, so it can't see what removing one has lost.
+  if @assessed is some((last, old_words, earlier)) and last == before and old_words != own {
+    found.count_losses_since(earlier)
+  }
+
+  @assessed = (sheet, own, found)
   @last_seen = sheet
   @is_news = true
 }
 
 fn find_ideas(edit helper: worker.Kept<Vocabulary>) {
-  asked = @request
+  (asked, own) = (@request, almanac.own_words)
   hint = @latest_hint
   found = await helper.run(words => advise(asked, words, hint: hint))
-  @advised = (asked, found)
+  @advised = (asked, own, found)
 }

@@ -1,6 +1,6 @@
 // What the large stamps and the line under the calendar say is still possible.
 import test_tabs { BrowserTab, css, open_tab, wait }
-import ./helpers { open_month, pick_day, prospects, type_keys, wait_for_results }
+import ./helpers { add_word, ideas, open_month, pick_day, prospects, type_keys, wait_for_results }
 import ./rules/calendar { Month }
 
 with test_tabs
@@ -142,4 +142,54 @@ test "what another tab writes is assessed too" {
   type_keys(open_tab("/"), "t")
   wait_for_results(first)
   expect prospects(first) == [possible, possible, ruled_out]
+}
+
+test "a word of mine makes a stamp possible, and the line tells when removing it loses that" {
+  tab = write_in("february", "send the bread my heart dear pa")
+  expect prospects(tab) == [possible, ruled_out, possible]
+  add_word(tab, "DARA")
+  expect prospects(tab)[1] == "Checking…"
+  wait_for_results(tab)
+  expect prospects(tab) == [possible, possible, possible] and line(tab).starts_with("Type a letter")
+  tab.reload()
+  wait_for_results(tab)
+  expect prospects(tab) == [possible, possible, possible]
+  tab.click("Remove DARA")
+  wait_for_results(tab)
+  expect prospects(tab) == [possible, ruled_out, possible]
+  expect line(tab) == "That rules out Monday word."
+}
+
+test "Ideas offers a word of mine, as a next word or for the Mondays, until it's removed" {
+  (text, word) =
+    each(("send the bread my heart dear bla", "BLAKE"), ("send the bread my heart dear", "DARA"))
+  tab = write_in("february", text)
+  if word == "DARA" { tab.click("Write down from Monday the 25th") }
+  tab.click("Ideas")
+  wait_for_results(tab)
+  before = ideas(tab)
+  add_word(tab, word)
+  wait_for_results(tab)
+  expect ideas(tab).has(word) and not before.has(word)
+  tab.click("Remove {word}")
+  expect ideas(tab) == []
+  wait_for_results(tab)
+  expect ideas(tab) == before
+}
+
+test "a result for other words is never shown, however soon they change again" {
+  set_time_limit(240s)
+  tab = write_in("february", "send the bread my heart dear pa")
+  for pause in 0..40 by 10 {
+    add_word(tab, "DARA")
+    wait(Duration.from_ms(pause))
+    expect prospects(tab)[1] != ruled_out
+    tab.click("Remove DARA")
+    for _ in 0..20 {
+      expect prospects(tab)[1] != possible
+      wait(3ms)
+    }
+
+    expect prospects(tab)[1] == ruled_out
+  }
 }

@@ -127,6 +127,14 @@ pub fn Outlook.new(sheet: Sheet, before: Sheet, words: Vocabulary, hint: Sheet? 
   Outlook { by_stamp, lost }
 }
 
+pub fn Outlook.count_losses_since(edit self, earlier: Outlook) {
+  claim every stamp: Stamp { @of(stamp) == (old self).of(stamp) }
+
+  @lost = Stamp.all.filter(stamp => {
+    @of(stamp) is :ruled_out(_) and earlier.of(stamp) is not :ruled_out(_)
+  })
+}
+
 pub fn Outlook.of(self, stamp: Stamp) -> read Prospect { @by_stamp[Int(stamp)] }
 
 // Every stamp needs Delivered, so the others are only searched for if that's possible.

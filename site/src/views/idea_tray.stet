@@ -2,6 +2,7 @@
 // that the Mondays could spell. Its switches say which stamps they have to leave possible.
 import icons { Icon }
 import ../advisor
+import ../almanac
 import ../rules/advice { Advice, Request, Suggestion, Topic }
 import ../rules/aim { Aim }
 import ../rules/requests { wanted_word }
@@ -22,7 +23,7 @@ pub view IdeaTray() {
   live pages = @offered.size.ceil_div(ideas_shown)
 
   task start_at_the_best {
-    restart on advisor.request
+    restart on advisor.request, almanac.own_words
 
     @page = 0
   }
