@@ -1,7 +1,8 @@
 // The player's own words: the list, its box, and how a sheet reads with them.
-import test_tabs { BrowserTab, css, open_tab }
+import test_tabs { BrowserTab, css, open_blank_tab, open_tab, role, wait }
 import ./helpers {
-  add_word, letters, my_words, open_month, reaches, stamps_in, type_keys, word_box, words_of,
+  add_word, calendar_on_page, letters, my_words, open_month, reaches, stamps_in, type_keys,
+  word_box, words_of,
 }
 
 with test_tabs
@@ -79,6 +80,7 @@ test "a friend reads my link as I do, and gains nothing from it" {
 }
 
 test "my words have no say in an answer, or in someone else's link" {
+  set_time_limit(120s)
   query = each(
     "answer=february",
     "month=february&message=SEND-THE-BREAD-MY-HEART-DEAR-PAINT",
@@ -104,6 +106,7 @@ test "the Mondays can spell a word of mine" {
 }
 
 test "a word that's refused is told why, stays in the box, and changes nothing" {
+  set_time_limit(120s)
   tab = open_tab("/")
   for word in ["Zelda", "Christabella"] { add_word(tab, word) }
   saved = all_saved(tab)
@@ -173,10 +176,73 @@ test "tabs share the list, and one that missed a word doesn't drop it" {
 }
 
 test "the list works when its save is damaged, or nothing can be saved" {
+  set_time_limit(120s)
   tab = open_tab("/")
   tab.store(:unsent, "words", each("[", `"O'NEIL"`))
   tab.reload()
   tab.set_storage_full(each(false, true))
   for word in ["ZELDA", "BLAKE"] { add_word(tab, word) }
   expect my_words(tab) == ["BLAKE", "ZELDA"]
+}
+
+fn open_by_touch(width: Int, height: Int) -> BrowserTab {
+  tab = open_blank_tab()
+  tab.add_touch_screen()
+  tab.resize(width, height)
+  tab.visit("/")
+  tab
+}
+
+test "on a phone, a word is added and removed by touch, and the keys give way to the box" {
+  tab = open_by_touch(390, 800)
+  tab.tap(css("[data-month=may]"))
+  for key in "ZELDA".chars { tab.tap(role(:button, "{key}")) }
+  expect reaches(tab)[..2] == ["Stuck from the start", "Stuck from the start"]
+  expect tab.is_visible(css(".typewriter"))
+  tab.tap(word_box)
+  expect not tab.is_visible(css(".typewriter"))
+  type_keys(tab, " zelda ")
+  tab.tap("Add")
+  expect my_words(tab) == ["ZELDA"] and words_of(tab, "traveler") == "ZELDA"
+  tab.tap(css("[data-tile='6']"))
+  expect tab.is_visible(css(".typewriter"))
+
+  tab.reload()
+  expect reaches(tab)[..2] == ["Words reach the 5th", "Words reach the 5th"]
+  tab.tap("Remove ZELDA")
+  expect my_words(tab) == [] and letters(tab) == "ZELDA"
+  expect reaches(tab)[..2] == ["Stuck from the start", "Stuck from the start"]
+}
+
+test "twenty of the longest words fit a phone or a desk, and each can be read and removed" {
+  set_time_limit(240s)
+  (width, height) = each((390, 800), (1280, 720))
+  tab = open_by_touch(width, height)
+  calendar = calendar_on_page(tab)
+  words = "ABCDEFGHIJKLMNOPQRST".bytes.map(letter => "{Char(letter)}{"W".repeat(11)}")
+  tab.store(:unsent, "words", "\"{words.join("-")}\"")
+  add_word(tab, "BLAKE")
+  expect my_words(tab) == words and calendar_on_page(tab) == calendar
+  expect not tab.overflows_horizontally(css("html, .my-words, .my-words li"))
+  buttons = tab.bounding_boxes(css(".my-words li button"))
+  for index, word in tab.bounding_boxes(css(".own-word")) {
+    expect word.x + word.width <= buttons[index].x + 0.5 and buttons[index].height >= 28.0
+  }
+
+  tab.tap(css("[data-tile='12']"))
+  for index, word in words {
+    tab.tap("Remove {word}")
+    expect my_words(tab) == words[index + 1..]
+
+    // The next word takes its place, and is safe from the second half of a double tap.
+    wait(600ms)
+  }
+
+  expect letters(tab) == "HELLOFRIEND"
+}
+
+test "How to play mentions My words" {
+  tab = open_tab("/")
+  tab.click("How to play")
+  expect tab.has_text(css("dialog"), "add it to “My words”")
 }

@@ -41,6 +41,9 @@ pub view Help(on.close) {
       <li>
         "The game knows {lexicon.built_in.entries.size.with_commas()} words. If you’re stuck, open Ideas."
       </li>
+      <li>
+        "To use a name, or a word that it lacks, add it to “My words”, under the calendar. It counts in every month, and goes with any link that uses it."
+      </li>
     </ul>
     <shortcuts.Sheet class="wide-only" commands={keys.commands}/>
     <button class="primary" on.click={on.close()}>"Back to the calendar"</button>

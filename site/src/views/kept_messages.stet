@@ -10,13 +10,13 @@ pub view KeptMessages() {
   missing = messages
     .filter(message => message.sheet == game.sheet)
     .flat_map(message => message.own.list)
-    .first_where(word => not almanac.own_words.list.has(word))
+    .filter(word => not almanac.own_words.list.has(word))
 
   if not messages.is_empty() {
     <section class="paper kept" aria-labelledby="kept-title">
       <header>
         <h2 id="kept-title" class="caption">"Kept messages"</h2>
-        if game.replaceable is none and missing is some(word) {
+        if game.replaceable is none and missing.first() is some(word) {
           <p>"This one was kept with {word.utf8_lossy()}, which is no longer in My words."</p>
         } else if game.replaceable is none {
           <p>"Pick one to put it on the calendar."</p>

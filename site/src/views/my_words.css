@@ -2,7 +2,8 @@
 
 header { display: flex; gap: 0.2rem 0.8rem; align-items: center }
 h2 { color: var(--dark-gold); white-space: nowrap }
-form { display: flex; flex: 0 1 17rem; flex-direction: row; gap: 0.4rem; align-items: center; min-width: 0; margin: 0 }
+form { display: flex; flex: 0 1 17rem; flex-direction: row; gap: 0.4rem; min-width: 0; margin: 0 }
+form button { align-self: stretch; height: auto }
 input { flex: 1; width: 0; font: 700 1rem var(--font-letters) }
 p { color: var(--faded); font-size: 0.9rem; font-style: italic }
 .refusal { color: var(--red) }
