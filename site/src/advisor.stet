@@ -21,7 +21,9 @@ live pen_place = (game.pen.day, game.pen.direction)
 var assessed: (Sheet, OwnWords, Outlook)? = none
 
 // This is none until the search is done.
-pub live outlook: Outlook? = if @assessed is some((sheet, own, found)) and sheet == @letters and own == almanac.own_words {
+pub live outlook: Outlook? = if @assessed is some((sheet, own, found))
+    and sheet == @letters
+    and own == almanac.own_words {
   found
 } else {
   none
@@ -60,7 +62,9 @@ pub live request = Request {
 var advised: (Request, OwnWords, Advice)? = none
 
 // This is none until the search is done.
-pub live ideas: Advice? = if @advised is some((asked, own, found)) and asked == @request and own == almanac.own_words {
+pub live ideas: Advice? = if @advised is some((asked, own, found))
+    and asked == @request
+    and own == almanac.own_words {
   found
 } else {
   none

@@ -84,6 +84,8 @@ pub fn replace_kept(message: Message) {
 
 // Returns the reason if the word is refused.
 pub fn add_word(typed: Str) -> Refusal? {
+  claim never uses save
+
   @saved_words.read_again()
   var changed = copy @own_words
   refusal = changed.add(typed, lexicon.built_in)
@@ -92,6 +94,8 @@ pub fn add_word(typed: Str) -> Refusal? {
 }
 
 pub fn remove_word(word: Str) {
+  claim never uses save
+
   @saved_words.read_again()
   var changed = copy @own_words
   changed.remove(word)

@@ -39,21 +39,37 @@ pub type Message {
 }
 
 pub fn Message.of(sheet: Sheet, built_in: Dictionary, own: OwnWords = OwnWords()) -> Message? {
-  spec dictionary = own.added_to(built_in)
-  claim (result is not none) == judge(sheet, dictionary).earns(:delivered)
   claim if result is some(message) {
-    message.sheet == sheet and every stamp: Stamp {
-      message.stamps.has(stamp) == judge(sheet, dictionary).earns(stamp)
+    message.sheet == sheet and every word in message.own.list { own.list.has(word) }
+  }
+
+  claim every dictionary: Dictionary {
+    if own.join(built_in, dictionary) {
+      if judge(sheet, dictionary) returns verdict {
+        (result is not none) == verdict.earns(:delivered)
+          and if result is some(message) {
+            every stamp: Stamp { message.stamps.has(stamp) == verdict.earns(stamp) }
+          }
+      }
     }
   }
 
-  verdict = own.verdict_on(sheet, built_in)
+  // The words that go with it earn the same stamps, whatever becomes of the writer's list.
+  claim every dictionary: Dictionary {
+    if result is some(message) and message.own.join(built_in, dictionary) {
+      if judge(sheet, dictionary) returns verdict {
+        every stamp: Stamp { message.stamps.has(stamp) == verdict.earns(stamp) }
+      }
+    }
+  }
+
+  (verdict, used) = own.verdict_on(sheet, built_in)
   if not verdict.is_delivered() { return none }
   Message {
     sheet,
     stamps: stamp_set(verdict.earns(:monday_word), verdict.earns(:secret_word)),
     words: verdict.writer.words().map(word => word.text),
-    own: own.used_by(sheet, verdict),
+    own: used,
   }
 }
 

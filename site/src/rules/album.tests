@@ -57,7 +57,7 @@ test "with just its own words, a message reads as it did with the writer's whole
   sheet = sheet_of([Month.july, Month.may][rng.below(2)], text)
   as_written = judge(sheet, own.added_to(built_in))
   message = Message.of(sheet, built_in, own: own) else panic("each letter is a word")
-  expect own.verdict_on(sheet, built_in) == as_written
+  expect own.verdict_on(sheet, built_in).0 == as_written
   expect judge(sheet, message.own.added_to(built_in)) == as_written
   expect Message.decode(sheet.month, message.encode(), built_in) == message
 }

@@ -42,16 +42,41 @@ pub fn Dictionary.add(edit self, word: Str, familiarity: Familiarity) {
 
 // Returns just the words that stand somewhere in one of the texts.
 pub fn Dictionary.excerpt(self, texts: [List<u8>]) -> Dictionary {
-  var entries = Map<List<u8>, Familiarity>()
-  for text in texts {
+  claim every word, familiarity in result.entries { @familiarity(word) == familiarity }
+  claim every text in texts { result.misses_none_of(self, text, text.size + 1) }
+  claim every text in texts { result.has(text) == @has(text) }
+
+  var found = Dictionary()
+  for index, text in texts {
+    invariant every done in texts[..index] { found.misses_none_of(self, done, done.size + 1) }
+
     for from in 0..=text.size {
+      invariant every done in texts[..index] { found.misses_none_of(self, done, done.size + 1) }
+      invariant found.misses_none_of(self, text, from)
+
       for to in from..=text.size {
-        if @familiarity(text[from..to]) is some(familiarity) { entries[text[from..to]] = familiarity }
+        invariant every done in texts[..index] { found.misses_none_of(self, done, done.size + 1) }
+        invariant found.misses_none_of(self, text, from)
+        invariant every end in from..to { not @has(text[from..end]) or found.has(text[from..end]) }
+
+        word = text[from..to]
+        if @familiarity(word) is some(familiarity) { found.entries[word] = familiarity }
       }
     }
   }
 
-  Dictionary { entries }
+  prove every text in texts { found.has(text) == @has(text) } by {
+    prove not @has(text[0..text.size]) or found.has(text[0..text.size])
+  }
+
+  found
+}
+
+// It has each of the other's words that begins in the text before `tried`.
+pub spec fn Dictionary.misses_none_of(self, other: Dictionary, text: [u8], tried: Int) -> Bool {
+  every from in 0..tried {
+    every to in from..=text.size { not other.has(text[from..to]) or @has(text[from..to]) }
+  }
 }
 
 pub fn Dictionary.has(self, word: [u8]) -> Bool { @entries.has(word) }

@@ -1,8 +1,11 @@
 // The player's own words, which count as listed beside the game's.
 import unicode
 import ./dictionary { Dictionary }
+import ./division { includes, is_division }
 import ./sheet { Sheet }
-import ./verdict { Verdict, judge }
+import ./verdict { Stamp, Verdict, judge }
+
+part proofs/own_words
 
 pub const fewest_letters = 2
 pub const most_letters = 12
@@ -62,7 +65,14 @@ pub fn OwnWords.remove(edit self, word: [u8]) {
   if @list.find_where(other => other == word) is some(index) { _ = @list.remove(index) }
 }
 
+// Says whether `whole` has just the game's words and these.
+pub spec fn OwnWords.join(self, built_in: Dictionary, whole: Dictionary) -> Bool {
+  every word: List<u8> { whole.has(word) == (built_in.has(word) or @list.has(word)) }
+}
+
 pub fn OwnWords.added_to(self, take dictionary: Dictionary) -> Dictionary {
+  claim @join(old dictionary, result)
+
   // Only these very spellings are added, as everyday words, and the game's words are as they were.
   claim every word: List<u8> {
     result.familiarity(word)
@@ -77,20 +87,62 @@ pub fn OwnWords.added_to(self, take dictionary: Dictionary) -> Dictionary {
   dictionary
 }
 
-// Adding words to the game's whole list copies it, which is too slow to do for each kept message.
-pub fn OwnWords.verdict_on(self, sheet: Sheet, built_in: Dictionary) -> Verdict {
-  if @list.is_empty() { return judge(sheet, built_in) }
+// Judges a sheet with these words, and also returns those of them that it uses.
+pub fn OwnWords.verdict_on(self, sheet: Sheet, built_in: Dictionary) -> (Verdict, OwnWords) {
+  claim every word in result.1.list { @list.has(word) }
+
+  // Its stamps are those that it earns with all of these words, and with just the ones that it
+  // uses.
+  claim every dictionary: Dictionary {
+    if @join(built_in, dictionary) or result.1.join(built_in, dictionary) {
+      earns_just(result.0, sheet, dictionary)
+    }
+  }
+
+  if @list.is_empty() {
+    plain = judge(sheet, built_in)
+    proof stand_ins_earn_the_same(sheet, built_in, plain)
+    return (plain, self)
+  }
+
+  // Adding words to the game's whole list copies it, which is too slow to do for each kept message.
   texts = [sheet.text_for(:writer), sheet.text_for(:traveler), sheet.monday_text()]
-  judge(sheet, @added_to(built_in.excerpt(texts)))
+  short = @added_to(built_in.excerpt(texts))
+  prove short.has(sheet.monday_text()) or not built_in.has(sheet.monday_text())
+  verdict = judge(sheet, short)
+  used = OwnWords {
+    list: @list.filter(word => {
+      word == sheet.monday_text()
+        or verdict.writer.has_word(word)
+        or verdict.traveler.has_word(word)
+    }),
+  }
+
+  prove every word: List<u8> {
+    if @list.has(word) and is_used(word, sheet, verdict) { used.list.has(word) }
+  }
+
+  prove every word: List<u8> {
+    if short.has(word) { built_in.has(word) or @list.has(word) }
+  }
+
+  prove every word: List<u8> {
+    if used.list.has(word) { @list.has(word) }
+  }
+
+  prove every dictionary: Dictionary {
+    if @join(built_in, dictionary) or used.join(built_in, dictionary) {
+      can_stand_in(dictionary, short, sheet, verdict)
+    }
+  }
+
+  proof stand_ins_earn_the_same(sheet, short, verdict)
+  (verdict, used)
 }
 
-// Returns those that one of the readers reads, or that the Mondays spell.
-pub fn OwnWords.used_by(self, sheet: Sheet, verdict: Verdict) -> OwnWords {
-  words_read = verdict.writer.words() + verdict.traveler.words()
-  OwnWords {
-    list: @list.filter(word => {
-      word == sheet.monday_text() or words_read.any(other => other.text.bytes == word)
-    }),
+pub spec fn earns_just(verdict: Verdict, sheet: Sheet, dictionary: Dictionary) -> Bool {
+  if judge(sheet, dictionary) returns other {
+    every stamp: Stamp { verdict.earns(stamp) == other.earns(stamp) }
   }
 }
 

@@ -1,7 +1,7 @@
 // What one reader makes of a sheet.
 import ./calendar { Reader }
 import ./dictionary { Dictionary }
-import ./division { Taste, divide, is_division, words_cover_only_letters }
+import ./division { Taste, divide, includes, is_division, words_cover_only_letters }
 import ./sheet { Sheet, blank }
 
 pub type Reading {
@@ -74,6 +74,12 @@ pub fn Reading.words(self) -> List<Word> {
   }
 
   List.filled_by(@cuts.size - 1, index => @word(@cuts[index], @cuts[index + 1]))
+}
+
+pub fn Reading.has_word(self, letters: [u8]) -> Bool {
+  claim result == includes(@cuts, @text, letters)
+
+  @words().any(word => word.text.bytes == letters)
 }
 
 // These are the letters after the last whole word, up to the first blank day.
