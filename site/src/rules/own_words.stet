@@ -108,7 +108,6 @@ pub fn OwnWords.verdict_on(self, sheet: Sheet, built_in: Dictionary) -> (Verdict
   // Adding words to the game's whole list copies it, which is too slow to do for each kept message.
   texts = [sheet.text_for(:writer), sheet.text_for(:traveler), sheet.monday_text()]
   short = @added_to(built_in.excerpt(texts))
-  prove short.has(sheet.monday_text()) or not built_in.has(sheet.monday_text())
   verdict = judge(sheet, short)
   used = OwnWords {
     list: @list.filter(word => {

@@ -37,6 +37,8 @@ proof fn stand_ins_earn_the_same(sheet: Sheet, first: Dictionary, verdict: Verdi
         keeps_its_words(verdict.writer.cuts, sheet.text_for(:writer), first, second)
         keeps_its_words(verdict.traveler.cuts, sheet.text_for(:traveler), first, second)
         finds_its_words(other.writer.cuts, sheet.text_for(:writer), second, first)
+
+        // So each reader's division with either dictionary is one with the other too.
         finds_its_words(other.traveler.cuts, sheet.text_for(:traveler), second, first)
         earns_the_same(sheet, first, second)
       }
