@@ -40,7 +40,7 @@ async function holdDatabases() {
 }
 
 // Plays the last minute, loses it, and runs `tooSoon` on the reopened page before it's back.
-function crash({ july }, tooSoon) {
+function crash({ july, address = "/" }, tooSoon) {
   return withChromium(async open => {
     const first = await open("/")
     await first.waitFor("#calendar")
@@ -59,7 +59,7 @@ function crash({ july }, tooSoon) {
     }, onDisk)
 
     await first.run(holdDatabases)
-    const tab = await open("/")
+    const tab = await open(address)
     await sleep(1000)
     await tooSoon(tab)
     await first.run(() => (window.isFree = true))
@@ -84,3 +84,32 @@ test("a key just after a crash loses nothing", () => crash({ july: "" }, tab => 
 
 test("nor does adding a word, where an earlier visit had saved something", () =>
   crash({ july: "TEA" }, tab => addWord(tab, "BLAKE")))
+
+// Whatever is saved in that moment would stand in place of what's coming back.
+async function useEverything(tab) {
+  const expectNoSave = async step =>
+    assert.deepEqual(await tab.run(() => Object.keys(localStorage)), [], `saved by ${step}`)
+  await expectNoSave("opening the page")
+
+  // This is tall enough for the whole page, and narrow enough to have the keys.
+  await tab.resize(700, 2400)
+  await tab.click("a[href='?']")
+  await sleep(500)
+  for (const key of ["s", " ", "Backspace", "Delete"]) {
+    await tab.press(key)
+    await expectNoSave(`the key "${key}"`)
+  }
+
+  await tab.paste("dear")
+  await expectNoSave("a paste")
+  for (let index = 0; await tab.click("button, input, [role=tab], .tile", index); index++) {
+    await tab.type("zz\r")
+    await tab.press("Escape")
+    await expectNoSave(`control ${index}, or typing after it`)
+  }
+}
+
+for (const address of ["/", "/?answer=may"]) {
+  test(`no key, paste or control saves anything until the work is back, from ${address}`, () =>
+    crash({ july: "", address }, useEverything))
+}

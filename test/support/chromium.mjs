@@ -122,11 +122,27 @@ class Tab {
     }
   }
 
-  // Clicks the first match. Returns false if there's none.
-  async click(selector) {
+  async press(key) {
+    await this.send("Input.dispatchKeyEvent", { type: "keyDown", key })
+    await this.send("Input.dispatchKeyEvent", { type: "keyUp", key })
+  }
+
+  paste(text) {
+    return this.run(text => {
+      const clipboardData = new DataTransfer()
+      clipboardData.setData("text/plain", text)
+      const event = new ClipboardEvent("paste", { clipboardData, bubbles: true, cancelable: true })
+      document.activeElement.dispatchEvent(event)
+    }, text)
+  }
+
+  // Returns false if there's no such match.
+  async click(selector, index = 0) {
     const box = await this.run(
-      selector => document.querySelector(selector)?.getBoundingClientRect().toJSON(),
+      (selector, index) =>
+        document.querySelectorAll(selector)[index]?.getBoundingClientRect().toJSON(),
       selector,
+      index,
     )
     if (!box) return false
     const press = { x: box.x + box.width / 2, y: box.y + box.height / 2, button: "left" }
