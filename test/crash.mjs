@@ -9,14 +9,20 @@ import { withChromium } from "./support/chromium.mjs"
 
 const message = "SEND THE BREAD MY HEART DEAR HEART"
 
-async function write(tab, month, text) {
+async function openMonth(tab, month) {
+  // A postmark covers some of the months as it lands.
+  await tab.until(() => !document.querySelector(".postmark")?.getAnimations().length)
   await tab.click(`[data-month=${month}]`)
+}
+
+async function write(tab, month, text) {
+  await openMonth(tab, month)
   await tab.click("[data-tile='1']")
   await tab.type(text)
 }
 
 async function lettersOf(tab, month) {
-  await tab.click(`[data-month=${month}]`)
+  await openMonth(tab, month)
   return (await tab.texts(".letter")).join("")
 }
 

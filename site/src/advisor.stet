@@ -37,7 +37,7 @@ var is_news = false
 pub live lost: List<Stamp> = if @is_news and @outlook is some(found) { found.lost } else { [] }
 
 task count_losses_from_each_opening {
-  restart on @month
+  restart on @month, game.is_ready
 
   @last_seen = @letters
 }

@@ -26,6 +26,11 @@ live kept = storage.slot("kept", Albums {}, area: :unsent)
 live bookmark = storage.slot("month", @old_bookmark.value, area: :unsent)
 live saved_words = storage.slot("words", "", area: :unsent)
 
+// What a crash took from :unsent comes back a moment after the page opens, but not to a slot that
+// has been saved by then. Stet doesn't say when that's over, and only answers a call about files
+// afterward, so this asks for one that's never stored. test/crash.mjs checks that order.
+pub fn wait_for_recovery() { _ = await Storage.get_file("none") }
+
 pub live own_words = OwnWords.decode(@saved_words.value) else OwnWords()
 
 // Earlier releases kept one best sheet for each month. This is only read.

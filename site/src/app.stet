@@ -32,7 +32,8 @@ claim never uses game.take_suggestion except [advisor.accept]
 const config = site.Config { base: "./" }
 
 var shows_help = false
-live is_writing = not links.has_message and not @shows_help
+live shows_game = game.is_ready and not links.has_message
+live is_writing = @shows_game and not @shows_help
 
 view Page() {
   <div
@@ -45,8 +46,10 @@ view Page() {
       <main class="desk"><Postcard sheet={received.sheet} is_answer={links.is_answer}/></main>
     } else if links.has_message {
       <main class="desk"><LostPostcard/></main>
-    } else {
+    } else if @shows_game {
       <Game/>
+    } else {
+      <main><p class="pending" role="status">"Opening your calendar…"</p></main>
     }
     if @shows_help { <Help on.close={@shows_help = false}/> }
     <toasts.ToastList/>
@@ -60,7 +63,7 @@ view Masthead() {
       "Your friend’s time machine does nothing but skip Mondays. "
       "Write her one letter a day, in words that you can both read."
     </p>
-    if not links.has_message {
+    if @shows_game {
       <span class="tally">"{almanac.stamp_count} of {Month.all.size * Stamp.all.size} stamps"</span>
     }
     <button class="plain help" on.mousedown.prevent={} on.click={@shows_help = true}>

@@ -35,6 +35,15 @@ live saved = almanac.draft(@sheet.month)
 // Whatever changes the sheet also saves it.
 tested claim @saved == @sheet
 
+// Until this is true, the save may be an older one, so the page shows none of it and takes no keys.
+pub var is_ready = false
+
+task resume {
+  await almanac.wait_for_recovery()
+  start_from(almanac.draft(almanac.last_opened()))
+  @is_ready = true
+}
+
 pub fn open(month: Month) {
   if month == @sheet.month { return }
   @shelf[@sheet.month] = Shelved { sheet: @sheet, history: @history }
