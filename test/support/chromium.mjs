@@ -103,9 +103,17 @@ class Tab {
     await this.until(() => !window.isLeaving && document.body?.children.length > 0)
   }
 
-  resize(width, height) {
-    const screen = { width, height, deviceScaleFactor: 1, mobile: false }
-    return this.send("Emulation.setDeviceMetricsOverride", screen)
+  // A phone has a touch screen, and widens its window to fit a page that's too wide.
+  async resize(width, height, { isPhone = false } = {}) {
+    this.isPhone = isPhone
+    const screen = { width, height, deviceScaleFactor: 1, mobile: isPhone }
+    await this.send("Emulation.setDeviceMetricsOverride", screen)
+    await this.send("Emulation.setTouchEmulationEnabled", { enabled: isPhone })
+  }
+
+  async runOnEveryPage(code) {
+    await this.send("Page.enable")
+    await this.send("Page.addScriptToEvaluateOnNewDocument", { source: `(${code})()` })
   }
 
   texts(selector) {
@@ -136,19 +144,30 @@ class Tab {
     }, text)
   }
 
-  // Returns false if there's no such match.
-  async click(selector, index = 0) {
-    const box = await this.run(
+  box(selector, index = 0) {
+    return this.run(
       (selector, index) =>
         document.querySelectorAll(selector)[index]?.getBoundingClientRect().toJSON(),
       selector,
       index,
     )
+  }
+
+  // On a phone this is a tap. Returns false if there's no such match.
+  async click(selector, index = 0) {
+    const box = await this.box(selector, index)
     if (!box) return false
-    const press = { x: box.x + box.width / 2, y: box.y + box.height / 2, button: "left" }
-    for (const type of ["mousePressed", "mouseReleased"]) {
-      await this.send("Input.dispatchMouseEvent", { type, ...press, clickCount: 1 })
+    const point = { x: box.x + box.width / 2, y: box.y + box.height / 2 }
+    if (this.isPhone) {
+      await this.send("Input.dispatchTouchEvent", { type: "touchStart", touchPoints: [point] })
+      await this.send("Input.dispatchTouchEvent", { type: "touchEnd", touchPoints: [] })
+    } else {
+      for (const type of ["mousePressed", "mouseReleased"]) {
+        await this.send("Input.dispatchMouseEvent", { type, ...point, button: "left", clickCount: 1 })
+      }
     }
+
+    await this.run(() => new Promise(requestAnimationFrame))
     return true
   }
 }
