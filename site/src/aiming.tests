@@ -209,7 +209,7 @@ fn open_by_touch(width: Int, height: Int) -> BrowserTab {
 }
 
 fn expect_tray_to_fit(tab: BrowserTab) {
-  expect not tab.overflows_horizontally(css("html, .tray, .idea, .stamps li"))
+  expect not tab.overflows_horizontally(css("html, .page, .tray, .idea, .stamps li"))
   tray = tab.bounding_box(css(".tray"))
   boxes = tab.bounding_boxes(css(".tray label, .idea, .more"))
   for index, box in boxes {

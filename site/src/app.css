@@ -9,6 +9,9 @@
   padding: var(--margin);
   color: var(--on-desk);
   background: none;
+
+  /* A stamp lands from three times its size, and a phone would widen the page for good to show it. */
+  overflow-x: clip;
 }
 
 .masthead {

@@ -69,7 +69,7 @@ test "on a phone, the page fits and the typewriter writes" {
   expect tab.texts(css(".keys button")).sorted().join("") == "ABCDEFGHIJKLMNOPQRSTUVWXYZ"
   tab.tap("Ideas")
   wait_for_results(tab)
-  expect not tab.overflows_horizontally(css("html"))
+  expect not tab.overflows_horizontally(css("html, .page"))
   expect not tab.bounding_box("Calendar").overlaps(tab.bounding_box(css(".typewriter")))
 }
 

@@ -102,7 +102,7 @@ test "a month keeps four messages, which fit a phone or a desk and leave the cal
     expect words_of(tab, "writer") == text and tab.texts(css(".kept [aria-current=true]")) == [text]
   }
 
-  expect not tab.overflows_horizontally(css("html, .kept-message"))
+  expect not tab.overflows_horizontally(css("html, .page, .kept-message"))
   expect calendar_on_page(tab) == before
 }
 

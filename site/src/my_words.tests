@@ -223,7 +223,7 @@ test "twenty of the longest words fit a phone or a desk, and each can be read an
   tab.store(:unsent, "words", "\"{words.join("-")}\"")
   add_word(tab, "BLAKE")
   expect my_words(tab) == words and calendar_on_page(tab) == calendar
-  expect not tab.overflows_horizontally(css("html, .my-words, .my-words li"))
+  expect not tab.overflows_horizontally(css("html, .page, .my-words, .my-words li"))
   buttons = tab.bounding_boxes(css(".my-words li button"))
   for index, word in tab.bounding_boxes(css(".own-word")) {
     expect word.x + word.width <= buttons[index].x + 0.5 and buttons[index].height >= 28.0

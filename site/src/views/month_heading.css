@@ -29,3 +29,8 @@ text { fill: var(--red); stroke: none; font: 700 12px var(--font-letters); text-
   h2 { font-size: 1.3rem }
   .postmark { width: 4.6rem }
 }
+
+/* There's no room here for September, its year and the machine. */
+@container (max-width: 19rem) {
+  h2 span { display: none }
+}
