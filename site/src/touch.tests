@@ -1,6 +1,6 @@
 // On a phone, a tap goes to what was under the finger.
 import test_tabs { BrowserTab, css, open_blank_tab, role, wait }
-import ./helpers { add_word, days_with, letters }
+import ./helpers { add_word, days_with, letters, wait_for_results }
 
 with test_tabs
 
@@ -47,4 +47,35 @@ test "after a word is added, one tap or click picks a day where the keys had bee
   expect tab.bounding_box(css(".page")).y == 0.0 and middle_of(tab, day) > 360.0
   if is_by_touch { tab.tap(day) } else { tab.click(day) }
   expect days_with(tab, ".pen") == [28] and letters(tab) == "" and tab.is_visible(css(keys))
+}
+
+// Adds a word, presses a control that's this far from the bottom, and gives all that then shows.
+fn screen_after(tab: BrowserTab, control: Str, from_bottom: F64, is_by_touch: Bool) -> Text {
+  for key in tab.stored_keys(:unsent) { tab.store(:unsent, key, none) }
+  tab.resize(390, 2000)
+  tab.visit("/")
+  tab.paste("Calendar", "a".repeat(20))
+  tab.click("Undo")
+  tab.click("Ideas")
+  add_word(tab, "ZELDA")
+  wait_for_results(tab)
+  tab.resize(390, (middle_of(tab, control) + from_bottom).to_int_clamped(0, 4000))
+  if is_by_touch { tab.tap(control) } else { tab.click(control) }
+  wait_for_results(tab)
+  tab.screen()
+}
+
+test "after a word is added, each kind of control does the same where the keys had been" {
+  set_time_limit(240s)
+  is_by_touch = each(true, false)
+  tab = open_phone(390, 800, "january")
+  controls = [
+    css("[data-month=may]"), "See it her way", css("[data-tile='20']"), "Clear",
+    role(:switch, "Monday word"), css(".idea:first-of-type"), "Write down from Monday the 14th",
+    "See an answer", "Remove ZELDA", css(".kept-message"),
+  ]
+
+  expect controls.filter(control => {
+    screen_after(tab, control, 65.0, is_by_touch) != screen_after(tab, control, 300.0, is_by_touch)
+  }) == []
 }
