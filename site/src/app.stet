@@ -40,6 +40,7 @@ view Page() {
     class="page light"
     on.keydown={if @is_writing and not event.in_text_field { keys.press(event) }}
     on.paste={if @is_writing and not event.in_text_field { game.write(event.text) }}
+    on.mousedown={typewriter.stay_away_for_this_press()}
   >
     <Masthead/>
     if links.received is some(received) {

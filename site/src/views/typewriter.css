@@ -15,7 +15,7 @@
 }
 
 /* These keys write on the calendar, so they give way to the device's own while a word is typed. */
-:global(.page:has(#new-word:focus)) .typewriter { visibility: hidden }
+:global(.page:has(#new-word:focus)) .typewriter, .away { visibility: hidden }
 
 .keys { display: flex; gap: 3px; justify-content: center }
 

@@ -1,10 +1,28 @@
 // Keys for a touch screen. The calendar isn't a text field, so the device's own never appear.
 import icons { Icon }
+import page
 import ../game
+
+// A press outside the box of My words takes its focus. If the keys came back then, the press would
+// end on one of them, and what it began on would get no click.
+pub action stay_away_for_this_press() {
+  restart if running
+
+  if page.exists("#new-word:focus") {
+    // A disabled button swallows its mouseup, and a drag or a menu has none.
+    await Window.wait_for(["mouseup", "pointerup", "pointercancel", "contextmenu"])
+  }
+}
 
 pub view Typewriter() {
   // A click leaves the focus where it was, or a real keyboard's Space would press that key again.
-  <div class="typewriter" role="group" aria-label="Typewriter" on.mousedown.prevent={}>
+  <div
+    class="typewriter"
+    class.away={stay_away_for_this_press.running}
+    role="group"
+    aria-label="Typewriter"
+    on.mousedown.prevent={}
+  >
     <div class="keys"><LetterKeys letters="QWERTYUIOP"/></div>
     <div class="keys"><LetterKeys letters="ASDFGHJKL"/></div>
     <div class="keys">
