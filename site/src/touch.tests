@@ -1,4 +1,4 @@
-// On a phone, a tap goes to what was under the finger.
+// On a phone, a tap goes to what was under the finger, and the ideas stay under it.
 import test_tabs { BrowserTab, css, open_blank_tab, role, wait }
 import ./helpers { add_word, days_with, letters, wait_for_results }
 
@@ -78,4 +78,35 @@ test "after a word is added, each kind of control does the same where the keys h
   expect controls.filter(control => {
     screen_after(tab, control, 65.0, is_by_touch) != screen_after(tab, control, 300.0, is_by_touch)
   }) == []
+}
+
+// Scrolls until the tray ends just above the keys.
+fn show_tray_above_keys(tab: BrowserTab) {
+  wait_for_results(tab)
+  tray = css(".tray")
+  scroll_to(tab, tray, tab.bounding_box(css(keys)).y - tab.bounding_box(tray).height / 2.0 - 4.0)
+  expect not tab.bounding_box(tray).overlaps(tab.bounding_box(css(keys)))
+}
+
+fn expect_idea_to_leave_tray(tab: BrowserTab) {
+  (tray, written) = (tab.bounding_box(css(".tray")), letters(tab).size)
+  tab.tap(css(".idea:first-of-type"))
+  expect tab.bounding_box(css(".tray")) == tray
+  wait_for_results(tab)
+  expect tab.bounding_box(css(".tray")) == tray and letters(tab).size > written
+  expect tab.is_focused("Calendar")
+}
+
+test "on a short screen, taking an idea or a Monday word leaves the tray where it was" {
+  set_time_limit(120s)
+  (width, height, month, monday) = each((375, 553, "march", "25th"), (844, 390, "may", "27th"))
+  tab = open_phone(width, height, month)
+  tab.tap("Ideas")
+  show_tray_above_keys(tab)
+  for _ in 0..3 { expect_idea_to_leave_tray(tab) }
+
+  tab.tap("Write down from Monday the {monday}")
+  show_tray_above_keys(tab)
+  expect tab.is_visible(role(:group, "Words that the Mondays could spell"))
+  expect_idea_to_leave_tray(tab)
 }
