@@ -1,4 +1,5 @@
 // On a phone, a tap goes to what was under the finger, and the ideas stay under it.
+import random
 import test_tabs { BrowserTab, css, open_blank_tab, role, wait }
 import ./helpers { add_word, days_with, letters, wait_for_results }
 
@@ -109,4 +110,30 @@ test "on a short screen, taking an idea or a Monday word leaves the tray where i
   show_tray_above_keys(tab)
   expect tab.is_visible(role(:group, "Words that the Mondays could spell"))
   expect_idea_to_leave_tray(tab)
+}
+
+test "no control of the tray moves it, on any screen and however far it's scrolled" {
+  set_time_limit(240s)
+  (width, height) = each((320, 480), (390, 664), (390, 800), (667, 375), (844, 390), (1024, 600))
+  var rng = random.new(width + height)
+  tab = open_phone(width, height, "june")
+  tab.tap("Ideas")
+  wait_for_results(tab)
+  tray = css(".tray")
+  while letters(tab).size < 30 {
+    half = tab.bounding_box(tray).height / 2.0
+    room = tab.bounding_box(css(keys)).y - 2.0 * half
+    scroll_to(tab, tray, half + 1.0 + rng.float() * (room - 2.0))
+    before = tab.bounding_box(tray)
+    ideas = tab.count(css(".idea"))
+    tab.tap(match rng.below(5) {
+      0 if tab.is_enabled("Other ideas") => "Other ideas"
+      _ if ideas == 0 or rng.below(4) == 0 => css(".aims label:nth-child({rng.below(2) + 1}) input")
+      else => css(".idea:nth-of-type({rng.below(ideas) + 1})")
+    })
+
+    // The last word delivers the month, which closes the tray.
+    wait_for_results(tab)
+    expect letters(tab).size == 30 or tab.bounding_box(tray) == before
+  }
 }
