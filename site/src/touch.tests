@@ -106,6 +106,7 @@ test "on a short screen, taking an idea or a Monday word leaves the tray where i
   show_tray_above_keys(tab)
   for _ in 0..3 { expect_idea_to_leave_tray(tab) }
 
+  tab.tap("Clear")
   tab.tap("Write down from Monday the {monday}")
   show_tray_above_keys(tab)
   expect tab.is_visible(role(:group, "Words that the Mondays could spell"))

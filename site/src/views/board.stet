@@ -1,4 +1,5 @@
 // The calendar that the player writes on, with its tools.
+import browser
 import icons { Icon }
 import ../advisor
 import ../game
@@ -14,6 +15,7 @@ import ./stamps { names_of }
 
 pub view Board(edit is_traveling: Bool, on.pick: Int) {
   var shows_ideas = false
+  var calendar: HTMLElement? = none
   live has_tray = @shows_ideas and not game.verdict.is_delivered()
 
   task search_only_for_an_open_tray {
@@ -29,6 +31,11 @@ pub view Board(edit is_traveling: Bool, on.pick: Int) {
     @is_traveling = false
   }
 
+  // Window.focus would scroll to the calendar, and take the tray from under the player's finger.
+  fn focus_in_place() {
+    if @calendar is some(calendar) { calendar.focus(prevent_scroll: true) }
+  }
+
   <section class="paper board">
     <MonthHeading month={game.sheet.month} is_delivered={game.verdict.is_delivered()}>
       <Machine is_running={edit @is_traveling}/>
@@ -40,6 +47,7 @@ pub view Board(edit is_traveling: Bool, on.pick: Int) {
       aria-describedby="pen"
       tabindex="0"
       autofocus
+      on.mount={@calendar = element}
       on.keydown={keys.press_on_calendar(event)}
     >
       <MonthGrid
@@ -79,7 +87,7 @@ pub view Board(edit is_traveling: Bool, on.pick: Int) {
         <Icon name={icons.eraser}/>"Clear"
       </button>
     </footer>
-    if @has_tray { <IdeaTray/> }
+    if @has_tray { <IdeaTray on.choose={focus_in_place()}/> }
   </section>
 }
 

@@ -16,7 +16,7 @@ table describe(topic: Topic) -> Str {
   :monday_word => "Words that the Mondays could spell"
 }
 
-pub view IdeaTray() {
+pub view IdeaTray(on.choose) {
   var page = 0
   live topic = advisor.request.topic
   live offered: List<Suggestion> = if advisor.ideas is some(:offer(found)) { found } else { [] }
@@ -47,7 +47,7 @@ pub view IdeaTray() {
         <p role="status">{why_none(found, advisor.request)}</p>
       }
       for index, suggestion in @offered if index / ideas_shown == @page key index {
-        <IdeaButton suggestion={suggestion} topic={@topic}/>
+        <IdeaButton suggestion={suggestion} topic={@topic} on.choose={on.choose()}/>
       }
     </div>
     <button
@@ -82,7 +82,7 @@ view Switch(stamp: Stamp, is_on: Bool, on.flip: Bool) {
   </label>
 }
 
-view IdeaButton(suggestion: Suggestion, topic: Topic) {
+view IdeaButton(suggestion: Suggestion, topic: Topic, on.choose) {
   word = suggestion.word
 
   // The buttons are drawn afresh for each sheet, and quick presses on one place should all count.
@@ -95,7 +95,7 @@ view IdeaButton(suggestion: Suggestion, topic: Topic) {
     title={if suggestion.has_key { "This completes her word" } else { none }}
     on.click={
       advisor.accept(suggestion)
-      Window.focus("calendar")
+      on.choose()
     }
   >
     <span class="mine" style.--letters={word.size}>{word}</span>
