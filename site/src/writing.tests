@@ -228,3 +228,38 @@ test "WORKBENCH, from her June note, is one word" {
   type_keys(tab, "workbench")
   expect words_of(tab, "writer") == "WORKBENCH"
 }
+
+test "a letter with an accent, pasted or typed, is written as the plain letter" {
+  tab = open_tab("/")
+  open_month(tab, "may")
+  tab.paste("Calendar", each("a naïve café", "a nai\u{308}ve cafe\u{301}"))
+  expect letters(tab) == "ANAIVECAFE" and words_of(tab, "writer") == "A NAIVE CAFE"
+  expect reaches(tab)[0] == "Words reach the 10th"
+  tab.click("Undo")
+  expect letters(tab) == ""
+  tab.paste("Calendar", "ÉCLAIR piñata")
+  expect letters(tab) == "ECLAIRPINATA"
+  tab.click("Clear")
+  type_keys(tab, "café")
+  expect letters(tab) == "CAFE"
+}
+
+test "a paste with any other letter writes nothing, and the page says why" {
+  (pasted, letter) = each(("Straße", "ß"), ("my Жук", "Ж"))
+  tab = open_tab("/")
+  open_month(tab, "may")
+  type_keys(tab, "dear")
+  tab.paste("Calendar", pasted)
+  expect letters(tab) == "DEAR" and days_with(tab, ".pen") == [5]
+  expect tab.texts(css(".toast")).size == 1
+  expect tab.has_text(
+    css(".toast"),
+    "Nothing was written, since “{letter}” isn’t a letter from A to Z.",
+  )
+  tab.click("Undo")
+  expect letters(tab) == "DEA"
+
+  tab.click("Clear")
+  tab.paste("Calendar", "It's 4 o'clock, dear!")
+  expect letters(tab) == "ITSOCLOCKDEAR" and tab.count(css(".toast")) == 0
+}
