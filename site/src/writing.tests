@@ -1,3 +1,4 @@
+import random
 import test_tabs { BrowserTab, css, open_tab, role }
 import ./helpers { days_with, letters, open_month, pick_day, reaches, type_keys, words_of }
 
@@ -262,4 +263,53 @@ test "a paste with any other letter writes nothing, and the page says why" {
   tab.click("Clear")
   tab.paste("Calendar", "It's 4 o'clock, dear!")
   expect letters(tab) == "ITSOCLOCKDEAR" and tab.count(css(".toast")) == 0
+}
+
+// Each row begins with the plain letter that the rest are written as.
+const accented: [Str] = [
+  "AÀáâãäÅāăąǎạấằ", "Bḃḅ", "CçĆĉċč", "Dďḍ", "EèÉêëēĕėęěẹếệ", "Fḟ", "GĝğġĢ", "Hĥḥ", "IìíÎïĩīįİ",
+  "Jĵǰ", "Kķ", "LĺļĽ", "Mḿṃ", "NÑńņň", "OòóôõÖōőơờ", "Pṕ", "Rŕŗř", "SśŝşŠș", "Tţťț",
+  "UùúûÜũūŭůűųưǖự", "Vṽ", "Wŵẁ", "Xẍ", "YýÿŶỳ", "ZźżŽ",
+]
+
+const other_letters = "ßẞæŒøŁđðþıŋǽﬁａªαέЖйёאبकก한あ中𝐀"
+const not_letters = "7٤½'’,!¿—€©😀\u{301}\u{200d}"
+
+fn pick_from(text: Str, edit rng: random.Rng) -> Text {
+  var characters = List<Text>()
+  for character in text.chars { characters.push("{character}") }
+  characters[rng.below(characters.size)]
+}
+
+test "a paste writes every one of its letters, or else none, and then names one that it can't" {
+  set_time_limit(120s)
+  var rng = random.new(26)
+  tab = open_tab("/")
+  for _ in 0..80 {
+    tab.store(:unsent, "drafts", `{"by_month": {"january": "I"}}`)
+    pick_day(tab, 2)
+    var pasted = "", plain = "I", first_other: Text? = none
+    for _ in 0..8 {
+      row = accented[rng.below(accented.size)]
+      match rng.below(12) {
+        0 => {
+          other = pick_from(other_letters, edit rng)
+          pasted += other
+          if first_other is none { first_other = other }
+        }
+        1..=3 => pasted += pick_from(not_letters, edit rng)
+        else => {
+          pasted += pick_from(row, edit rng)
+          plain += row[..1]
+        }
+      }
+    }
+
+    tab.paste("Calendar", pasted)
+    if first_other is some(other) {
+      expect letters(tab) == "I" and tab.has_text(css(".toast"), "“{other}”")
+    } else {
+      expect letters(tab) == plain and tab.count(css(".toast")) == 0
+    }
+  }
 }
