@@ -39,7 +39,7 @@ view Page() {
   <div
     class="page light"
     on.keydown={if @is_writing and not event.in_text_field { keys.press(event) }}
-    on.paste={if @is_writing and not event.in_text_field { game.write(event.text) }}
+    on.paste={if @is_writing and not event.in_text_field { keys.paste(event.text) }}
     on.mousedown={typewriter.stay_away_for_this_press()}
   >
     <Masthead/>

@@ -73,16 +73,6 @@ pub fn strike(keystrokes: [Keystroke]) {
   change_to(next)
 }
 
-// Anything but letters and spaces is left out.
-pub fn write(text: Str) {
-  var keystrokes = List<Keystroke>()
-  for character in text.chars {
-    if Keystroke.of(character) is some(keystroke) { keystrokes.push(keystroke) }
-  }
-
-  if not keystrokes.is_empty() { strike(keystrokes) }
-}
-
 pub fn clear() { change_to(Draft(Sheet(@sheet.month))) }
 
 pub fn take_suggestion(suggestion: Suggestion) { change_to(Draft(suggestion.next)) }

@@ -1,6 +1,9 @@
-// What each key does. Most work anywhere, but the arrows and Space need the calendar's focus.
+// What each key and a paste do. Most work anywhere, but the arrows and Space need the calendar's
+// focus.
 import widgets/shortcuts
+import widgets/toasts
 import ./game
+import ./rules/pen { Keystroke, keystrokes_for }
 
 pub type Command = undo | redo
 
@@ -25,12 +28,19 @@ pub fn press(event: KeyEvent) {
   match event.key {
     "Backspace" => game.strike([:backspace])
     "Delete" => game.strike([:delete])
-    key if key.size == 1 and key[0] is 'a'..='z' | 'A'..='Z' => game.write(key)
+    key if letter_for(key) is some(letter) => game.strike([letter])
     else => return
   }
 
   event.prevent_default()
   Window.focus("calendar")
+}
+
+fn letter_for(key: Str) -> Keystroke? {
+  // This is a key's name, such as Enter or F1.
+  if key.size > 1 and key.is_ascii() { return none }
+  keystrokes = keystrokes_for(key) catch _ { return none }
+  if keystrokes is [:letter(_)] { keystrokes[0] } else { none }
 }
 
 pub fn press_on_calendar(event: KeyEvent) {
@@ -48,4 +58,26 @@ pub fn press_on_calendar(event: KeyEvent) {
 }
 
 // Shift makes no difference, since people hold it down to type in capitals.
-fn is_for_the_browser(event: KeyEvent) -> Bool { event.ctrl or event.meta or event.alt }
+fn is_for_the_browser(event: KeyEvent) -> Bool {
+  // Many keyboards type an accent with Option or AltGr, but Alt with a digit's key picks a tab.
+  is_accent = event.alt and not event.key.is_ascii() and not event.code.starts_with("Digit")
+  event.meta or ((event.ctrl or event.alt) and not is_accent)
+}
+
+pub fn paste(text: Str) {
+  game.strike(keystrokes_for(text)) catch other { say_why_not(other.letter) }
+}
+
+// Unlike a plain toast, one with a button goes when its action is stopped.
+action say_why_not(letter: Char) {
+  restart if running
+
+  reason = "Nothing was written, since “{letter}” isn’t a letter from A to Z."
+  _ = await toasts.show_with_button(reason, "OK", kind: :warning)
+}
+
+task drop_old_refusal {
+  restart on game.sheet
+
+  say_why_not.stop()
+}

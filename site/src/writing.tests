@@ -245,6 +245,16 @@ test "a letter with an accent, pasted or typed, is written as the plain letter" 
   expect letters(tab) == "CAFE"
 }
 
+test "an accent can be typed with Option or AltGr, and no other odd key writes" {
+  tab = open_tab("/")
+  open_month(tab, "may")
+  for key in ["alt+ç", "ctrl+alt+ą", "ctrl+é", "meta+é", "alt+meta+ç", "ß", "Ж", "f2", "home"] {
+    tab.press(key)
+  }
+
+  expect letters(tab) == "CA"
+}
+
 test "a paste with any other letter writes nothing, and the page says why" {
   (pasted, letter) = each(("Straße", "ß"), ("my Жук", "Ж"))
   tab = open_tab("/")

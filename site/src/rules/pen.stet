@@ -1,4 +1,5 @@
 // Where the next letter goes, and what each key does to the sheet.
+import unicode
 import ./calendar { Month }
 import ./sheet { Letter, Sheet, blank }
 
@@ -14,12 +15,37 @@ pub fn Keystroke.of(character: Char) -> Keystroke? {
   // Whatever kind of gap a pasted text has between its words, it's a space here.
   claim (result == :space) == character.is_space()
 
-  match character {
-    _ if character.is_space() => :space
-    'A'..='Z' => :letter(Letter(Int(character)))
-    'a'..='z' => :letter(Letter(Int(character) - 32))
+  if character.is_space() { return :space }
+
+  // This splits an accented letter into the plain one and its marks.
+  var parts = List<Int>()
+  unicode.push_nfd_codes(edit parts, character)
+  match parts[0] {
+    'A'..='Z' => :letter(Letter(parts[0]))
+    'a'..='z' => :letter(Letter(parts[0] - 32))
     else => none
   }
+}
+
+// A letter that isn't one from A to Z, even without its accents.
+pub data OtherLetter { letter: Char }
+
+// Leaves out whatever is neither a letter nor a space.
+pub fn keystrokes_for(text: Str) -> List<Keystroke> {
+  spec characters = text.chars.list()
+  claim fails == any c in characters { unicode.is_letter(c) and Keystroke.of(c) is none }
+  claim if succeeds { result == characters.filter_map(c => Keystroke.of(c)) }
+
+  var keystrokes = List<Keystroke>()
+  for character in text.chars {
+    if Keystroke.of(character) is some(keystroke) {
+      keystrokes.push(keystroke)
+    } else if unicode.is_letter(character) {
+      fail OtherLetter { letter: character }
+    }
+  }
+
+  keystrokes
 }
 
 pub type Pen {

@@ -72,5 +72,18 @@ test "every letter key writes its capital, and its neighbors in ASCII write noth
   alphabet = "ABCDEFGHIJKLMNOPQRSTUVWXYZ"
   expect after("", Pen(1), alphabet) == (alphabet, 27)
   expect after("", Pen(1), alphabet.lower_ascii()) == (alphabet, 27)
-  expect after("", Pen(1), "@[`\{_-é") == ("", 1)
+  expect after("", Pen(1), "@[`\{_-ß") == ("", 1)
+  expect after("", Pen(1), "é") == ("E", 2)
+}
+
+test "in all of Unicode, a paste writes or refuses each letter, and writes nothing else" {
+  for code in 0..0x110000 {
+    character = Char.of(u32(code)) else continue
+    written = keystrokes_for("{character}") catch other {
+      expect other.letter == character and unicode.is_letter(character) and code > 127
+      continue
+    }
+
+    expect (written is [:letter(_)]) == unicode.is_letter(character)
+  }
 }

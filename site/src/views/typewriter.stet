@@ -2,6 +2,7 @@
 import icons { Icon }
 import page
 import ../game
+import ../rules/sheet { Letter }
 
 // A press outside the box of My words takes its focus. If the keys came back then, the press would
 // end on one of them, and what it began on would get no click.
@@ -39,7 +40,7 @@ pub view Typewriter() {
 
 view LetterKeys(letters: Str) {
   for index in 0..letters.size {
-    letter = letters[index..index + 1]
-    <button class="plain" on.click={game.write(letter)}>{letter}</button>
+    letter = Letter(letters[index])
+    <button class="plain" on.click={game.strike([:letter(letter)])}>"{Char(letter)}"</button>
   }
 }
