@@ -1,8 +1,8 @@
 // The Ideas tray's switches, and its Monday words.
-import test_tabs { BrowserTab, css, open_blank_tab, open_tab, role, wait }
+import test_tabs { BrowserTab, css, open_tab, role, wait }
 import ./helpers {
-  calendar_on_page, days_with, ideas, letters, open_month, pick_day, prospects, stamps_in,
-  type_keys, wait_for_results,
+  calendar_on_page, click_and_wait, days_with, ideas, letters, open_month, open_phone, open_with,
+  pick_day, prospects, stamps_in, type_and_wait, type_keys, wait_for_results,
 }
 import ./rules/calendar { Month }
 
@@ -11,20 +11,7 @@ with test_tabs
 const heart = "send the bread my heart dear"
 const coast = "send the bread my coast dear"
 
-fn open_ideas(month: Str, text: Str) -> BrowserTab {
-  tab = open_tab("/")
-  open_month(tab, month)
-  tab.paste("Calendar", text)
-  press(tab, "Ideas")
-  tab
-}
-
-fn press(tab: BrowserTab, target: Str) {
-  tab.click(target)
-  wait_for_results(tab)
-}
-
-fn flip(tab: BrowserTab, name: Str) { press(tab, role(:switch, name)) }
+fn flip(tab: BrowserTab, name: Str) { click_and_wait(tab, role(:switch, name)) }
 
 fn switches(tab: BrowserTab) -> List<Bool> {
   ["Monday word", "Her eyes only"].map(name => tab.is_checked(role(:switch, name)))
@@ -47,14 +34,15 @@ fn all_ideas(tab: BrowserTab) -> List<Text> {
 test "with both switches on, the first idea or the last each time earns every stamp" {
   set_time_limit(480s)
   which = each("first", "last")
-  tab = open_ideas("january", "")
+  tab = open_with("january")
+  click_and_wait(tab, "Ideas")
   expect switches(tab) == [false, false]
   flip(tab, "Monday word")
   flip(tab, "Her eyes only")
   for month in Month.all {
     open_month(tab, month.name)
     wait_for_results(tab)
-    while letters(tab).size < month.days { press(tab, css(".idea:{which}-of-type")) }
+    while letters(tab).size < month.days { click_and_wait(tab, css(".idea:{which}-of-type")) }
   }
 
   expect tab.is_visible("36 of 36 stamps")
@@ -62,25 +50,28 @@ test "with both switches on, the first idea or the last each time earns every st
 
 test "ideas go on to the stamp, even from a sheet that a fresh search gives up on" {
   set_time_limit(120s)
-  tab = open_ideas("september", "")
+  tab = open_with("september")
+  click_and_wait(tab, "Ideas")
   pick_day(tab, 17)
   type_keys(tab, "deliberately")
   flip(tab, "Monday word")
-  press(tab, "Write ITS")
+  click_and_wait(tab, "Write ITS")
 
   // Another tab has the same sheet, but didn't come to it by an idea.
-  fresh = open_ideas("september", "")
+  fresh = open_with("september")
+  click_and_wait(fresh, "Ideas")
   flip(fresh, "Monday word")
   expect excuse(fresh).starts_with("Can’t tell")
   fresh.close()
 
   expect prospects(tab)[1] == "Still possible"
-  while letters(tab).size < 30 { press(tab, css(".idea:last-of-type")) }
+  while letters(tab).size < 30 { click_and_wait(tab, css(".idea:last-of-type")) }
   expect stamps_in(tab, ".stamps").has(:monday_word)
 }
 
 test "stamps that are each possible may be ruled out together" {
-  tab = open_ideas("february", coast)
+  tab = open_with("february", coast)
+  click_and_wait(tab, "Ideas")
   expect prospects(tab) == ["Still possible", "Still possible", "Still possible"]
   flip(tab, "Monday word")
   expect not ideas(tab).is_empty()
@@ -92,18 +83,19 @@ test "stamps that are each possible may be ruled out together" {
 }
 
 test "the tray gives the reason that an aim is ruled out, or says that it can't tell" {
-  tab = open_ideas("december", "at home")
+  tab = open_with("december", "at home")
+  click_and_wait(tab, "Ideas")
   flip(tab, "Her eyes only")
   expect ideas(tab) == [] and excuse(tab) == "This aim is ruled out. HOME is written out."
   tab.click("Clear")
   pick_day(tab, 22)
-  type_keys(tab, "takes")
-  wait_for_results(tab)
+  type_and_wait(tab, "takes")
   expect ideas(tab) == [] and excuse(tab).starts_with("Can’t tell")
 }
 
 test "ideas that complete her word come first, with a key, and none writes it out" {
-  tab = open_ideas("may", "dear friend ")
+  tab = open_with("may", "dear friend ")
+  click_and_wait(tab, "Ideas")
   plain = ideas(tab)
   expect tab.count(css(".idea .key")) == 0
   flip(tab, "Her eyes only")
@@ -115,7 +107,8 @@ test "ideas that complete her word come first, with a key, and none writes it ou
 }
 
 test "the switches stay as set from month to month, and aren't steps for Undo" {
-  tab = open_ideas("may", "dear friend ")
+  tab = open_with("may", "dear friend ")
+  click_and_wait(tab, "Ideas")
   flip(tab, "Her eyes only")
   open_month(tab, "june")
   expect switches(tab) == [false, true] and tab.is_disabled("Undo")
@@ -125,12 +118,13 @@ test "the switches stay as set from month to month, and aren't steps for Undo" {
 }
 
 test "a Monday word fills just the blank Mondays, as one step, and the pen goes back across" {
-  tab = open_ideas("february", "{heart} g")
-  press(tab, "Write down from Monday the 25th")
+  tab = open_with("february", "{heart} g")
+  click_and_wait(tab, "Ideas")
+  click_and_wait(tab, "Write down from Monday the 25th")
   expect ideas(tab).sorted() == ["DARE", "DARN"] and tab.is_disabled("Other ideas")
-  press(tab, "Write DARN down the Mondays")
+  click_and_wait(tab, "Write DARN down the Mondays")
   expect letters(tab) == "SENDTHEBREADMYHEARTDEARGN" and days_with(tab, ".pen") == [26]
-  press(tab, "Write GNASH")
+  click_and_wait(tab, "Write GNASH")
   expect stamps_in(tab, ".stamps").size == 3 and tab.is_visible("3 of 36 stamps")
   tab.click("Undo")
   tab.click("Undo")
@@ -138,35 +132,38 @@ test "a Monday word fills just the blank Mondays, as one step, and the pen goes 
 }
 
 test "Monday words keep to Her eyes only if it's on, and give way once no Monday is blank" {
-  tab = open_ideas("february", coast)
-  press(tab, "Write down from Monday the 25th")
+  tab = open_with("february", coast)
+  click_and_wait(tab, "Ideas")
+  click_and_wait(tab, "Write down from Monday the 25th")
   expect ideas(tab) == ["DASH"]
   flip(tab, "Her eyes only")
   expect ideas(tab) == [] and excuse(tab).starts_with("This aim is ruled out.")
   flip(tab, "Her eyes only")
-  type_keys(tab, "h")
-  wait_for_results(tab)
+  type_and_wait(tab, "h")
   expect not ideas(tab).is_empty() and tab.count(css(".ideas.next_word")) == 1
 }
 
 test "the tray says so if no Monday word is left" {
-  tab = open_ideas("february", "a".repeat(23))
-  press(tab, "Write down from Monday the 25th")
+  tab = open_with("february", "a".repeat(23))
+  click_and_wait(tab, "Ideas")
+  click_and_wait(tab, "Write down from Monday the 25th")
   expect excuse(tab) == "Monday word is ruled out. No listed word fits the Monday letters."
 }
 
 test "a Monday word for a blank month leaves the pen on the 1st" {
-  tab = open_ideas("june", "")
-  press(tab, "Write down from Monday the 17th")
+  tab = open_with("june")
+  click_and_wait(tab, "Ideas")
+  click_and_wait(tab, "Write down from Monday the 17th")
   word = ideas(tab)[0]
-  press(tab, "Write {word} down the Mondays")
+  click_and_wait(tab, "Write {word} down the Mondays")
   expect letters(tab) == word and days_with(tab, ".letter") == [3, 10, 17, 24]
   type_keys(tab, "a")
   expect days_with(tab, ".pen") == [2]
 }
 
 test "ideas for another sheet or aim are never shown, however soon the next change comes" {
-  tab = open_ideas("february", coast)
+  tab = open_with("february", coast)
+  click_and_wait(tab, "Ideas")
   flip(tab, "Monday word")
   for pause in 0..35 by 4 {
     // Neither a second switch nor a Q leaves any idea.
@@ -189,7 +186,8 @@ test "ideas for another sheet or aim are never shown, however soon the next chan
 }
 
 test "a click on a switch or its label leaves the keys with the calendar" {
-  tab = open_ideas("may", "")
+  tab = open_with("may")
+  click_and_wait(tab, "Ideas")
   tab.resize(700, 1400)
   tab.focus("Calendar")
   tab.click(role(:switch, "Monday word"))
@@ -197,15 +195,6 @@ test "a click on a switch or its label leaves the keys with the calendar" {
   tab.pointer_down()
   tab.pointer_up()
   expect switches(tab) == [true, true] and tab.is_focused("Calendar")
-}
-
-fn open_by_touch(width: Int, height: Int) -> BrowserTab {
-  tab = open_blank_tab()
-  tab.add_touch_screen()
-  tab.resize(width, height)
-  tab.visit("/")
-  tab.tap(css("[data-month=february]"))
-  tab
 }
 
 fn expect_tray_to_fit(tab: BrowserTab) {
@@ -225,7 +214,7 @@ fn expect_tray_to_fit(tab: BrowserTab) {
 test "by touch, on a phone or a desk, the tray fits and nothing moves as results come" {
   set_time_limit(240s)
   (width, height) = each((390, 800), (900, 700), (1280, 720))
-  tab = open_by_touch(width, height)
+  tab = open_phone(width, height, month: "february")
   calendar = calendar_on_page(tab)
   tab.paste("Calendar", "{heart} ")
   tab.tap("Ideas")
@@ -256,7 +245,7 @@ test "by touch, on a phone or a desk, the tray fits and nothing moves as results
 }
 
 test "on a phone, the longest ideas fit their buttons" {
-  tab = open_by_touch(390, 800)
+  tab = open_phone(390, 800, month: "february")
   tab.paste("Calendar", "a conversat")
   tab.tap("Ideas")
   wait_for_results(tab)

@@ -1,7 +1,8 @@
 import random
 import test_tabs { BrowserTab, css, open_blank_tab, open_tab }
 import ./helpers {
-  days_with, kept_messages, letters, open_month, pick_day, stamps_in, type_keys, words_of,
+  days_with, kept_messages, letters, open_month, open_with, pick_day, stamps_in, type_keys,
+  words_of,
 }
 
 with test_tabs
@@ -99,9 +100,7 @@ test "the game goes on when nothing can be saved" {
 }
 
 test "whatever a player does, nothing is saved where a crash could lose it" {
-  tab = open_tab("/")
-  open_month(tab, "may")
-  tab.paste("Calendar", "a".repeat(31))
+  tab = open_with("may", "a".repeat(31))
   controls = ["See it her way", "Clear", css(".kept-message"), "Undo", "Ideas", "How to play"]
   for control in controls { tab.click(control) }
 
@@ -115,9 +114,7 @@ fn crash_and_reopen(tab: BrowserTab) {
 }
 
 test "a month that was just delivered outlasts a crash" {
-  tab = open_tab("/")
-  open_month(tab, "february")
-  tab.paste("Calendar", "send the bread my heart dear heart")
+  tab = open_with("february", "send the bread my heart dear heart")
   crash_and_reopen(tab)
   open_month(tab, "february")
   expect words_of(tab, "writer") == "SEND THE BREAD MY HEART DEAR HEART"

@@ -1,5 +1,8 @@
-import test_tabs { css, open_blank_tab, open_tab, role, wait }
-import ./helpers { days_with, letters, open_month, reaches, type_keys, wait_for_results, words_of }
+import test_tabs { css, open_tab, role, wait }
+import ./helpers {
+  days_with, letters, open_month, open_phone, reaches, type_keys, wait_for_results, words_of,
+  write_in,
+}
 
 with test_tabs
 
@@ -12,7 +15,7 @@ test "the first screen shows a greeting that reads two ways" {
 
 test "the calendar draws each word over its own days" {
   tab = open_tab("/")
-  expect tab.texts(css(".letter")).join("") == "HELLOFRIEND"
+  expect letters(tab) == "HELLOFRIEND"
   expect tab.texts(css(".monday .date")) == ["7", "14", "21", "28"]
   expect days_with(tab, ".ribbon.first") == [1, 6] and days_with(tab, ".ribbon.last") == [5, 11]
   expect days_with(tab, ".line") == [1, 2, 3, 4, 5, 6, 8, 9, 10, 11]
@@ -60,10 +63,7 @@ test "the lever closes up the Mondays and shows her words, until someone writes"
 }
 
 test "on a phone, the page fits and the typewriter writes" {
-  tab = open_blank_tab()
-  tab.add_touch_screen()
-  tab.resize(360, 740)
-  tab.visit("/")
+  tab = open_phone(360, 740)
   for key in ["Space", "S", "O", "X", "Backspace"] { tab.tap(role(:button, key)) }
   expect words_of(tab, "writer") == "HELLO FRIEND SO"
   expect tab.texts(css(".keys button")).sorted().join("") == "ABCDEFGHIJKLMNOPQRSTUVWXYZ"
@@ -74,10 +74,7 @@ test "on a phone, the page fits and the typewriter writes" {
 }
 
 test "on a phone, Redo is beside Undo, and works while there's a step to redo" {
-  tab = open_blank_tab()
-  tab.add_touch_screen()
-  tab.resize(360, 740)
-  tab.visit("/")
+  tab = open_phone(360, 740)
   open_month(tab, "may")
   for key in ["N", "O", "T"] { tab.tap(role(:button, key)) }
   expect tab.is_disabled("Redo")
@@ -118,8 +115,7 @@ test "Space after a click on a typewriter key doesn't write its letter again" {
 test "a click on any tool leaves the keys with the calendar" {
   tab = open_tab("/")
   tab.resize(700, 1400)
-  open_month(tab, "may")
-  tab.paste("Calendar", "a".repeat(31))
+  write_in(tab, "may", "a".repeat(31))
   tools = [
     "Copy link",
     "Clear",

@@ -1,21 +1,15 @@
 import test_tabs { BrowserTab, css, open_tab }
 import ./helpers {
-  days_with, kept_messages, letters, open_month, pick_day, pick_kept, reaches, type_keys, words_of,
+  days_with, kept_messages, letters, open_with, pick_day, pick_kept, reaches, type_keys, words_of,
+  write_in,
 }
 
 with test_tabs
 
 fn stamps(tab: BrowserTab) -> List<Text> { tab.texts(css(".stamps .earned strong")) }
 
-fn write_february(text: Str) -> BrowserTab {
-  tab = open_tab("/")
-  open_month(tab, "february")
-  tab.paste("Calendar", text)
-  tab
-}
-
 test "the last letter delivers the message and earns its stamps" {
-  tab = write_february("send the bread my heart dear hear")
+  tab = open_with("february", "send the bread my heart dear hear")
   expect stamps(tab) == [] and tab.is_visible("0 of 36 stamps")
   expect tab.is_visible("She can read HEAT. Now finish the month.")
 
@@ -35,20 +29,20 @@ test "the last letter delivers the message and earns its stamps" {
 }
 
 test "a message can be delivered without the extra credit" {
-  tab = write_february("send the bread my coast dear paint")
+  tab = open_with("february", "send the bread my coast dear paint")
   expect words_of(tab, "traveler") == "SENT HE BRED MY COAT DEAR PINT"
   expect stamps(tab) == ["Delivered"] and tab.is_visible("1 of 36 stamps")
   expect tab.has_text(css(".message"), "I was still hoping for HEAT.")
 }
 
 test "a month's tab shows just the stamps that it earned" {
-  tab = write_february("send the bread my heart dear spoon")
+  tab = open_with("february", "send the bread my heart dear spoon")
   expect tab.count(css(".dot.earned")) == 2
   expect tab.count(css("[data-month=february] .earned.secret_word")) == 1
 }
 
 test "a month that only the writer can read isn't delivered" {
-  tab = write_february("send the bread my heart dear chair")
+  tab = open_with("february", "send the bread my heart dear chair")
   expect reaches(tab)[..2] == ["Words all the way", "Stuck after the 23rd"]
   expect days_with(tab, ".flag") == [23] and stamps(tab) == []
   expect not tab.is_visible("On to March")
@@ -62,7 +56,7 @@ test "nothing on the page calls a month delivered while one of them can't read i
       "Those letters don’t make listed words. Go back and change one.",
     ),
   )
-  tab = write_february(text)
+  tab = open_with("february", text)
   expect reaches(tab).count(reach => reach == "Words all the way") == 1
   expect tab.texts(css("#pen")) == [note]
   expect tab.has_text(css(".message"), "Send me the word HEAT")
@@ -71,12 +65,12 @@ test "nothing on the page calls a month delivered while one of them can't read i
 }
 
 test "writing her word out in full gives it away" {
-  tab = write_february("send heat")
+  tab = open_with("february", "send heat")
   expect tab.is_visible("You wrote HEAT yourself. Split it with a Monday’s letter.")
 }
 
 test "stamps outlast changes and a reload, and a kept message can be brought back" {
-  tab = write_february("send the bread my heart dear heart")
+  tab = open_with("february", "send the bread my heart dear heart")
   pick_day(tab, 24)
   type_keys(tab, " spoon")
   expect stamps(tab) == ["Delivered", "Her eyes only"]
@@ -90,7 +84,7 @@ test "stamps outlast changes and a reload, and a kept message can be brought bac
 }
 
 test "of two sheets with the same stamps, the first is kept" {
-  tab = write_february("send the bread my coast dear paint")
+  tab = open_with("february", "send the bread my coast dear paint")
   pick_day(tab, 25)
   type_keys(tab, "o")
   expect stamps(tab) == ["Delivered"]
@@ -101,11 +95,10 @@ test "of two sheets with the same stamps, the first is kept" {
 }
 
 test "a sheet with more stamps is kept too, and each month keeps its own" {
-  tab = write_february("send the bread my heart dear spoon")
+  tab = open_with("february", "send the bread my heart dear spoon")
   pick_day(tab, 24)
   tab.paste("Calendar", " heart")
-  open_month(tab, "may")
-  tab.paste("Calendar", "a".repeat(31))
+  write_in(tab, "may", "a".repeat(31))
   tab.click("Clear")
   expect tab.is_visible("4 of 36 stamps")
   expect tab.count(css("[data-month=february] .earned")) == 3
@@ -116,7 +109,7 @@ test "a sheet with more stamps is kept too, and each month keeps its own" {
 }
 
 test "a worse sheet in another tab takes no stamp away" {
-  first = write_february("send the bread my heart dear heart")
+  first = open_with("february", "send the bread my heart dear heart")
   second = open_tab("/")
   pick_day(second, 24)
   type_keys(second, " spoon")

@@ -1,5 +1,8 @@
 import test_tabs { css, open_tab }
-import ./helpers { letters, open_month, type_keys, wait_for_results, words_of }
+import ./helpers {
+  click_and_wait, ideas, letters, open_month, open_with, type_and_wait, type_keys, wait_for_results,
+  words_of,
+}
 
 with test_tabs
 
@@ -7,9 +10,8 @@ test "an idea shows what she would read, and is written by a click" {
   tab = open_tab("/")
   expect tab.count(css(".idea")) == 0
   tab.click("Ideas")
-  type_keys(tab, " spoo")
-  wait_for_results(tab)
-  expect tab.texts(css(".mine")).all(word => word.starts_with("SPOO"))
+  type_and_wait(tab, " spoo")
+  expect ideas(tab).all(word => word.starts_with("SPOO"))
   expect tab.texts(css("[aria-label='Write SPOOKY'] .hers")) == ["FIENDS POKY"]
   tab.click("Write SPOOKY")
   expect words_of(tab, "writer") == "HELLO FRIEND SPOOKY"
@@ -33,13 +35,11 @@ test "taking the first idea each time delivers a month" {
 
 test "there are other ideas, until the sheet has no way on" {
   tab = open_tab("/")
-  tab.click("Ideas")
-  wait_for_results(tab)
-  first = tab.texts(css(".mine"))
+  click_and_wait(tab, "Ideas")
+  first = ideas(tab)
   tab.click("Other ideas")
-  expect first.size == 8 and tab.texts(css(".mine")).count(word => not first.has(word)) == 8
-  type_keys(tab, "qqq")
-  wait_for_results(tab)
+  expect first.size == 8 and ideas(tab).count(word => not first.has(word)) == 8
+  type_and_wait(tab, "qqq")
   expect tab.count(css(".idea")) == 0 and tab.has_text(css(".tray"), "No next word was found")
 }
 
@@ -47,8 +47,7 @@ test "a word that's typed after an idea doesn't run into it" {
   tab = open_tab("/")
   open_month(tab, "may")
   tab.click("Ideas")
-  type_keys(tab, "su")
-  wait_for_results(tab)
+  type_and_wait(tab, "su")
   tab.click("Write SUN")
   type_keys(tab, "day")
   expect words_of(tab, "writer") == "SUN DAY"
@@ -56,31 +55,24 @@ test "a word that's typed after an idea doesn't run into it" {
 
 test "the ideas start again from the best after each letter" {
   tab = open_tab("/")
-  tab.click("Ideas")
-  wait_for_results(tab)
-  first = tab.texts(css(".mine"))
+  click_and_wait(tab, "Ideas")
+  first = ideas(tab)
   tab.click("Other ideas")
   type_keys(tab, "s")
   tab.press("backspace")
   wait_for_results(tab)
-  expect tab.texts(css(".mine")) == first
+  expect ideas(tab) == first
 }
 
 test "a space doesn't hide the only ways to finish the month" {
-  tab = open_tab("/")
-  open_month(tab, "february")
-  tab.paste("Calendar", "send the bread my heart dear hear ")
-  tab.click("Ideas")
-  wait_for_results(tab)
-  expect tab.texts(css(".mine")).has("HEART")
+  tab = open_with("february", "send the bread my heart dear hear ")
+  click_and_wait(tab, "Ideas")
+  expect ideas(tab).has("HEART")
 }
 
 test "an idea shows the words that she goes on to read, even beside the one that she asked for" {
-  tab = open_tab("/")
-  open_month(tab, "october")
-  tab.paste("Calendar", "tea with chale")
-  tab.click("Ideas")
-  wait_for_results(tab)
+  tab = open_with("october", "tea with chale")
+  click_and_wait(tab, "Ideas")
   shown = tab.texts(css("[aria-label='Write CHALETS'] .hers"))
   tab.click("Write CHALETS")
   expect words_of(tab, "traveler") == "TEA WITCH A LET" and shown == ["WITCH A LET"]

@@ -1,9 +1,9 @@
 // What a month keeps: its stamps, and the messages that earned them.
 import random
-import test_tabs { BrowserTab, css, open_blank_tab, open_tab }
+import test_tabs { BrowserTab, css }
 import ./helpers {
-  add_word, calendar_on_page, kept_messages, letters, my_words, open_month, pick_day, pick_kept,
-  stamps_in, type_keys, words_of,
+  add_word, calendar_on_page, kept_messages, letters, my_words, open_month, open_phone, open_with,
+  pick_day, pick_kept, stamps_in, type_keys, words_of, write_afresh,
 }
 import ./rules/verdict { Stamp }
 
@@ -18,20 +18,8 @@ const blake = "SEND THE BREAD MY HEART DEAR BLAKE"
 // Its Mondays spell DARA.
 const dara = "SEND THE BREAD MY HEART DEAR PAINT"
 
-fn open_february() -> BrowserTab {
-  tab = open_tab("/")
-  open_month(tab, "february")
-  tab
-}
-
-fn write_afresh(tab: BrowserTab, text: Str) {
-  if tab.is_enabled("Clear") { tab.click("Clear") }
-  tab.paste("Calendar", text)
-}
-
 test "a message with the Monday stamp doesn't take away Her eyes only" {
-  tab = open_february()
-  write_afresh(tab, spoon)
+  tab = open_with("february", spoon)
   write_afresh(tab, heat)
   tab.reload()
   expect tab.count(css("[data-month=february] .earned")) == 3 and tab.is_visible("3 of 36 stamps")
@@ -40,7 +28,7 @@ test "a message with the Monday stamp doesn't take away Her eyes only" {
 }
 
 test "typing over a finished message doesn't throw it away" {
-  tab = open_february()
+  tab = open_with("february")
   type_keys(tab, spoon.lower_ascii())
   pick_day(tab, 1)
   type_keys(tab, "be good")
@@ -53,8 +41,7 @@ test "typing over a finished message doesn't throw it away" {
 }
 
 test "Keep this one replaces the message with the same stamps, and no other" {
-  tab = open_february()
-  write_afresh(tab, heat)
+  tab = open_with("february", heat)
   write_afresh(tab, spoon)
   pick_day(tab, 1)
   type_keys(tab, "b")
@@ -67,8 +54,7 @@ test "Keep this one replaces the message with the same stamps, and no other" {
 }
 
 test "a message is kept with its spaces, and other spaces make another message" {
-  tab = open_february()
-  write_afresh(tab, spoon)
+  tab = open_with("february", spoon)
   pick_day(tab, 17)
   type_keys(tab, " ")
   expect kept_messages(tab) == [spoon]
@@ -81,10 +67,7 @@ test "a message is kept with its spaces, and other spaces make another message" 
 
 test "a month keeps four messages, which fit a phone or a desk and leave the calendar in place" {
   (width, height) = each((390, 800), (1280, 720))
-  tab = open_blank_tab()
-  tab.add_touch_screen()
-  tab.resize(width, height)
-  tab.visit("/")
+  tab = open_phone(width, height)
   open_month(tab, "february")
   before = calendar_on_page(tab)
   all_as = "A ".repeat(27) + "A"
@@ -133,7 +116,7 @@ test "whatever a player does, a month has just the stamps that its sheets have e
   set_time_limit(120s)
   var rng = random.new(each(1, 2, 3, 4))
   var earned = Set<Stamp>()
-  tab = open_february()
+  tab = open_with("february")
   for _ in 0..20 {
     play_at_random(tab, edit rng)
     for stamp in stamps_in(tab, ".stamps") { earned.add(stamp) }
@@ -146,7 +129,7 @@ test "whichever of two tabs is used, a kept message changes only by Keep this on
   set_time_limit(120s)
   var rng = random.new(each(1, 2, 3, 4))
   var model = Map<List<Stamp>, Text>()
-  tabs = [open_february(), open_february()]
+  tabs = [open_with("february"), open_with("february")]
   for _ in 0..20 {
     tab = tabs[rng.below(2)]
     play_at_random(tab, edit rng)
@@ -169,8 +152,7 @@ test "whichever of two tabs is used, a kept message changes only by Keep this on
 }
 
 test "removing a word takes away no stamp and no kept message" {
-  tab = open_february()
-  write_afresh(tab, blake)
+  tab = open_with("february", blake)
   add_word(tab, "BLAKE")
   tab.click("Remove BLAKE")
   expect stamps_in(tab, ".stamps") == [] and tab.is_visible("2 of 36 stamps")
@@ -186,8 +168,7 @@ test "removing a word takes away no stamp and no kept message" {
 }
 
 test "a word delivers a month that isn't open, for good" {
-  tab = open_february()
-  write_afresh(tab, blake)
+  tab = open_with("february", blake)
   open_month(tab, "may")
   add_word(tab, "BLAKE")
   expect tab.is_visible("2 of 36 stamps")
@@ -201,7 +182,7 @@ test "a word delivers a month that isn't open, for good" {
 }
 
 test "a word that lifts a kept message's sheet to another set displaces nothing" {
-  tab = open_february()
+  tab = open_with("february")
   for text in [heart, dara] { write_afresh(tab, text) }
   add_word(tab, "DARA")
   tab.reload()
@@ -214,7 +195,7 @@ test "a word that lifts a kept message's sheet to another set displaces nothing"
 }
 
 test "a sheet that an earlier release left delivered keeps its place when a word lifts it" {
-  tab = open_february()
+  tab = open_with("february")
   tab.store(:unsent, "drafts", `{"by_month": {"february": "SEND-THE-BREAD-MY-HEART-DEAR-PAINT"}}`)
   add_word(tab, "DARA")
   expect stamps_in(tab, ".kept li:first-child") == [:delivered, :secret_word]
@@ -225,7 +206,7 @@ test "as two tabs write and change the words, no letter moves and no kept messag
   set_time_limit(240s)
   var rng = random.new(each(1, 2, 3))
   var model = Map<List<Stamp>, Text>()
-  tabs = [open_february(), open_february()]
+  tabs = [open_with("february"), open_with("february")]
   for _ in 0..20 {
     tab = tabs[rng.below(2)]
     match rng.below(7) {

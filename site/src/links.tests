@@ -1,6 +1,7 @@
 import test_tabs { css, open_tab }
 import ./helpers {
-  days_with, kept_messages, letters, open_month, reaches, stamps_in, type_keys, words_of,
+  days_with, kept_messages, letters, open_month, open_with, reaches, stamps_in, type_keys, words_of,
+  write_in,
 }
 import ./rules/requests { sample_answer }
 
@@ -8,8 +9,7 @@ with test_tabs
 
 test "a copied link shows a friend the same message, with its spaces" {
   tab = open_tab("/?from=somewhere#top")
-  open_month(tab, "may")
-  tab.paste("Calendar", "dear friend rouse me at ten dear smile")
+  write_in(tab, "may", "dear friend rouse me at ten dear smile")
   tab.click("Copy link")
   link = tab.copied() else panic("nothing was copied")
   (page, some(query)) = link.cut('?') else panic("the link has no query")
@@ -32,9 +32,7 @@ RefusingCopier is Copier {
 
 test "if the browser won't copy the link, it's put in the address bar"
     with Copier = RefusingCopier {} {
-  tab = open_tab("/")
-  open_month(tab, "may")
-  tab.paste("Calendar", "dear friend rouse me at ten dear smile")
+  tab = open_with("may", "dear friend rouse me at ten dear smile")
   tab.click("Copy link")
   expect tab.address() == "/?month=may&message=DEAR-FRIEND-ROUSE-ME-AT-TEN-DEAR-SMILE"
   expect tab.has_text(css(".toast"), "copy this page’s address") and tab.copied() is none

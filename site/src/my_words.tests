@@ -1,18 +1,13 @@
 // The player's own words: the list, its box, and how a sheet reads with them.
-import test_tabs { BrowserTab, css, open_blank_tab, open_tab, role, wait }
+import test_tabs { BrowserTab, css, open_tab, role, wait }
 import ./helpers {
-  add_word, calendar_on_page, letters, my_words, open_month, reaches, stamps_in, type_keys,
-  word_box, words_of,
+  add_word, calendar_on_page, letters, my_words, open_month, open_phone, open_with, reaches,
+  stamps_in, type_keys, word_box, words_of, write_in,
 }
 
 with test_tabs
 
 const heart = "SEND THE BREAD MY HEART DEAR"
-
-fn write_in(tab: BrowserTab, month: Str, text: Str) {
-  open_month(tab, month)
-  tab.paste("Calendar", text)
-}
 
 fn refusal(tab: BrowserTab) -> Text { tab.texts(css(".refusal")).join("") }
 
@@ -55,8 +50,7 @@ test "she still skips a Monday in a word of mine, and a word that's begun isn't 
 }
 
 test "adding a word can deliver the open month" {
-  tab = open_tab("/")
-  write_in(tab, "february", "{heart} BLAKE")
+  tab = open_with("february", "{heart} BLAKE")
   expect reaches(tab)[0] == "Stuck after the 23rd" and tab.is_visible("0 of 36 stamps")
   add_word(tab, "BLAKE")
   expect stamps_in(tab, ".stamps") == [:delivered, :secret_word]
@@ -64,8 +58,7 @@ test "adding a word can deliver the open month" {
 }
 
 test "a friend reads my link as I do, and gains nothing from it" {
-  tab = open_tab("/")
-  write_in(tab, "february", "{heart} BLAKE")
+  tab = open_with("february", "{heart} BLAKE")
   for word in ["BLAKE", "ZELDA"] { add_word(tab, word) }
   tab.click("Copy link")
   query = (tab.copied() else "").cut('?').1 else panic("no link was copied")
@@ -185,17 +178,8 @@ test "the list works when its save is damaged, or nothing can be saved" {
   expect my_words(tab) == ["BLAKE", "ZELDA"]
 }
 
-fn open_by_touch(width: Int, height: Int) -> BrowserTab {
-  tab = open_blank_tab()
-  tab.add_touch_screen()
-  tab.resize(width, height)
-  tab.visit("/")
-  tab
-}
-
 test "on a phone, a word is added and removed by touch, and the keys give way to the box" {
-  tab = open_by_touch(390, 800)
-  tab.tap(css("[data-month=may]"))
+  tab = open_phone(390, 800, month: "may")
   for key in "ZELDA".chars { tab.tap(role(:button, "{key}")) }
   expect reaches(tab)[..2] == ["Stuck from the start", "Stuck from the start"]
   expect tab.is_visible(css(".typewriter"))
@@ -217,7 +201,7 @@ test "on a phone, a word is added and removed by touch, and the keys give way to
 test "twenty of the longest words fit a phone or a desk, and each can be read and removed" {
   set_time_limit(240s)
   (width, height) = each((390, 800), (1280, 720))
-  tab = open_by_touch(width, height)
+  tab = open_phone(width, height)
   calendar = calendar_on_page(tab)
   words = "ABCDEFGHIJKLMNOPQRST".bytes.map(letter => "{Char(letter)}{"W".repeat(11)}")
   tab.store(:unsent, "words", "\"{words.join("-")}\"")

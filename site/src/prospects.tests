@@ -1,6 +1,9 @@
 // What the large stamps and the line under the calendar say is still possible.
 import test_tabs { BrowserTab, css, open_tab, wait }
-import ./helpers { add_word, ideas, open_month, pick_day, prospects, type_keys, wait_for_results }
+import ./helpers {
+  add_word, click_and_wait, ideas, line, open_month, open_with, pick_day, prospects, type_and_wait,
+  type_keys, wait_for_results,
+}
 import ./rules/calendar { Month }
 
 with test_tabs
@@ -8,22 +11,7 @@ with test_tabs
 const possible = "Still possible"
 const ruled_out = "Ruled out"
 
-fn write_in(month: Str, text: Str) -> BrowserTab {
-  tab = open_tab("/")
-  open_month(tab, month)
-  tab.paste("Calendar", text)
-  wait_for_results(tab)
-  tab
-}
-
-fn type_and_wait(tab: BrowserTab, text: Str) {
-  type_keys(tab, text)
-  wait_for_results(tab)
-}
-
 fn reason(tab: BrowserTab, stamp: Str) -> Text { tab.texts(css(".stamps .{stamp} small")).join("") }
-
-fn line(tab: BrowserTab) -> Text { tab.texts(css("#pen")).join("") }
 
 test "every month begins with all three still possible, and a search earns and keeps nothing" {
   tab = open_tab("/")
@@ -37,21 +25,22 @@ test "every month begins with all three still possible, and a search earns and k
 }
 
 test "a letter that no Monday word fits rules that stamp out, until it's undone" {
-  tab = write_in("february", "send the bread my heart dear s")
+  tab = open_with("february", "send the bread my heart dear s")
+  wait_for_results(tab)
   expect prospects(tab) == [possible, possible, possible]
   type_and_wait(tab, "p")
   expect prospects(tab) == [possible, ruled_out, possible]
   expect reason(tab, "monday_word") == "No listed word fits the Monday letters"
   expect line(tab) == "That rules out Monday word."
-  tab.click("Undo")
-  wait_for_results(tab)
+  click_and_wait(tab, "Undo")
   expect prospects(tab) == [possible, possible, possible]
   expect reason(tab, "monday_word") == "The skipped letters spell a word"
   expect line(tab) == "Type a letter for Monday the 25th. She’ll skip it."
 }
 
 test "Her eyes only is ruled out once her word is written out, or no Monday can split it" {
-  tab = write_in("february", "heat")
+  tab = open_with("february", "heat")
+  wait_for_results(tab)
   expect prospects(tab) == [possible, possible, ruled_out]
   expect reason(tab, "secret_word") == "HEAT is written out"
   tab.click("Clear")
@@ -64,7 +53,8 @@ test "Her eyes only is ruled out once her word is written out, or no Monday can 
 }
 
 test "letters that are planned ahead count" {
-  tab = write_in("may", "")
+  tab = open_with("may")
+  wait_for_results(tab)
   pick_day(tab, 19)
   type_and_wait(tab, "quiz")
   expect prospects(tab) == [ruled_out, ruled_out, ruled_out]
@@ -77,7 +67,8 @@ test "letters that are planned ahead count" {
 }
 
 test "a search that gives up says that it can't tell" {
-  tab = write_in("december", "")
+  tab = open_with("december")
+  wait_for_results(tab)
   pick_day(tab, 22)
   type_and_wait(tab, "takes")
   expect prospects(tab) == ["Can’t tell", "Can’t tell", "Can’t tell"]
@@ -85,14 +76,16 @@ test "a search that gives up says that it can't tell" {
 }
 
 test "a reader who's stuck comes before a lost stamp" {
-  tab = write_in("may", "qq")
+  tab = open_with("may", "qq")
+  wait_for_results(tab)
   expect prospects(tab) == [ruled_out, ruled_out, ruled_out]
   expect reason(tab, "delivered") == "You couldn’t read the month"
   expect line(tab) == "Those letters don’t make listed words. Go back and change one."
 }
 
 test "a loss is told through a space, but not after another letter, a move or a return" {
-  tab = write_in("february", "heat")
+  tab = open_with("february", "heat")
+  wait_for_results(tab)
   type_and_wait(tab, " ")
   expect line(tab) == "That rules out Her eyes only."
   match each(0, 1, 2, 3) {
@@ -111,7 +104,8 @@ test "a loss is told through a space, but not after another letter, a move or a 
 }
 
 test "a full sheet, a link and an answer say nothing of what's possible" {
-  tab = write_in("february", "send the bread my heart dear spoon")
+  tab = open_with("february", "send the bread my heart dear spoon")
+  wait_for_results(tab)
   expect prospects(tab) == [] and reason(tab, "monday_word") == "The skipped letters spell a word"
   for address in ["/?month=may&message=QQ", "/?answer=may"] {
     tab.visit(address)
@@ -121,7 +115,8 @@ test "a full sheet, a link and an answer say nothing of what's possible" {
 }
 
 test "a result for another sheet is never shown, however soon the next key comes" {
-  tab = write_in("february", "send the bread my heart dear s")
+  tab = open_with("february", "send the bread my heart dear s")
+  wait_for_results(tab)
   for pause in 0..25 by 3 {
     type_keys(tab, "p")
     expect prospects(tab)[1] == "Checking…"
@@ -138,14 +133,16 @@ test "a result for another sheet is never shown, however soon the next key comes
 }
 
 test "what another tab writes is assessed too" {
-  first = write_in("february", "hea")
+  first = open_with("february", "hea")
+  wait_for_results(first)
   type_keys(open_tab("/"), "t")
   wait_for_results(first)
   expect prospects(first) == [possible, possible, ruled_out]
 }
 
 test "a word of mine makes a stamp possible, and the line tells when removing it loses that" {
-  tab = write_in("february", "send the bread my heart dear pa")
+  tab = open_with("february", "send the bread my heart dear pa")
+  wait_for_results(tab)
   expect prospects(tab) == [possible, ruled_out, possible]
   add_word(tab, "DARA")
   expect prospects(tab)[1] == "Checking…"
@@ -154,8 +151,7 @@ test "a word of mine makes a stamp possible, and the line tells when removing it
   tab.reload()
   wait_for_results(tab)
   expect prospects(tab) == [possible, possible, possible]
-  tab.click("Remove DARA")
-  wait_for_results(tab)
+  click_and_wait(tab, "Remove DARA")
   expect prospects(tab) == [possible, ruled_out, possible]
   expect line(tab) == "That rules out Monday word."
 }
@@ -163,10 +159,10 @@ test "a word of mine makes a stamp possible, and the line tells when removing it
 test "Ideas offers a word of mine, as a next word or for the Mondays, until it's removed" {
   (text, word) =
     each(("send the bread my heart dear bla", "BLAKE"), ("send the bread my heart dear", "DARA"))
-  tab = write_in("february", text)
-  if word == "DARA" { tab.click("Write down from Monday the 25th") }
-  tab.click("Ideas")
+  tab = open_with("february", text)
   wait_for_results(tab)
+  if word == "DARA" { tab.click("Write down from Monday the 25th") }
+  click_and_wait(tab, "Ideas")
   before = ideas(tab)
   add_word(tab, word)
   wait_for_results(tab)
@@ -179,7 +175,8 @@ test "Ideas offers a word of mine, as a next word or for the Mondays, until it's
 
 test "a result for other words is never shown, however soon they change again" {
   set_time_limit(240s)
-  tab = write_in("february", "send the bread my heart dear pa")
+  tab = open_with("february", "send the bread my heart dear pa")
+  wait_for_results(tab)
   for pause in 0..40 by 10 {
     add_word(tab, "DARA")
     wait(Duration.from_ms(pause))

@@ -1,35 +1,16 @@
 // On a phone, a tap goes to what was under the finger, and the ideas stay under it.
 import random
-import test_tabs { BrowserTab, css, open_blank_tab, role, wait }
-import ./helpers { add_word, days_with, letters, wait_for_results }
+import test_tabs { BrowserTab, css, role }
+import ./helpers {
+  add_word, days_with, letters, middle_of, open_phone, scroll_to, wait_for_results,
+}
 
 with test_tabs
 
 const keys = ".typewriter"
 
-fn open_phone(width: Int, height: Int, month: Str) -> BrowserTab {
-  tab = open_blank_tab()
-  tab.add_touch_screen()
-  tab.resize(width, height)
-  tab.visit("/")
-  tab.tap(css("[data-month={month}]"))
-  tab
-}
-
-fn middle_of(tab: BrowserTab, target: Str) -> F64 {
-  box = tab.bounding_box(target)
-  box.y + box.height / 2.0
-}
-
-// Scrolls the page until the target's middle is at `y`, or as near as it goes.
-fn scroll_to(tab: BrowserTab, target: Str, y: F64) {
-  tab.hover(target)
-  tab.scroll_by(target, 0.0, middle_of(tab, target) - y)
-  wait(1s)
-}
-
 test "after a word is added, one tap picks a kept message where the keys had been" {
-  tab = open_phone(390, 800, "february")
+  tab = open_phone(390, 800, month: "february")
   tab.paste("Calendar", "a".repeat(28))
   tab.tap("Clear")
   add_word(tab, "ZELDA")
@@ -41,7 +22,7 @@ test "after a word is added, one tap picks a kept message where the keys had bee
 
 test "after a word is added, one tap or click picks a day where the keys had been" {
   is_by_touch = each(true, false)
-  tab = open_phone(390, 500, "may")
+  tab = open_phone(390, 500, month: "may")
   add_word(tab, "ZELDA")
   day = css("[data-tile='28']")
   scroll_to(tab, day, 500.0)
@@ -69,7 +50,7 @@ fn screen_after(tab: BrowserTab, control: Str, from_bottom: F64, is_by_touch: Bo
 test "after a word is added, each kind of control does the same where the keys had been" {
   set_time_limit(240s)
   is_by_touch = each(true, false)
-  tab = open_phone(390, 800, "january")
+  tab = open_phone(390, 800, month: "january")
   controls = [
     css("[data-month=may]"), "See it her way", css("[data-tile='20']"), "Clear",
     role(:switch, "Monday word"), css(".idea:first-of-type"), "Write down from Monday the 14th",
@@ -101,7 +82,7 @@ fn expect_idea_to_leave_tray(tab: BrowserTab) {
 test "on a short screen, taking an idea or a Monday word leaves the tray where it was" {
   set_time_limit(120s)
   (width, height, month, monday) = each((375, 553, "march", "25th"), (844, 390, "may", "27th"))
-  tab = open_phone(width, height, month)
+  tab = open_phone(width, height, month: month)
   tab.tap("Ideas")
   show_tray_above_keys(tab)
   for _ in 0..3 { expect_idea_to_leave_tray(tab) }
@@ -117,7 +98,7 @@ test "no control of the tray moves it, on any screen and however far it's scroll
   set_time_limit(240s)
   (width, height) = each((320, 480), (390, 664), (390, 800), (667, 375), (844, 390), (1024, 600))
   var rng = random.new(width + height)
-  tab = open_phone(width, height, "june")
+  tab = open_phone(width, height, month: "june")
   tab.tap("Ideas")
   wait_for_results(tab)
   tray = css(".tray")

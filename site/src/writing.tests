@@ -1,5 +1,5 @@
 import random
-import test_tabs { BrowserTab, css, open_tab, role }
+import test_tabs { BrowserTab, css, open_tab }
 import ./helpers { days_with, letters, open_month, pick_day, reaches, type_keys, words_of }
 
 with test_tabs
