@@ -5,11 +5,9 @@ import ./helpers {
   pick_day, prospects, stamps_in, type_and_wait, type_keys, wait_for_results,
 }
 import ./rules/calendar { Month }
+import ./samples { coast, heart }
 
 with test_tabs
-
-const heart = "send the bread my heart dear"
-const coast = "send the bread my coast dear"
 
 fn flip(tab: BrowserTab, name: Str) { click_and_wait(tab, role(:switch, name)) }
 
@@ -118,7 +116,7 @@ test "the switches stay as set from month to month, and aren't steps for Undo" {
 }
 
 test "a Monday word fills just the blank Mondays, as one step, and the pen goes back across" {
-  tab = open_with("february", "{heart} g")
+  tab = open_with("february", "{heart} G")
   click_and_wait(tab, "Ideas")
   click_and_wait(tab, "Write down from Monday the 25th")
   expect ideas(tab).sorted() == ["DARE", "DARN"] and tab.is_disabled("Other ideas")

@@ -1,8 +1,13 @@
 import random
-import test_tabs { BrowserTab, css, open_blank_tab, open_tab }
+import test_tabs { css, open_blank_tab, open_tab }
 import ./helpers {
   days_with, kept_messages, letters, open_month, open_with, pick_day, stamps_in, type_keys,
   words_of,
+}
+import ./samples { dear_heart, dear_spoon, heat_heart }
+import ./save_helpers {
+  crash_and_recover, kept_entry, store_best, store_kept, store_open_month, store_sheets,
+  stored_kept,
 }
 
 with test_tabs
@@ -77,9 +82,9 @@ test "two tabs take turns on one month, and a third's month is left alone" {
 
 test "a damaged save gives a blank sheet" {
   tab = open_tab("/")
-  tab.store(:unsent, "drafts", `{"by_month": {"january": "not letters!"}}`)
+  store_sheets(tab, [("january", "not letters!")])
   tab.store(:unsent, "bests", "[")
-  tab.store(:unsent, "kept", `{"by_month": {"january": ["not letters!", "QQ"]}}`)
+  store_kept(tab, "january", ["not letters!", "QQ"])
   tab.reload()
   type_keys(tab, "hi")
   expect letters(tab) == "HI" and tab.is_visible("0 of 36 stamps")
@@ -87,7 +92,7 @@ test "a damaged save gives a blank sheet" {
 
 test "a save that's too long for its month leaves that month open, and blank" {
   tab = open_tab("/")
-  tab.store(:unsent, "drafts", `{"by_month": {"june": "` + "A".repeat(31) + `"}}`)
+  store_sheets(tab, [("june", "A".repeat(31))])
   open_month(tab, "june")
   expect tab.is_visible("June 1895") and letters(tab) == ""
 }
@@ -107,58 +112,53 @@ test "whatever a player does, nothing is saved where a crash could lose it" {
   expect tab.stored_keys(:local) == [] and tab.stored_keys(:device) == []
 }
 
-// A browser that's killed can lose its last minute of writes to :local, but none to :unsent.
-fn crash_and_reopen(tab: BrowserTab) {
-  for key in tab.stored_keys(:local) { tab.store(:local, key, none, is_heard: false) }
-  tab.reload()
-}
-
 test "a month that was just delivered outlasts a crash" {
-  tab = open_with("february", "send the bread my heart dear heart")
-  crash_and_reopen(tab)
+  tab = open_with("february", dear_heart)
+  crash_and_recover(tab)
   open_month(tab, "february")
-  expect words_of(tab, "writer") == "SEND THE BREAD MY HEART DEAR HEART"
+  expect words_of(tab, "writer") == dear_heart
   expect tab.is_visible("3 of 36 stamps")
 }
 
 test "all that the first release saved is still there, before and after the next save" {
   tab = open_blank_tab()
-  tab.store(:local, "month", `"june"`)
-  tab.store(:local, "drafts", `{"by_month": {"june": "SUN", "july": "TEA"}}`)
-  tab.store(:local, "bests", `{"by_month": {"february": "SEND-THE-BREAD-MY-HEART-DEAR-HEART"}}`)
+  store_open_month(tab, "june", area: :local)
+  store_sheets(tab, [("june", "SUN"), ("july", "TEA")], area: :local)
+  store_best(tab, "february", dear_heart, area: :local)
   tab.visit("/")
   expect tab.is_visible("June 1895") and letters(tab) == "SUN" and tab.is_visible("3 of 36 stamps")
 
   tab.click("Clear")
   tab.paste("Calendar", "a".repeat(30))
-  crash_and_reopen(tab)
+  crash_and_recover(tab)
   open_month(tab, "july")
   expect letters(tab) == "TEA" and tab.is_visible("4 of 36 stamps")
 }
 
 test "a best from the last release is the kept message for its set, and stays so" {
-  spoon = "SEND THE BREAD MY HEART DEAR SPOON"
   tab = open_tab("/")
-  tab.store(:unsent, "month", `"february"`)
-  tab.store(:unsent, "drafts", `{"by_month": {"february": ""}}`)
-  tab.store(:unsent, "bests", `{"by_month": {"february": "SEND-THE-BREAD-MY-HEART-DEAR-SPOON"}}`)
+  store_open_month(tab, "february")
+  store_sheets(tab, [("february", "")])
+  store_best(tab, "february", dear_spoon)
   tab.reload()
-  expect kept_messages(tab) == [spoon] and letters(tab) == "" and tab.is_visible("2 of 36 stamps")
+  expect kept_messages(tab) == [dear_spoon]
+    and letters(tab) == ""
+    and tab.is_visible("2 of 36 stamps")
   expect stamps_in(tab, "[data-month=february]") == [:delivered, :secret_word]
 
   tab.paste("Calendar", "bend the bread my heart dear spoon")
-  crash_and_reopen(tab)
-  expect kept_messages(tab) == [spoon]
+  crash_and_recover(tab)
+  expect kept_messages(tab) == [dear_spoon]
 }
 
 test "a delivered sheet that the last release left beside a better one is kept too" {
-  both: List<Text> = ["SEND THE BREAD MY HEART DEAR SPOON", "SEND THE BREAD MY HEART DEAR HEART"]
+  both: List<Text> = [dear_spoon, dear_heart]
   tab = open_tab("/")
-  tab.store(:unsent, "drafts", `{"by_month": {"february": "SEND-THE-BREAD-MY-HEART-DEAR-SPOON"}}`)
-  tab.store(:unsent, "bests", `{"by_month": {"february": "SEND-THE-BREAD-MY-HEART-DEAR-HEART"}}`)
+  store_sheets(tab, [("february", dear_spoon)])
+  store_best(tab, "february", dear_heart)
   tab.reload()
   open_month(tab, "february")
-  expect kept_messages(tab) == both and tab.stored(:unsent, "kept") is none
+  expect kept_messages(tab) == both and stored_kept(tab) is none
 
   // One of these leaves it delivered, with the same stamps.
   pick_day(tab, 1)
@@ -169,34 +169,31 @@ test "a delivered sheet that the last release left beside a better one is kept t
 
 test "saved sheets that today's words give no place are hidden, and stay saved" {
   tab = open_tab("/")
-  unplaced =
-    ["BEND-THE-BREAD-MY-HEART-DEAR-SPOON", "Q".repeat(28)].map(text => "\"{text}\"").join(",")
-  spoon = `"SEND-THE-BREAD-MY-HEART-DEAR-SPOON"`
-  tab.store(:unsent, "kept", `{"by_month": {"february": [` + "{spoon},{unplaced}" + `]}}`)
+  (rival, nonsense) = ("BEND THE BREAD MY HEART DEAR SPOON", "Q".repeat(28))
+  store_kept(tab, "february", [dear_spoon, rival, nonsense])
   open_month(tab, "february")
-  expect kept_messages(tab) == ["SEND THE BREAD MY HEART DEAR SPOON"]
+  expect kept_messages(tab) == [dear_spoon]
 
   tab.paste("Calendar", "a".repeat(28))
-  saved = tab.stored(:unsent, "kept") else panic("nothing was saved")
-  expect saved.contains(`"february":[` + "{spoon},\"{"A".repeat(28)}\",{unplaced}]")
+  saved = stored_kept(tab) else panic("nothing was saved")
+  expect saved.contains(kept_entry("february", [dear_spoon, "A".repeat(28), rival, nonsense]))
 }
 
 test "a tab that missed what another kept doesn't replace it or drop it" {
   tab = open_tab("/")
   open_month(tab, "february")
-  theirs = `{"by_month": {"february": ["SEND-THE-BREAD-MY-HEART-DEAR-SPOON"]}}`
-  tab.store(:unsent, "kept", theirs, is_heard: false)
+  store_kept(tab, "february", [dear_spoon], is_heard: false)
   tab.paste("Calendar", each("bend the bread my heart dear spoon", "aaaaaaaaaaaaaaaaaaaaaaaaaaaa"))
   tab.reload()
-  expect kept_messages(tab).has("SEND THE BREAD MY HEART DEAR SPOON")
+  expect kept_messages(tab).has(dear_spoon)
 }
 
 test "messages are kept until a reload when nothing can be saved" {
   tab = open_tab("/")
   open_month(tab, "february")
   tab.set_storage_full(true)
-  for ending in ["dear spoon", "heat heart"] {
-    tab.paste("Calendar", "send the bread my heart {ending}")
+  for text in [dear_spoon, heat_heart] {
+    tab.paste("Calendar", text)
     tab.click("Clear")
   }
 

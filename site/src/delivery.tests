@@ -3,13 +3,14 @@ import ./helpers {
   days_with, kept_messages, letters, open_with, pick_day, pick_kept, reaches, type_keys, words_of,
   write_in,
 }
+import ./samples { coast_paint, dear_heart, dear_spoon, heart }
 
 with test_tabs
 
 fn stamps(tab: BrowserTab) -> List<Text> { tab.texts(css(".stamps .earned strong")) }
 
 test "the last letter delivers the message and earns its stamps" {
-  tab = open_with("february", "send the bread my heart dear hear")
+  tab = open_with("february", "{heart} HEAR")
   expect stamps(tab) == [] and tab.is_visible("0 of 36 stamps")
   expect tab.is_visible("She can read HEAT. Now finish the month.")
 
@@ -29,20 +30,20 @@ test "the last letter delivers the message and earns its stamps" {
 }
 
 test "a message can be delivered without the extra credit" {
-  tab = open_with("february", "send the bread my coast dear paint")
+  tab = open_with("february", coast_paint)
   expect words_of(tab, "traveler") == "SENT HE BRED MY COAT DEAR PINT"
   expect stamps(tab) == ["Delivered"] and tab.is_visible("1 of 36 stamps")
   expect tab.has_text(css(".message"), "I was still hoping for HEAT.")
 }
 
 test "a month's tab shows just the stamps that it earned" {
-  tab = open_with("february", "send the bread my heart dear spoon")
+  tab = open_with("february", dear_spoon)
   expect tab.count(css(".dot.earned")) == 2
   expect tab.count(css("[data-month=february] .earned.secret_word")) == 1
 }
 
 test "a month that only the writer can read isn't delivered" {
-  tab = open_with("february", "send the bread my heart dear chair")
+  tab = open_with("february", "{heart} CHAIR")
   expect reaches(tab)[..2] == ["Words all the way", "Stuck after the 23rd"]
   expect days_with(tab, ".flag") == [23] and stamps(tab) == []
   expect not tab.is_visible("On to March")
@@ -50,7 +51,7 @@ test "a month that only the writer can read isn't delivered" {
 
 test "nothing on the page calls a month delivered while one of them can't read it" {
   (text, note) = each(
-    ("send the bread my heart dear chair", "You can read that, but without Mondays she can’t."),
+    ("{heart} CHAIR", "You can read that, but without Mondays she can’t."),
     (
       "senq the bread my heart dear heart",
       "Those letters don’t make listed words. Go back and change one.",
@@ -70,32 +71,32 @@ test "writing her word out in full gives it away" {
 }
 
 test "stamps outlast changes and a reload, and a kept message can be brought back" {
-  tab = open_with("february", "send the bread my heart dear heart")
+  tab = open_with("february", dear_heart)
   pick_day(tab, 24)
   type_keys(tab, " spoon")
   expect stamps(tab) == ["Delivered", "Her eyes only"]
 
   tab.reload()
   expect tab.is_visible("3 of 36 stamps")
-  pick_kept(tab, "SEND THE BREAD MY HEART DEAR HEART")
-  expect words_of(tab, "writer") == "SEND THE BREAD MY HEART DEAR HEART"
+  pick_kept(tab, dear_heart)
+  expect words_of(tab, "writer") == dear_heart
   tab.click("Undo")
-  expect words_of(tab, "writer") == "SEND THE BREAD MY HEART DEAR SPOON"
+  expect words_of(tab, "writer") == dear_spoon
 }
 
 test "of two sheets with the same stamps, the first is kept" {
-  tab = open_with("february", "send the bread my coast dear paint")
+  tab = open_with("february", coast_paint)
   pick_day(tab, 25)
   type_keys(tab, "o")
   expect stamps(tab) == ["Delivered"]
 
   tab.click("Clear")
   tab.reload()
-  expect kept_messages(tab) == ["SEND THE BREAD MY COAST DEAR PAINT"]
+  expect kept_messages(tab) == [coast_paint]
 }
 
 test "a sheet with more stamps is kept too, and each month keeps its own" {
-  tab = open_with("february", "send the bread my heart dear spoon")
+  tab = open_with("february", dear_spoon)
   pick_day(tab, 24)
   tab.paste("Calendar", " heart")
   write_in(tab, "may", "a".repeat(31))
@@ -109,7 +110,7 @@ test "a sheet with more stamps is kept too, and each month keeps its own" {
 }
 
 test "a worse sheet in another tab takes no stamp away" {
-  first = open_with("february", "send the bread my heart dear heart")
+  first = open_with("february", dear_heart)
   second = open_tab("/")
   pick_day(second, 24)
   type_keys(second, " spoon")

@@ -8,6 +8,7 @@ import ./rules/requests { sample_answer }
 import ./rules/samples { sheet_of }
 import ./rules/sheet { Cell, Sheet, blank }
 import ./rules/verdict { Stamp, Verdict, judge }
+import ./save_helpers { store_sheets }
 import ./words/english { english }
 
 with test_tabs
@@ -83,7 +84,7 @@ test "every month is drawn as it was judged, with the lever either way" {
   for month in Month.all {
     sheet = damaged_answer(month, edit rng)
     verdict = judge(sheet, dictionary)
-    tab.store(:unsent, "drafts", "\{\"by_month\": \{\"{month.name}\": \"{sheet.encode()}\"}}")
+    store_sheets(tab, [(month.name, sheet.encode())])
     open_month(tab, month.name)
     for reader in Reader.all {
       reading = verdict.reading(reader)

@@ -3,6 +3,7 @@ import ./helpers {
   click_and_wait, ideas, letters, open_month, open_with, type_and_wait, type_keys, wait_for_results,
   words_of,
 }
+import ./samples { heart }
 
 with test_tabs
 
@@ -65,7 +66,7 @@ test "the ideas start again from the best after each letter" {
 }
 
 test "a space doesn't hide the only ways to finish the month" {
-  tab = open_with("february", "send the bread my heart dear hear ")
+  tab = open_with("february", "{heart} HEAR ")
   click_and_wait(tab, "Ideas")
   expect ideas(tab).has("HEART")
 }

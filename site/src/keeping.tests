@@ -6,58 +6,51 @@ import ./helpers {
   pick_day, pick_kept, stamps_in, type_keys, words_of, write_afresh,
 }
 import ./rules/verdict { Stamp }
+import ./samples { coast_paint, dear_blake, dear_heart, dear_paint, dear_spoon, heart, heat_heart }
+import ./save_helpers { store_sheets, stored_sheets }
 
 with test_tabs
 
-const spoon = "SEND THE BREAD MY HEART DEAR SPOON"
-const heat = "SEND THE BREAD MY HEART HEAT HEART"
-const heart = "SEND THE BREAD MY HEART DEAR HEART"
-const paint = "SEND THE BREAD MY COAST DEAR PAINT"
-const blake = "SEND THE BREAD MY HEART DEAR BLAKE"
-
-// Its Mondays spell DARA.
-const dara = "SEND THE BREAD MY HEART DEAR PAINT"
-
 test "a message with the Monday stamp doesn't take away Her eyes only" {
-  tab = open_with("february", spoon)
-  write_afresh(tab, heat)
+  tab = open_with("february", dear_spoon)
+  write_afresh(tab, heat_heart)
   tab.reload()
   expect tab.count(css("[data-month=february] .earned")) == 3 and tab.is_visible("3 of 36 stamps")
   expect tab.texts(css(".stamps .earned strong")) == ["Delivered", "Monday word"]
-  expect kept_messages(tab) == [heat, spoon]
+  expect kept_messages(tab) == [heat_heart, dear_spoon]
 }
 
 test "typing over a finished message doesn't throw it away" {
   tab = open_with("february")
-  type_keys(tab, spoon.lower_ascii())
+  type_keys(tab, dear_spoon.lower_ascii())
   pick_day(tab, 1)
   type_keys(tab, "be good")
   tab.reload()
-  expect kept_messages(tab) == [spoon] and tab.is_visible("Keep this one")
-  pick_kept(tab, spoon)
-  expect words_of(tab, "writer") == spoon and not tab.is_visible("Keep this one")
+  expect kept_messages(tab) == [dear_spoon] and tab.is_visible("Keep this one")
+  pick_kept(tab, dear_spoon)
+  expect words_of(tab, "writer") == dear_spoon and not tab.is_visible("Keep this one")
   tab.click("Undo")
   expect words_of(tab, "writer") == "BE GO ODE BREAD MY HEART DEAR SPOON"
 }
 
 test "Keep this one replaces the message with the same stamps, and no other" {
-  tab = open_with("february", heat)
-  write_afresh(tab, spoon)
+  tab = open_with("february", heat_heart)
+  write_afresh(tab, dear_spoon)
   pick_day(tab, 1)
   type_keys(tab, "b")
-  expect tab.texts(css(".replaceable")) == [spoon]
+  expect tab.texts(css(".replaceable")) == [dear_spoon]
   tab.click("Keep this one")
   expect not tab.is_visible("Keep this one") and tab.is_focused("Calendar")
   tab.reload()
-  expect kept_messages(tab) == [heat, "BEND THE BREAD MY HEART DEAR SPOON"]
+  expect kept_messages(tab) == [heat_heart, "BEND THE BREAD MY HEART DEAR SPOON"]
   expect tab.is_visible("3 of 36 stamps")
 }
 
 test "a message is kept with its spaces, and other spaces make another message" {
-  tab = open_with("february", spoon)
+  tab = open_with("february", dear_spoon)
   pick_day(tab, 17)
   type_keys(tab, " ")
-  expect kept_messages(tab) == [spoon]
+  expect kept_messages(tab) == [dear_spoon]
   tab.click("Keep this one")
   tab.click("Clear")
   tab.reload()
@@ -71,8 +64,9 @@ test "a month keeps four messages, which fit a phone or a desk and leave the cal
   open_month(tab, "february")
   before = calendar_on_page(tab)
   all_as = "A ".repeat(27) + "A"
-  for text in [all_as, spoon, heat, heart] { write_afresh(tab, text) }
-  expect kept_messages(tab) == [all_as, heat, spoon, heart] and tab.is_visible("3 of 36 stamps")
+  for text in [all_as, dear_spoon, heat_heart, dear_heart] { write_afresh(tab, text) }
+  expect kept_messages(tab) == [all_as, heat_heart, dear_spoon, dear_heart]
+    and tab.is_visible("3 of 36 stamps")
   expect [1, 2, 3, 4].map(place => stamps_in(tab, ".kept li:nth-child({place})")) == [
     [:delivered],
     [:delivered, :monday_word],
@@ -80,7 +74,7 @@ test "a month keeps four messages, which fit a phone or a desk and leave the cal
     [:delivered, :monday_word, :secret_word],
   ]
 
-  for text in [all_as, heat, spoon, heart] {
+  for text in [all_as, heat_heart, dear_spoon, dear_heart] {
     tab.tap(css(".kept-message", text: text))
     expect words_of(tab, "writer") == text and tab.texts(css(".kept [aria-current=true]")) == [text]
   }
@@ -94,7 +88,7 @@ fn play_at_random(tab: BrowserTab, edit rng: random.Rng) {
   match rng.below(13) {
     0..=4 => {
       pick_day(tab, 1)
-      tab.paste("Calendar", [paint, heat, spoon, heart][rng.below(4)])
+      tab.paste("Calendar", [coast_paint, heat_heart, dear_spoon, dear_heart][rng.below(4)])
     }
     5 | 6 => {
       pick_day(tab, 1)
@@ -152,51 +146,53 @@ test "whichever of two tabs is used, a kept message changes only by Keep this on
 }
 
 test "removing a word takes away no stamp and no kept message" {
-  tab = open_with("february", blake)
+  tab = open_with("february", dear_blake)
   add_word(tab, "BLAKE")
   tab.click("Remove BLAKE")
   expect stamps_in(tab, ".stamps") == [] and tab.is_visible("2 of 36 stamps")
-  write_afresh(tab, spoon)
+  write_afresh(tab, dear_spoon)
   tab.reload()
-  expect kept_messages(tab) == [blake] and tab.is_visible("2 of 36 stamps")
+  expect kept_messages(tab) == [dear_blake] and tab.is_visible("2 of 36 stamps")
 
-  pick_kept(tab, blake)
-  expect words_of(tab, "writer") == "SEND THE BREAD MY HEART DEAR" and my_words(tab) == []
+  pick_kept(tab, dear_blake)
+  expect words_of(tab, "writer") == heart and my_words(tab) == []
   expect tab.is_visible("This one was kept with BLAKE, which is no longer in My words.")
   add_word(tab, "BLAKE")
-  expect words_of(tab, "writer") == blake and tab.is_visible("Pick one to put it on the calendar.")
+  expect words_of(tab, "writer") == dear_blake
+    and tab.is_visible("Pick one to put it on the calendar.")
 }
 
 test "a word delivers a month that isn't open, for good" {
-  tab = open_with("february", blake)
+  tab = open_with("february", dear_blake)
   open_month(tab, "may")
   add_word(tab, "BLAKE")
   expect tab.is_visible("2 of 36 stamps")
 
   // A tab that was asleep may write over the month without having heard of the word.
-  if each(false, true) { tab.store(:unsent, "drafts", `{"by_month": {}}`) }
+  if each(false, true) { store_sheets(tab, []) }
   tab.click("Remove BLAKE")
   tab.reload()
   open_month(tab, "february")
-  expect kept_messages(tab) == [blake] and tab.is_visible("2 of 36 stamps")
+  expect kept_messages(tab) == [dear_blake] and tab.is_visible("2 of 36 stamps")
 }
 
 test "a word that lifts a kept message's sheet to another set displaces nothing" {
   tab = open_with("february")
-  for text in [heart, dara] { write_afresh(tab, text) }
+  for text in [dear_heart, dear_paint] { write_afresh(tab, text) }
   add_word(tab, "DARA")
   tab.reload()
-  expect kept_messages(tab) == [dara, heart] and tab.texts(css(".replaceable")) == [heart]
+  expect kept_messages(tab) == [dear_paint, dear_heart]
+    and tab.texts(css(".replaceable")) == [dear_heart]
   tab.click("Keep this one")
   tab.click("Remove DARA")
   tab.click("Clear")
   tab.reload()
-  expect kept_messages(tab) == [dara, dara] and tab.is_visible("3 of 36 stamps")
+  expect kept_messages(tab) == [dear_paint, dear_paint] and tab.is_visible("3 of 36 stamps")
 }
 
 test "a sheet that an earlier release left delivered keeps its place when a word lifts it" {
   tab = open_with("february")
-  tab.store(:unsent, "drafts", `{"by_month": {"february": "SEND-THE-BREAD-MY-HEART-DEAR-PAINT"}}`)
+  store_sheets(tab, [("february", dear_paint)])
   add_word(tab, "DARA")
   expect stamps_in(tab, ".kept li:first-child") == [:delivered, :secret_word]
   expect stamps_in(tab, ".kept li:last-child") == [:delivered, :monday_word, :secret_word]
@@ -210,13 +206,13 @@ test "as two tabs write and change the words, no letter moves and no kept messag
   for _ in 0..20 {
     tab = tabs[rng.below(2)]
     match rng.below(7) {
-      0..=2 => write_afresh(tab, [blake, dara, heat][rng.below(3)])
+      0..=2 => write_afresh(tab, [dear_blake, dear_paint, heat_heart][rng.below(3)])
       3 => tab.press("ctrl+z")
       else => {
-        (drafts, shown) = (tab.stored(:unsent, "drafts"), letters(tab))
+        (saved, shown) = (stored_sheets(tab), letters(tab))
         word = ["BLAKE", "DARA", "DARL"][rng.below(3)]
         if my_words(tab).has(word) { tab.click("Remove {word}") } else { add_word(tab, word) }
-        expect tab.stored(:unsent, "drafts") == drafts and letters(tab) == shown
+        expect stored_sheets(tab) == saved and letters(tab) == shown
       }
     }
 

@@ -4,6 +4,7 @@ import ./helpers {
   write_in,
 }
 import ./rules/requests { sample_answer }
+import ./samples { dear_blake }
 
 with test_tabs
 
@@ -98,7 +99,7 @@ test "every month's answer is called one, and the same words from a friend are a
 test "a link is read with the words that it carries, for as long as it's open" {
   blake = "/?month=february&message=SEND-THE-BREAD-MY-HEART-DEAR-BLAKE"
   tab = open_tab("{blake}&words=BLAKE")
-  expect words_of(tab, "writer") == "SEND THE BREAD MY HEART DEAR BLAKE"
+  expect words_of(tab, "writer") == dear_blake
   expect stamps_in(tab, ".stamps") == [:delivered, :secret_word]
   tab.click("Write my own")
   type_keys(tab, " zelda")

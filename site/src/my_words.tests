@@ -4,16 +4,12 @@ import ./helpers {
   add_word, calendar_on_page, letters, my_words, open_month, open_phone, open_with, reaches,
   stamps_in, type_keys, word_box, words_of, write_in,
 }
+import ./samples { dear_blake, dear_paint }
+import ./save_helpers { all_stored, sheets_json, store_words, stored_sheets }
 
 with test_tabs
 
-const heart = "SEND THE BREAD MY HEART DEAR"
-
 fn refusal(tab: BrowserTab) -> Text { tab.texts(css(".refusal")).join("") }
-
-fn all_saved(tab: BrowserTab) -> List<(Text, Text?)> {
-  tab.stored_keys(:unsent).map(key => (key, tab.stored(:unsent, key)))
-}
 
 test "a word is read as soon as it's added, outlasts a reload, and counts until it's removed" {
   tab = open_tab("/")
@@ -50,7 +46,7 @@ test "she still skips a Monday in a word of mine, and a word that's begun isn't 
 }
 
 test "adding a word can deliver the open month" {
-  tab = open_with("february", "{heart} BLAKE")
+  tab = open_with("february", dear_blake)
   expect reaches(tab)[0] == "Stuck after the 23rd" and tab.is_visible("0 of 36 stamps")
   add_word(tab, "BLAKE")
   expect stamps_in(tab, ".stamps") == [:delivered, :secret_word]
@@ -58,18 +54,18 @@ test "adding a word can deliver the open month" {
 }
 
 test "a friend reads my link as I do, and gains nothing from it" {
-  tab = open_with("february", "{heart} BLAKE")
+  tab = open_with("february", dear_blake)
   for word in ["BLAKE", "ZELDA"] { add_word(tab, word) }
   tab.click("Copy link")
   query = (tab.copied() else "").cut('?').1 else panic("no link was copied")
   expect query == "month=february&message=SEND-THE-BREAD-MY-HEART-DEAR-BLAKE&words=BLAKE"
 
   friend = open_tab("/?{query}", browser: "friend")
-  expect words_of(friend, "writer") == "{heart} BLAKE"
+  expect words_of(friend, "writer") == dear_blake
   expect words_of(friend, "traveler") == words_of(tab, "traveler")
   expect stamps_in(friend, ".stamps") == [:delivered, :secret_word]
   friend.click("Write my own")
-  expect my_words(friend) == [] and friend.is_visible("0 of 36 stamps") and all_saved(friend) == []
+  expect my_words(friend) == [] and friend.is_visible("0 of 36 stamps") and all_stored(friend) == []
 }
 
 test "my words have no say in an answer, or in someone else's link" {
@@ -92,7 +88,7 @@ test "my words have no say in an answer, or in someone else's link" {
 test "the Mondays can spell a word of mine" {
   tab = open_tab("/")
   add_word(tab, "DARA")
-  write_in(tab, "february", "{heart} PAINT")
+  write_in(tab, "february", dear_paint)
   expect tab.texts(css(".slot")).join("") == "DARA" and reaches(tab)[2] == "A word of their own"
   expect stamps_in(tab, ".stamps") == [:delivered, :monday_word, :secret_word]
   expect tab.is_visible("3 of 36 stamps")
@@ -102,7 +98,7 @@ test "a word that's refused is told why, stays in the box, and changes nothing" 
   set_time_limit(120s)
   tab = open_tab("/")
   for word in ["Zelda", "Christabella"] { add_word(tab, word) }
-  saved = all_saved(tab)
+  saved = all_stored(tab)
   only_letters = "Use only the letters A to Z, with no spaces."
   for (word, reason) in [
     ("", "Type a word first."),
@@ -116,7 +112,7 @@ test "a word that's refused is told why, stays in the box, and changes nothing" 
   ] {
     add_word(tab, word)
     expect refusal(tab) == reason and tab.value(word_box) == word
-    expect my_words(tab) == ["CHRISTABELLA", "ZELDA"] and all_saved(tab) == saved
+    expect my_words(tab) == ["CHRISTABELLA", "ZELDA"] and all_stored(tab) == saved
   }
 
   for letter in "ABCDEFGHIJKLMNOPQR".chars { add_word(tab, "QQ{letter}") }
@@ -139,7 +135,7 @@ test "no key or paste in the box reaches the calendar" {
   tab.press("enter")
   expect my_words(tab) == ["ZELDA"] and tab.is_focused(word_box)
   for key in ["space", "left", "delete", "ctrl+z"] { tab.press(key) }
-  expect tab.stored(:unsent, "drafts") == `{"by_month":{"january":"HELLO-FRIENDS"}}`
+  expect stored_sheets(tab) == sheets_json([("january", "HELLO FRIENDS")])
 }
 
 test "neither change is a step for Undo, or loses one" {
@@ -160,10 +156,10 @@ test "tabs share the list, and one that missed a word doesn't drop it" {
   write_in(first, "may", "ZELDA")
   add_word(second, "ZELDA")
   expect words_of(first, "writer") == "ZELDA"
-  first.store(:unsent, "words", `"DARA-ZELDA"`, is_heard: false)
+  store_words(first, ["DARA", "ZELDA"], is_heard: false)
   add_word(first, "BLAKE")
   expect my_words(first) == ["BLAKE", "DARA", "ZELDA"]
-  first.store(:unsent, "words", `"AL-BLAKE-DARA-ZELDA"`, is_heard: false)
+  store_words(first, ["AL", "BLAKE", "DARA", "ZELDA"], is_heard: false)
   first.click("Remove DARA")
   expect my_words(second) == ["AL", "BLAKE", "ZELDA"]
 }
@@ -171,7 +167,7 @@ test "tabs share the list, and one that missed a word doesn't drop it" {
 test "the list works when its save is damaged, or nothing can be saved" {
   set_time_limit(120s)
   tab = open_tab("/")
-  tab.store(:unsent, "words", each("[", `"O'NEIL"`))
+  if each(false, true) { store_words(tab, ["O'NEIL"]) } else { tab.store(:unsent, "words", "[") }
   tab.reload()
   tab.set_storage_full(each(false, true))
   for word in ["ZELDA", "BLAKE"] { add_word(tab, word) }
@@ -204,7 +200,7 @@ test "twenty of the longest words fit a phone or a desk, and each can be read an
   tab = open_phone(width, height)
   calendar = calendar_on_page(tab)
   words = "ABCDEFGHIJKLMNOPQRST".bytes.map(letter => "{Char(letter)}{"W".repeat(11)}")
-  tab.store(:unsent, "words", "\"{words.join("-")}\"")
+  store_words(tab, words)
   add_word(tab, "BLAKE")
   expect my_words(tab) == words and calendar_on_page(tab) == calendar
   expect not tab.overflows_horizontally(css("html, .page, .my-words, .my-words li"))

@@ -5,6 +5,8 @@ import ./helpers {
   type_keys, wait_for_results,
 }
 import ./rules/calendar { Month }
+import ./samples { dear_spoon, heart }
+import ./save_helpers { stored_kept, stored_sheets }
 
 with test_tabs
 
@@ -21,11 +23,11 @@ test "every month begins with all three still possible, and a search earns and k
     expect prospects(tab) == [possible, possible, possible] and tab.is_visible("0 of 36 stamps")
   }
 
-  expect tab.stored(:unsent, "kept") is none and tab.stored(:unsent, "drafts") is none
+  expect stored_kept(tab) is none and stored_sheets(tab) is none
 }
 
 test "a letter that no Monday word fits rules that stamp out, until it's undone" {
-  tab = open_with("february", "send the bread my heart dear s")
+  tab = open_with("february", "{heart} S")
   wait_for_results(tab)
   expect prospects(tab) == [possible, possible, possible]
   type_and_wait(tab, "p")
@@ -104,7 +106,7 @@ test "a loss is told through a space, but not after another letter, a move or a 
 }
 
 test "a full sheet, a link and an answer say nothing of what's possible" {
-  tab = open_with("february", "send the bread my heart dear spoon")
+  tab = open_with("february", dear_spoon)
   wait_for_results(tab)
   expect prospects(tab) == [] and reason(tab, "monday_word") == "The skipped letters spell a word"
   for address in ["/?month=may&message=QQ", "/?answer=may"] {
@@ -115,7 +117,7 @@ test "a full sheet, a link and an answer say nothing of what's possible" {
 }
 
 test "a result for another sheet is never shown, however soon the next key comes" {
-  tab = open_with("february", "send the bread my heart dear s")
+  tab = open_with("february", "{heart} S")
   wait_for_results(tab)
   for pause in 0..25 by 3 {
     type_keys(tab, "p")
@@ -141,7 +143,7 @@ test "what another tab writes is assessed too" {
 }
 
 test "a word of mine makes a stamp possible, and the line tells when removing it loses that" {
-  tab = open_with("february", "send the bread my heart dear pa")
+  tab = open_with("february", "{heart} PA")
   wait_for_results(tab)
   expect prospects(tab) == [possible, ruled_out, possible]
   add_word(tab, "DARA")
@@ -157,8 +159,7 @@ test "a word of mine makes a stamp possible, and the line tells when removing it
 }
 
 test "Ideas offers a word of mine, as a next word or for the Mondays, until it's removed" {
-  (text, word) =
-    each(("send the bread my heart dear bla", "BLAKE"), ("send the bread my heart dear", "DARA"))
+  (text, word) = each(("{heart} BLA", "BLAKE"), (heart, "DARA"))
   tab = open_with("february", text)
   wait_for_results(tab)
   if word == "DARA" { tab.click("Write down from Monday the 25th") }
@@ -175,7 +176,7 @@ test "Ideas offers a word of mine, as a next word or for the Mondays, until it's
 
 test "a result for other words is never shown, however soon they change again" {
   set_time_limit(240s)
-  tab = open_with("february", "send the bread my heart dear pa")
+  tab = open_with("february", "{heart} PA")
   wait_for_results(tab)
   for pause in 0..40 by 10 {
     add_word(tab, "DARA")

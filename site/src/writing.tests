@@ -1,6 +1,7 @@
 import random
 import test_tabs { BrowserTab, css, open_tab }
 import ./helpers { days_with, letters, open_month, pick_day, reaches, type_keys, words_of }
+import ./save_helpers { store_sheets, stored_sheets }
 
 with test_tabs
 
@@ -164,7 +165,7 @@ fn after_pressing(tab: BrowserTab, key: Str) -> (Text?, List<Int>) {
   tab.store(:unsent, "drafts", none)
   pick_day(tab, 10)
   tab.press(key)
-  (tab.stored(:unsent, "drafts"), days_with(tab, ".pen"))
+  (stored_sheets(tab), days_with(tab, ".pen"))
 }
 
 test "every key does the same with Shift, and is left to the browser with Ctrl, Alt or Meta" {
@@ -196,7 +197,7 @@ test "nonsense after a blank Monday isn't said to be readable" {
 test "whichever day is left blank, the note never says that the writer can read a QQ after it" {
   tab = open_tab("/")
   for gap in 1..=29 {
-    tab.store(:unsent, "drafts", `{"by_month": {"january": "` + "A".repeat(gap - 1) + `_QQ"}}`)
+    store_sheets(tab, [("january", "A".repeat(gap - 1) + "_QQ")])
     expect letters(tab).size == gap + 1 and not tab.has_text(css("#pen"), "You can read")
   }
 }
@@ -296,7 +297,7 @@ test "a paste writes every one of its letters, or else none, and then names one 
   var rng = random.new(26)
   tab = open_tab("/")
   for _ in 0..80 {
-    tab.store(:unsent, "drafts", `{"by_month": {"january": "I"}}`)
+    store_sheets(tab, [("january", "I")])
     pick_day(tab, 2)
     var pasted = "", plain = "I", first_other: Text? = none
     for _ in 0..8 {
