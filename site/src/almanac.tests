@@ -1,14 +1,8 @@
 import random
 import test_tabs { css, open_blank_tab, open_tab }
-import ./helpers {
-  days_with, kept_messages, letters, open_month, open_with, pick_day, stamps_in, type_keys,
-  words_of,
-}
+import ./helpers { days_with, kept_messages, letters, open_month, open_with, pick_day, stamps_in, type_keys, words_of }
 import ./samples { dear_heart, dear_spoon, heat_heart }
-import ./save_helpers {
-  crash_and_recover, kept_entry, store_best, store_kept, store_open_month, store_sheets,
-  stored_kept,
-}
+import ./save_helpers { crash_and_recover, kept_entry, store_best, store_kept, store_open_month, store_sheets, stored_kept }
 
 with test_tabs
 

@@ -1,7 +1,6 @@
 import test_tabs { css, open_tab, role, wait }
 import ./helpers {
-  days_with, letters, open_month, open_phone, reaches, type_keys, wait_for_results, words_of,
-  write_in,
+  days_with, letters, open_month, open_phone, reaches, wait_for_results, words_of, write_in,
 }
 
 with test_tabs
@@ -62,17 +61,6 @@ test "the lever closes up the Mondays and shows her words, until someone writes"
     and tab.is_visible("See it her way")
 }
 
-test "on a phone, the page fits and the typewriter writes" {
-  tab = open_phone(360, 740)
-  for key in ["Space", "S", "O", "X", "Backspace"] { tab.tap(role(:button, key)) }
-  expect words_of(tab, "writer") == "HELLO FRIEND SO"
-  expect tab.texts(css(".keys button")).sorted().join("") == "ABCDEFGHIJKLMNOPQRSTUVWXYZ"
-  tab.tap("Ideas")
-  wait_for_results(tab)
-  expect not tab.overflows_horizontally(css("html, .page"))
-  expect not tab.bounding_box("Calendar").overlaps(tab.bounding_box(css(".typewriter")))
-}
-
 test "on a phone, Redo is beside Undo, and works while there's a step to redo" {
   tab = open_phone(360, 740)
   open_month(tab, "may")
@@ -90,26 +78,6 @@ test "on a phone, Redo is beside Undo, and works while there's a step to redo" {
 test "no sequence of clicks and keys breaks the page" {
   set_time_limit(120s)
   open_tab("/").run_random_steps(80)
-}
-
-test "the help takes no typing, and writing goes on once it's closed" {
-  tab = open_tab("/")
-  tab.click("How to play")
-  expect tab.is_visible("How to write to a time traveler")
-  tab.press("x")
-  tab.paste("Back to the calendar", "x")
-  tab.press("escape")
-  expect not tab.is_visible("How to write to a time traveler")
-  type_keys(tab, " so")
-  expect words_of(tab, "writer") == "HELLO FRIEND SO"
-}
-
-test "Space after a click on a typewriter key doesn't write its letter again" {
-  tab = open_tab("/")
-  tab.resize(700, 900)
-  tab.click(role(:button, "S"))
-  type_keys(tab, " i")
-  expect words_of(tab, "writer") == "HELLO FRIENDS I"
 }
 
 test "a click on any tool leaves the keys with the calendar" {

@@ -1,8 +1,5 @@
 import test_tabs { BrowserTab, css, open_tab }
-import ./helpers {
-  days_with, kept_messages, letters, open_with, pick_day, pick_kept, reaches, type_keys, words_of,
-  write_in,
-}
+import ./helpers { days_with, kept_messages, letters, open_with, pick_day, pick_kept, reaches, type_keys, words_of, write_in }
 import ./samples { coast_paint, dear_heart, dear_spoon, heart }
 
 with test_tabs

@@ -3,6 +3,7 @@ import test_tabs { BoundingBox, BrowserTab, becomes_true, css, open_blank_tab, o
 import ./rules/verdict { Stamp }
 
 pub const word_box = "A word of your own"
+pub const typewriter = css(".typewriter")
 
 // Opens a tab on a month, and pastes the text there.
 pub fn open_with(month: Str, text: Str = "") -> BrowserTab {

@@ -1,10 +1,7 @@
 // What a month keeps: its stamps, and the messages that earned them.
 import random
 import test_tabs { BrowserTab, css }
-import ./helpers {
-  add_word, calendar_on_page, kept_messages, letters, my_words, open_month, open_phone, open_with,
-  pick_day, pick_kept, stamps_in, type_keys, words_of, write_afresh,
-}
+import ./helpers { add_word, calendar_on_page, kept_messages, letters, my_words, open_month, open_phone, open_with, pick_day, pick_kept, stamps_in, type_keys, words_of, write_afresh }
 import ./rules/verdict { Stamp }
 import ./samples { coast_paint, dear_blake, dear_heart, dear_paint, dear_spoon, heart, heat_heart }
 import ./save_helpers { store_sheets, stored_sheets }

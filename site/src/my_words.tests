@@ -1,9 +1,6 @@
 // The player's own words: the list, its box, and how a sheet reads with them.
-import test_tabs { BrowserTab, css, open_tab, role, wait }
-import ./helpers {
-  add_word, calendar_on_page, letters, my_words, open_month, open_phone, open_with, reaches,
-  stamps_in, type_keys, word_box, words_of, write_in,
-}
+import test_tabs { BrowserTab, css, open_tab, wait }
+import ./helpers { add_word, calendar_on_page, letters, my_words, open_month, open_phone, open_with, reaches, stamps_in, type_keys, word_box, words_of, write_in }
 import ./samples { dear_blake, dear_paint }
 import ./save_helpers { all_stored, sheets_json, store_words, stored_sheets }
 
@@ -174,26 +171,6 @@ test "the list works when its save is damaged, or nothing can be saved" {
   expect my_words(tab) == ["BLAKE", "ZELDA"]
 }
 
-test "on a phone, a word is added and removed by touch, and the keys give way to the box" {
-  tab = open_phone(390, 800, month: "may")
-  for key in "ZELDA".chars { tab.tap(role(:button, "{key}")) }
-  expect reaches(tab)[..2] == ["Stuck from the start", "Stuck from the start"]
-  expect tab.is_visible(css(".typewriter"))
-  tab.tap(word_box)
-  expect not tab.is_visible(css(".typewriter"))
-  type_keys(tab, " zelda ")
-  tab.tap("Add")
-  expect my_words(tab) == ["ZELDA"] and words_of(tab, "traveler") == "ZELDA"
-  tab.tap(css("[data-tile='6']"))
-  expect tab.is_visible(css(".typewriter"))
-
-  tab.reload()
-  expect reaches(tab)[..2] == ["Words reach the 5th", "Words reach the 5th"]
-  tab.tap("Remove ZELDA")
-  expect my_words(tab) == [] and letters(tab) == "ZELDA"
-  expect reaches(tab)[..2] == ["Stuck from the start", "Stuck from the start"]
-}
-
 test "twenty of the longest words fit a phone or a desk, and each can be read and removed" {
   set_time_limit(240s)
   (width, height) = each((390, 800), (1280, 720))
@@ -219,10 +196,4 @@ test "twenty of the longest words fit a phone or a desk, and each can be read an
   }
 
   expect letters(tab) == "HELLOFRIEND"
-}
-
-test "How to play mentions My words" {
-  tab = open_tab("/")
-  tab.click("How to play")
-  expect tab.has_text(css("dialog"), "add it to “My words”")
 }

@@ -1,9 +1,6 @@
 // What the large stamps and the line under the calendar say is still possible.
 import test_tabs { BrowserTab, css, open_tab, wait }
-import ./helpers {
-  add_word, click_and_wait, ideas, line, open_month, open_with, pick_day, prospects, type_and_wait,
-  type_keys, wait_for_results,
-}
+import ./helpers { add_word, click_and_wait, line, open_month, open_with, pick_day, prospects, type_and_wait, type_keys, wait_for_results }
 import ./rules/calendar { Month }
 import ./samples { dear_spoon, heart }
 import ./save_helpers { stored_kept, stored_sheets }
@@ -156,22 +153,6 @@ test "a word of mine makes a stamp possible, and the line tells when removing it
   click_and_wait(tab, "Remove DARA")
   expect prospects(tab) == [possible, ruled_out, possible]
   expect line(tab) == "That rules out Monday word."
-}
-
-test "Ideas offers a word of mine, as a next word or for the Mondays, until it's removed" {
-  (text, word) = each(("{heart} BLA", "BLAKE"), (heart, "DARA"))
-  tab = open_with("february", text)
-  wait_for_results(tab)
-  if word == "DARA" { tab.click("Write down from Monday the 25th") }
-  click_and_wait(tab, "Ideas")
-  before = ideas(tab)
-  add_word(tab, word)
-  wait_for_results(tab)
-  expect ideas(tab).has(word) and not before.has(word)
-  tab.click("Remove {word}")
-  expect ideas(tab) == []
-  wait_for_results(tab)
-  expect ideas(tab) == before
 }
 
 test "a result for other words is never shown, however soon they change again" {

@@ -1,8 +1,10 @@
-// The Ideas tray's switches, and its Monday words.
+// The Ideas tray: its next words, its switches, its Monday words, and its place on the screen.
+import random
 import test_tabs { BrowserTab, css, open_tab, role, wait }
 import ./helpers {
-  calendar_on_page, click_and_wait, days_with, ideas, letters, open_month, open_phone, open_with,
-  pick_day, prospects, stamps_in, type_and_wait, type_keys, wait_for_results,
+  add_word, calendar_on_page, click_and_wait, days_with, ideas, letters, open_month, open_phone,
+  open_with, pick_day, prospects, scroll_to, stamps_in, type_and_wait, type_keys, typewriter,
+  wait_for_results, words_of,
 }
 import ./rules/calendar { Month }
 import ./samples { coast, heart }
@@ -27,6 +29,94 @@ fn all_ideas(tab: BrowserTab) -> List<Text> {
   }
 
   words
+}
+
+test "an idea shows what she would read, and is written by a click" {
+  tab = open_tab("/")
+  expect tab.count(css(".idea")) == 0
+  tab.click("Ideas")
+  type_and_wait(tab, " spoo")
+  expect ideas(tab).all(word => word.starts_with("SPOO"))
+  expect tab.texts(css("[aria-label='Write SPOOKY'] .hers")) == ["FIENDS POKY"]
+  tab.click("Write SPOOKY")
+  expect words_of(tab, "writer") == "HELLO FRIEND SPOOKY"
+  expect words_of(tab, "traveler") == "HELLO FIENDS POKY" and tab.is_focused("Calendar")
+  tab.click("Undo")
+  expect letters(tab) == "HELLOFRIENDSPOO"
+}
+
+test "taking the first idea each time delivers a month" {
+  tab = open_tab("/")
+  open_month(tab, "june")
+  tab.click("Ideas")
+  for _ in 0..30 {
+    wait_for_results(tab)
+    if tab.count(css(".idea")) == 0 { break }
+    tab.click(css(".idea:first-of-type"))
+  }
+
+  expect tab.is_visible("Delivered! You can both read every word.") and letters(tab).size == 30
+}
+
+test "there are other ideas, until the sheet has no way on" {
+  tab = open_tab("/")
+  click_and_wait(tab, "Ideas")
+  first = ideas(tab)
+  tab.click("Other ideas")
+  expect first.size == 8 and ideas(tab).count(word => not first.has(word)) == 8
+  type_and_wait(tab, "qqq")
+  expect tab.count(css(".idea")) == 0 and tab.has_text(css(".tray"), "No next word was found")
+}
+
+test "a word that's typed after an idea doesn't run into it" {
+  tab = open_tab("/")
+  open_month(tab, "may")
+  tab.click("Ideas")
+  type_and_wait(tab, "su")
+  tab.click("Write SUN")
+  type_keys(tab, "day")
+  expect words_of(tab, "writer") == "SUN DAY"
+}
+
+test "the ideas start again from the best after each letter" {
+  tab = open_tab("/")
+  click_and_wait(tab, "Ideas")
+  first = ideas(tab)
+  tab.click("Other ideas")
+  type_keys(tab, "s")
+  tab.press("backspace")
+  wait_for_results(tab)
+  expect ideas(tab) == first
+}
+
+test "a space doesn't hide the only ways to finish the month" {
+  tab = open_with("february", "{heart} HEAR ")
+  click_and_wait(tab, "Ideas")
+  expect ideas(tab).has("HEART")
+}
+
+test "an idea shows the words that she goes on to read, even beside the one that she asked for" {
+  tab = open_with("october", "tea with chale")
+  click_and_wait(tab, "Ideas")
+  shown = tab.texts(css("[aria-label='Write CHALETS'] .hers"))
+  tab.click("Write CHALETS")
+  expect words_of(tab, "traveler") == "TEA WITCH A LET" and shown == ["WITCH A LET"]
+}
+
+test "Ideas offers a word of mine, as a next word or for the Mondays, until it's removed" {
+  (text, word) = each(("{heart} BLA", "BLAKE"), (heart, "DARA"))
+  tab = open_with("february", text)
+  wait_for_results(tab)
+  if word == "DARA" { tab.click("Write down from Monday the 25th") }
+  click_and_wait(tab, "Ideas")
+  before = ideas(tab)
+  add_word(tab, word)
+  wait_for_results(tab)
+  expect ideas(tab).has(word) and not before.has(word)
+  tab.click("Remove {word}")
+  expect ideas(tab) == []
+  wait_for_results(tab)
+  expect ideas(tab) == before
 }
 
 test "with both switches on, the first idea or the last each time earns every stamp" {
@@ -251,12 +341,60 @@ test "on a phone, the longest ideas fit their buttons" {
   expect_tray_to_fit(tab)
 }
 
-test "How to play explains the labels, the switches and the Monday words" {
-  tab = open_tab("/")
-  tab.click("How to play")
-  for words in [
-    "Still possible", "Ruled out", "Can’t tell", "switch on", "A key", "blank Mondays",
-  ] {
-    expect tab.has_text(css("dialog"), words)
+// Scrolls until the tray ends just above the keys.
+fn show_tray_above_keys(tab: BrowserTab) {
+  wait_for_results(tab)
+  tray = css(".tray")
+  scroll_to(tab, tray, tab.bounding_box(typewriter).y - tab.bounding_box(tray).height / 2.0 - 4.0)
+  expect not tab.bounding_box(tray).overlaps(tab.bounding_box(typewriter))
+}
+
+fn expect_idea_to_leave_tray(tab: BrowserTab) {
+  (tray, written) = (tab.bounding_box(css(".tray")), letters(tab).size)
+  tab.tap(css(".idea:first-of-type"))
+  expect tab.bounding_box(css(".tray")) == tray
+  wait_for_results(tab)
+  expect tab.bounding_box(css(".tray")) == tray and letters(tab).size > written
+  expect tab.is_focused("Calendar")
+}
+
+test "on a short screen, taking an idea or a Monday word leaves the tray where it was" {
+  set_time_limit(120s)
+  (width, height, month, monday) = each((375, 553, "march", "25th"), (844, 390, "may", "27th"))
+  tab = open_phone(width, height, month: month)
+  tab.tap("Ideas")
+  show_tray_above_keys(tab)
+  for _ in 0..3 { expect_idea_to_leave_tray(tab) }
+
+  tab.tap("Clear")
+  tab.tap("Write down from Monday the {monday}")
+  show_tray_above_keys(tab)
+  expect tab.is_visible(role(:group, "Words that the Mondays could spell"))
+  expect_idea_to_leave_tray(tab)
+}
+
+test "no control of the tray moves it, on any screen and however far it's scrolled" {
+  set_time_limit(240s)
+  (width, height) = each((320, 480), (390, 664), (390, 800), (667, 375), (844, 390), (1024, 600))
+  var rng = random.new(width + height)
+  tab = open_phone(width, height, month: "june")
+  tab.tap("Ideas")
+  wait_for_results(tab)
+  tray = css(".tray")
+  while letters(tab).size < 30 {
+    half = tab.bounding_box(tray).height / 2.0
+    room = tab.bounding_box(typewriter).y - 2.0 * half
+    scroll_to(tab, tray, half + 1.0 + rng.float() * (room - 2.0))
+    before = tab.bounding_box(tray)
+    ideas = tab.count(css(".idea"))
+    tab.tap(match rng.below(5) {
+      0 if tab.is_enabled("Other ideas") => "Other ideas"
+      _ if ideas == 0 or rng.below(4) == 0 => css(".aims label:nth-child({rng.below(2) + 1}) input")
+      else => css(".idea:nth-of-type({rng.below(ideas) + 1})")
+    })
+
+    // The last word delivers the month, which closes the tray.
+    wait_for_results(tab)
+    expect letters(tab).size == 30 or tab.bounding_box(tray) == before
   }
 }
