@@ -1,7 +1,8 @@
-// The verdict is proved, and no claim says what a view draws. So these compare the two.
+// What the calendar draws. No claim says that, so the last test compares it with the proved
+// verdict.
 import random
-import test_tabs { BrowserTab, css, open_tab }
-import ./helpers { days_with, open_month, reaches, type_keys, words_of }
+import test_tabs { BrowserTab, css, open_tab, wait }
+import ./helpers { days_with, letters, open_month, reaches, type_keys, words_of }
 import ./rules/calendar { Month, Reader }
 import ./rules/reading { Reading }
 import ./rules/requests { sample_answer }
@@ -12,6 +13,55 @@ import ./save_helpers { store_sheets }
 import ./words/english { english }
 
 with test_tabs
+
+test "the calendar draws each word over its own days" {
+  tab = open_tab("/")
+  expect letters(tab) == "HELLOFRIEND"
+  expect tab.texts(css(".monday .date")) == ["7", "14", "21", "28"]
+  expect days_with(tab, ".ribbon.first") == [1, 6] and days_with(tab, ".ribbon.last") == [5, 11]
+  expect days_with(tab, ".line") == [1, 2, 3, 4, 5, 6, 8, 9, 10, 11]
+  expect days_with(tab, ".hop") == [7]
+  expect days_with(tab, ".flag.writer") == [11] and days_with(tab, ".flag.traveler") == [11]
+}
+
+test "a hop is drawn only inside a word of hers, and Monday's letters are picked out" {
+  tab = open_tab("/?month=january&message=MY-FRIEND-COME-TO-THE-COAST-TAKE-HEART")
+
+  // Her COMET ends on the 13th, so there's nothing to hop on the 14th.
+  expect days_with(tab, ".hop") == [7, 21, 28]
+  expect tab.texts(css(".reading .skipped")) == ["N", "O", "S", "E"]
+}
+
+test "each day is drawn in its own week, under its own weekday" {
+  tab = open_tab("/")
+  open_month(tab, "march")
+  expect tab.texts(css(".weekday")) == ["Sun", "Mon", "Tue", "Wed", "Thu", "Fri", "Sat"]
+  tiles = tab.bounding_boxes(css(".tile"))
+  (left, top, width, height) =
+    (tiles[2].x, tiles[0].y, tiles[1].x - tiles[0].x, tiles[2].y - tiles[0].y)
+
+  // March 1895 began on a Friday, five days into its first week.
+  for index, tile in tiles {
+    expect ((tile.x - left) / width).round() == F64((index + 5) % 7)
+    expect ((tile.y - top) / height).round() == F64((index + 5) / 7)
+  }
+}
+
+test "the lever closes up the Mondays and shows her words, until someone writes" {
+  tab = open_tab("/")
+  tab.paste("Calendar", " hot meat")
+  tab.click("See it her way")
+  wait(1s)
+  expect days_with(tab, ".ribbon.first") == [1, 6, 12, 17]
+    and days_with(tab, ".ribbon.writer") == []
+  (sunday, tuesday) =
+    (tab.bounding_box(css("[data-tile='6']")), tab.bounding_box(css("[data-tile='8']")))
+  expect (sunday.x + sunday.width - tuesday.x).abs() < 2.0
+
+  tab.press("s")
+  expect days_with(tab, ".ribbon.writer.first") == [1, 6, 12, 15]
+    and tab.is_visible("See it her way")
+}
 
 test "with the lever pulled, the only flag is on her own farthest day" {
   tab = open_tab("/")

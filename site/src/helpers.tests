@@ -1,5 +1,7 @@
 // What the page tests share: ways to open the page, to play, and to read back what it shows.
-import test_tabs { BoundingBox, BrowserTab, becomes_true, css, open_blank_tab, open_tab, wait }
+import test_tabs {
+  BoundingBox, BrowserTab, becomes_true, css, open_blank_tab, open_tab, role, wait,
+}
 import ./rules/verdict { Stamp }
 
 pub const word_box = "A word of your own"
@@ -88,9 +90,16 @@ pub fn prospects(tab: BrowserTab) -> List<Text> { tab.texts(css(".stamps .prospe
 
 pub fn ideas(tab: BrowserTab) -> List<Text> { tab.texts(css(".idea .mine")) }
 
+pub fn switches(tab: BrowserTab) -> List<Bool> {
+  ["Monday word", "Her eyes only"].map(name => tab.is_checked(role(:switch, name)))
+}
+
 pub fn kept_messages(tab: BrowserTab) -> List<Text> { tab.texts(css(".kept-message")) }
 
 pub fn my_words(tab: BrowserTab) -> List<Text> { tab.texts(css(".own-word")) }
+
+// These are the names of the large stamps that are earned.
+pub fn stamp_names(tab: BrowserTab) -> List<Text> { tab.texts(css(".stamps .earned strong")) }
 
 pub fn stamps_in(tab: BrowserTab, selector: Str) -> List<Stamp> {
   Stamp.all.filter(stamp => tab.count(css("{selector} .earned.{stamp.name}")) > 0)

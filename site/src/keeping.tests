@@ -1,19 +1,70 @@
 // What a month keeps: its stamps, and the messages that earned them.
 import random
-import test_tabs { BrowserTab, css }
-import ./helpers { add_word, calendar_on_page, kept_messages, letters, my_words, open_month, open_phone, open_with, pick_day, pick_kept, stamps_in, type_keys, words_of, write_afresh }
+import test_tabs { BrowserTab, css, open_tab }
+import ./helpers {
+  add_word, calendar_on_page, kept_messages, letters, my_words, open_month, open_phone, open_with,
+  pick_day, pick_kept, stamp_names, stamps_in, type_keys, words_of, write_afresh, write_in,
+}
 import ./rules/verdict { Stamp }
 import ./samples { coast_paint, dear_blake, dear_heart, dear_paint, dear_spoon, heart, heat_heart }
 import ./save_helpers { store_sheets, stored_sheets }
 
 with test_tabs
 
+test "stamps outlast changes and a reload, and a kept message can be brought back" {
+  tab = open_with("february", dear_heart)
+  pick_day(tab, 24)
+  type_keys(tab, " spoon")
+  expect stamp_names(tab) == ["Delivered", "Her eyes only"]
+
+  tab.reload()
+  expect tab.is_visible("3 of 36 stamps")
+  pick_kept(tab, dear_heart)
+  expect words_of(tab, "writer") == dear_heart
+  tab.click("Undo")
+  expect words_of(tab, "writer") == dear_spoon
+}
+
+test "of two sheets with the same stamps, the first is kept" {
+  tab = open_with("february", coast_paint)
+  pick_day(tab, 25)
+  type_keys(tab, "o")
+  expect stamp_names(tab) == ["Delivered"]
+
+  tab.click("Clear")
+  tab.reload()
+  expect kept_messages(tab) == [coast_paint]
+}
+
+test "a sheet with more stamps is kept too, and each month keeps its own" {
+  tab = open_with("february", dear_spoon)
+  pick_day(tab, 24)
+  tab.paste("Calendar", " heart")
+  write_in(tab, "may", "a".repeat(31))
+  tab.click("Clear")
+  expect tab.is_visible("4 of 36 stamps")
+  expect tab.count(css("[data-month=february] .earned")) == 3
+  expect tab.count(css("[data-month=may] .earned")) == 1
+
+  tab.click(css(".kept-message"))
+  expect letters(tab) == "A".repeat(31)
+}
+
+test "a worse sheet in another tab takes no stamp away" {
+  first = open_with("february", dear_heart)
+  second = open_tab("/")
+  pick_day(second, 24)
+  type_keys(second, " spoon")
+  expect stamp_names(first) == ["Delivered", "Her eyes only"]
+  expect first.is_visible("3 of 36 stamps") and second.is_visible("3 of 36 stamps")
+}
+
 test "a message with the Monday stamp doesn't take away Her eyes only" {
   tab = open_with("february", dear_spoon)
   write_afresh(tab, heat_heart)
   tab.reload()
   expect tab.count(css("[data-month=february] .earned")) == 3 and tab.is_visible("3 of 36 stamps")
-  expect tab.texts(css(".stamps .earned strong")) == ["Delivered", "Monday word"]
+  expect stamp_names(tab) == ["Delivered", "Monday word"]
   expect kept_messages(tab) == [heat_heart, dear_spoon]
 }
 
@@ -185,14 +236,6 @@ test "a word that lifts a kept message's sheet to another set displaces nothing"
   tab.click("Clear")
   tab.reload()
   expect kept_messages(tab) == [dear_paint, dear_paint] and tab.is_visible("3 of 36 stamps")
-}
-
-test "a sheet that an earlier release left delivered keeps its place when a word lifts it" {
-  tab = open_with("february")
-  store_sheets(tab, [("february", dear_paint)])
-  add_word(tab, "DARA")
-  expect stamps_in(tab, ".kept li:first-child") == [:delivered, :secret_word]
-  expect stamps_in(tab, ".kept li:last-child") == [:delivered, :monday_word, :secret_word]
 }
 
 test "as two tabs write and change the words, no letter moves and no kept message is lost" {

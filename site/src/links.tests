@@ -1,5 +1,9 @@
+// Sending a month in a link, and opening a link or an answer.
 import test_tabs { css, open_tab }
-import ./helpers { days_with, kept_messages, letters, open_month, open_with, reaches, stamps_in, type_keys, words_of, write_in }
+import ./helpers {
+  days_with, kept_messages, letters, open_month, open_with, reaches, stamps_in, type_keys, words_of,
+  write_in,
+}
 import ./rules/requests { sample_answer }
 import ./samples { dear_blake }
 

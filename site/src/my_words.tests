@@ -1,6 +1,9 @@
 // The player's own words: the list, its box, and how a sheet reads with them.
 import test_tabs { BrowserTab, css, open_tab, wait }
-import ./helpers { add_word, calendar_on_page, letters, my_words, open_month, open_phone, open_with, reaches, stamps_in, type_keys, word_box, words_of, write_in }
+import ./helpers {
+  add_word, calendar_on_page, letters, my_words, open_month, open_phone, open_with, reaches,
+  stamps_in, type_keys, word_box, words_of, write_in,
+}
 import ./samples { dear_blake, dear_paint }
 import ./save_helpers { all_stored, sheets_json, store_words, stored_sheets }
 

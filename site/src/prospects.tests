@@ -1,6 +1,9 @@
 // What the large stamps and the line under the calendar say is still possible.
 import test_tabs { BrowserTab, css, open_tab, wait }
-import ./helpers { add_word, click_and_wait, line, open_month, open_with, pick_day, prospects, type_and_wait, type_keys, wait_for_results }
+import ./helpers {
+  add_word, click_and_wait, line, open_month, open_with, pick_day, prospects, type_and_wait,
+  type_keys, wait_for_results,
+}
 import ./rules/calendar { Month }
 import ./samples { dear_spoon, heart }
 import ./save_helpers { stored_kept, stored_sheets }

@@ -1,3 +1,5 @@
+import test_tabs { open_tab }
+import ./helpers { open_month, type_keys, words_of }
 import ./words/english { english }
 
 test "every word that she writes is listed, unless it has an apostrophe" {
@@ -12,4 +14,11 @@ test "every word that she writes is listed, unless it has an apostrophe" {
   }
 
   expect unlisted == []
+}
+
+test "WORKBENCH, from her June note, is one word" with test_tabs {
+  tab = open_tab("/")
+  open_month(tab, "june")
+  type_keys(tab, "workbench")
+  expect words_of(tab, "writer") == "WORKBENCH"
 }

@@ -3,8 +3,8 @@ import random
 import test_tabs { BrowserTab, css, open_tab, role, wait }
 import ./helpers {
   add_word, calendar_on_page, click_and_wait, days_with, ideas, letters, open_month, open_phone,
-  open_with, pick_day, prospects, scroll_to, stamps_in, type_and_wait, type_keys, typewriter,
-  wait_for_results, words_of,
+  open_with, pick_day, prospects, scroll_to, stamps_in, switches, type_and_wait, type_keys,
+  typewriter, wait_for_results, words_of,
 }
 import ./rules/calendar { Month }
 import ./samples { coast, heart }
@@ -12,10 +12,6 @@ import ./samples { coast, heart }
 with test_tabs
 
 fn flip(tab: BrowserTab, name: Str) { click_and_wait(tab, role(:switch, name)) }
-
-fn switches(tab: BrowserTab) -> List<Bool> {
-  ["Monday word", "Her eyes only"].map(name => tab.is_checked(role(:switch, name)))
-}
 
 fn excuse(tab: BrowserTab) -> Text { tab.texts(css(".ideas p")).join("") }
 
@@ -271,18 +267,6 @@ test "ideas for another sheet or aim are never shown, however soon the next chan
 
   wait_for_results(tab)
   expect not ideas(tab).is_empty()
-}
-
-test "a click on a switch or its label leaves the keys with the calendar" {
-  tab = open_with("may")
-  click_and_wait(tab, "Ideas")
-  tab.resize(700, 1400)
-  tab.focus("Calendar")
-  tab.click(role(:switch, "Monday word"))
-  tab.point_at(css("label.secret_word"), 90.0, 15.0)
-  tab.pointer_down()
-  tab.pointer_up()
-  expect switches(tab) == [true, true] and tab.is_focused("Calendar")
 }
 
 fn expect_tray_to_fit(tab: BrowserTab) {

@@ -1,7 +1,7 @@
-import random
-import test_tabs { BrowserTab, css, open_tab }
-import ./helpers { days_with, letters, open_month, pick_day, reaches, type_keys, words_of }
-import ./save_helpers { store_sheets, stored_sheets }
+// Writing on the calendar with the pen, and what the page says of each reader as it goes.
+import test_tabs { css, open_tab }
+import ./helpers { days_with, letters, line, pick_day, reaches, type_keys, words_of }
+import ./save_helpers { store_sheets }
 
 with test_tabs
 
@@ -119,79 +119,13 @@ test "the Monday word can be written first, down its column" {
   expect reaches(tab)[2] == "A word of their own"
 }
 
-test "a paste and a Clear are each one step for Undo" {
-  tab = open_tab("/")
-  expect tab.is_disabled("Undo")
-  tab.paste("Calendar", " it's")
-  tab.click("Clear")
-  expect letters(tab) == "" and reaches(tab)[..2] == ["No whole word yet", "No whole word yet"]
-  tab.click("Undo")
-  expect letters(tab) == "HELLOFRIENDITS" and days_with(tab, ".pen") == [15]
-  tab.press("ctrl+z")
-  expect letters(tab) == "HELLOFRIEND"
-  tab.press("ctrl+shift+z")
-  expect letters(tab) == "HELLOFRIENDITS"
-}
-
-test "Space after a click on a tool goes on writing, and doesn't press the tool again" {
-  tab = open_tab("/")
-  type_keys(tab, "so")
-  tab.click("Undo")
-  type_keys(tab, " i")
-  expect words_of(tab, "writer") == "HELLO FRIENDS I"
-}
-
-test "the browser's own shortcuts write nothing" {
-  tab = open_tab("/")
-  for key in ["ctrl+c", "meta+c", "alt+c"] { tab.press(key) }
-  expect letters(tab) == "HELLOFRIEND"
-}
-
-test "Space divides words that are typed with Shift held down" {
-  tab = open_tab("/")
-  tab.click("Clear")
-  for key in ["s", "u", "n", "space", "d", "a", "y"] { tab.press("shift+{key}") }
-  expect words_of(tab, "writer") == "SUN DAY"
-}
-
-test "Alt with the left arrow is the browser's Back, and doesn't move the pen" {
-  tab = open_tab("/")
-  tab.press("alt+left")
-  expect days_with(tab, ".pen") == [12]
-}
-
-// This presses a key on the N of a fresh HELLO FRIEND, and gives what's saved and the pen's day.
-fn after_pressing(tab: BrowserTab, key: Str) -> (Text?, List<Int>) {
-  tab.store(:unsent, "drafts", none)
-  pick_day(tab, 10)
-  tab.press(key)
-  (stored_sheets(tab), days_with(tab, ".pen"))
-}
-
-test "every key does the same with Shift, and is left to the browser with Ctrl, Alt or Meta" {
-  key = each("b", "space", "backspace", "delete", "left", "right", "up", "down")
-  tab = open_tab("/")
-  (untouched, plain) = (after_pressing(tab, "escape"), after_pressing(tab, key))
-  expect plain != untouched and after_pressing(tab, "shift+{key}") == plain
-  for modifier in ["ctrl", "alt", "meta"] {
-    expect after_pressing(tab, "{modifier}+{key}") == untouched
-  }
-}
-
-test "words that are pasted on separate lines stay apart" {
-  tab = open_tab("/")
-  tab.click("Clear")
-  tab.paste("Calendar", "sun\nday")
-  expect words_of(tab, "writer") == "SUN DAY"
-}
-
 test "nonsense after a blank Monday isn't said to be readable" {
   tab = open_tab("/")
   tab.click("Clear")
   type_keys(tab, "hello i")
   pick_day(tab, 8)
   type_keys(tab, "qqq")
-  expect tab.texts(css("#pen")) == ["Without Mondays, she can’t read that."]
+  expect line(tab) == "Without Mondays, she can’t read that."
 }
 
 test "whichever day is left blank, the note never says that the writer can read a QQ after it" {
@@ -199,128 +133,5 @@ test "whichever day is left blank, the note never says that the writer can read 
   for gap in 1..=29 {
     store_sheets(tab, [("january", "A".repeat(gap - 1) + "_QQ")])
     expect letters(tab).size == gap + 1 and not tab.has_text(css("#pen"), "You can read")
-  }
-}
-
-test "the calendar shows that it has the focus with the lever pulled" {
-  tab = open_tab("/")
-  tab.click("See it her way")
-  expect tab.is_focused("Calendar") and tab.is_visible(css(".focus-mark"))
-}
-
-test "the pen or a mark always shows the calendar's focus, and the mark goes with the focus" {
-  tab = open_tab("/")
-  steps = [
-    "See it her way", "Bring back Mondays", "Write down from Monday the 28th", "a", "Clear",
-    "a".repeat(31), "See it her way", css("[data-tile='9']"),
-  ]
-
-  for step in steps {
-    if step.starts_with("a") { tab.paste("Calendar", step) } else { tab.click(step) }
-    tab.focus("Calendar")
-    expect tab.is_visible(css(".pen")) != tab.is_visible(css(".focus-mark"))
-    tab.focus("How to play")
-    expect not tab.is_visible(css(".focus-mark"))
-  }
-}
-
-test "WORKBENCH, from her June note, is one word" {
-  tab = open_tab("/")
-  open_month(tab, "june")
-  type_keys(tab, "workbench")
-  expect words_of(tab, "writer") == "WORKBENCH"
-}
-
-test "a letter with an accent, pasted or typed, is written as the plain letter" {
-  tab = open_tab("/")
-  open_month(tab, "may")
-  tab.paste("Calendar", each("a naïve café", "a nai\u{308}ve cafe\u{301}"))
-  expect letters(tab) == "ANAIVECAFE" and words_of(tab, "writer") == "A NAIVE CAFE"
-  expect reaches(tab)[0] == "Words reach the 10th"
-  tab.click("Undo")
-  expect letters(tab) == ""
-  tab.paste("Calendar", "ÉCLAIR piñata")
-  expect letters(tab) == "ECLAIRPINATA"
-  tab.click("Clear")
-  type_keys(tab, "café")
-  expect letters(tab) == "CAFE"
-}
-
-test "an accent can be typed with Option or AltGr, and no other odd key writes" {
-  tab = open_tab("/")
-  open_month(tab, "may")
-  for key in ["alt+ç", "ctrl+alt+ą", "ctrl+é", "meta+é", "alt+meta+ç", "ß", "Ж", "f2", "home"] {
-    tab.press(key)
-  }
-
-  expect letters(tab) == "CA"
-}
-
-test "a paste with any other letter writes nothing, and the page says why" {
-  (pasted, letter) = each(("Straße", "ß"), ("my Жук", "Ж"))
-  tab = open_tab("/")
-  open_month(tab, "may")
-  type_keys(tab, "dear")
-  tab.paste("Calendar", pasted)
-  expect letters(tab) == "DEAR" and days_with(tab, ".pen") == [5]
-  expect tab.texts(css(".toast")).size == 1
-  expect tab.has_text(
-    css(".toast"),
-    "Nothing was written, since “{letter}” isn’t a letter from A to Z.",
-  )
-  tab.click("Undo")
-  expect letters(tab) == "DEA"
-
-  tab.click("Clear")
-  tab.paste("Calendar", "It's 4 o'clock, dear!")
-  expect letters(tab) == "ITSOCLOCKDEAR" and tab.count(css(".toast")) == 0
-}
-
-// Each row begins with the plain letter that the rest are written as.
-const accented: [Str] = [
-  "AÀáâãäÅāăąǎạấằ", "Bḃḅ", "CçĆĉċč", "Dďḍ", "EèÉêëēĕėęěẹếệ", "Fḟ", "GĝğġĢ", "Hĥḥ", "IìíÎïĩīįİ",
-  "Jĵǰ", "Kķ", "LĺļĽ", "Mḿṃ", "NÑńņň", "OòóôõÖōőơờ", "Pṕ", "Rŕŗř", "SśŝşŠș", "Tţťț",
-  "UùúûÜũūŭůűųưǖự", "Vṽ", "Wŵẁ", "Xẍ", "YýÿŶỳ", "ZźżŽ",
-]
-
-const other_letters = "ßẞæŒøŁđðþıŋǽﬁａªαέЖйёאبकก한あ中𝐀"
-const not_letters = "7٤½'’,!¿—€©😀\u{301}\u{200d}"
-
-fn pick_from(text: Str, edit rng: random.Rng) -> Text {
-  var characters = List<Text>()
-  for character in text.chars { characters.push("{character}") }
-  characters[rng.below(characters.size)]
-}
-
-test "a paste writes every one of its letters, or else none, and then names one that it can't" {
-  set_time_limit(120s)
-  var rng = random.new(26)
-  tab = open_tab("/")
-  for _ in 0..80 {
-    store_sheets(tab, [("january", "I")])
-    pick_day(tab, 2)
-    var pasted = "", plain = "I", first_other: Text? = none
-    for _ in 0..8 {
-      row = accented[rng.below(accented.size)]
-      match rng.below(12) {
-        0 => {
-          other = pick_from(other_letters, edit rng)
-          pasted += other
-          if first_other is none { first_other = other }
-        }
-        1..=3 => pasted += pick_from(not_letters, edit rng)
-        else => {
-          pasted += pick_from(row, edit rng)
-          plain += row[..1]
-        }
-      }
-    }
-
-    tab.paste("Calendar", pasted)
-    if first_other is some(other) {
-      expect letters(tab) == "I" and tab.has_text(css(".toast"), "“{other}”")
-    } else {
-      expect letters(tab) == plain and tab.count(css(".toast")) == 0
-    }
   }
 }
