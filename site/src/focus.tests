@@ -1,7 +1,8 @@
 // Where the focus goes, and how the calendar shows that it has it.
 import test_tabs { css, open_tab, role }
 import ./helpers {
-  click_and_wait, open_with, switches, type_keys, wait_for_results, words_of, write_in,
+  click_and_wait, letters, open_phone, open_with, scroll_to, switches, type_keys, wait_for_results,
+  words_of, write_in,
 }
 
 with test_tabs
@@ -77,4 +78,17 @@ test "a click on a switch or its label leaves the keys with the calendar" {
   tab.pointer_down()
   tab.pointer_up()
   expect switches(tab) == [true, true] and tab.is_focused("Calendar")
+}
+
+test "picking a kept message scrolls to the calendar, if it's out of sight" {
+  tab = open_phone(390, 500, month: "february")
+  tab.paste("Calendar", "a".repeat(28))
+  tab.tap("Clear")
+  scroll_to(tab, css(".kept-message"), 0.0)
+  hidden = tab.bounding_box("Calendar")
+  expect hidden.y + hidden.height <= 0.0
+  tab.tap(css(".kept-message"))
+  expect letters(tab) == "A".repeat(28) and tab.is_focused("Calendar")
+  shown = tab.bounding_box("Calendar")
+  expect shown.y >= 0.0 and shown.y + shown.height <= 500.0
 }

@@ -3,7 +3,7 @@ import random
 import test_tabs { BrowserTab, css, open_tab }
 import ./helpers {
   add_word, calendar_on_page, kept_messages, letters, my_words, open_month, open_phone, open_with,
-  pick_day, pick_kept, stamp_names, stamps_in, type_keys, words_of, write_afresh, write_in,
+  pick_day, pick_kept, reaches, stamp_names, stamps_in, type_keys, words_of, write_afresh, write_in,
 }
 import ./rules/verdict { Stamp }
 import ./samples { coast_paint, dear_blake, dear_heart, dear_paint, dear_spoon, heart, heat_heart }
@@ -222,6 +222,23 @@ test "a word delivers a month that isn't open, for good" {
   tab.reload()
   open_month(tab, "february")
   expect kept_messages(tab) == [dear_blake] and tab.is_visible("2 of 36 stamps")
+}
+
+test "one word delivers two months that aren't open, and both outlast it" {
+  tab = open_with("february", dear_blake)
+  write_in(tab, "may", "BLAKE " + "A".repeat(26))
+  open_month(tab, "july")
+  expect tab.is_visible("0 of 36 stamps")
+  add_word(tab, "BLAKE")
+  expect tab.is_visible("3 of 36 stamps")
+  tab.click("Remove BLAKE")
+  tab.reload()
+  expect tab.is_visible("July 1895") and tab.is_visible("3 of 36 stamps")
+  open_month(tab, "february")
+  expect kept_messages(tab) == [dear_blake]
+  open_month(tab, "may")
+  expect kept_messages(tab) == ["BLAKE" + " A".repeat(26)]
+  expect reaches(tab)[..2] == ["Stuck from the start", "Stuck from the start"]
 }
 
 test "a word that lifts a kept message's sheet to another set displaces nothing" {

@@ -112,6 +112,19 @@ test "a link is read with the words that it carries, for as long as it's open" {
   expect reaches(tab)[0] == "No whole word yet"
 }
 
+test "a message comes before an answer in the same link" {
+  tab = open_tab("/?answer=may&month=june&message=HOT-MEAT")
+  expect tab.is_visible("June 1895") and words_of(tab, "writer") == "HOT MEAT"
+  expect tab.has_text(css("main"), "Someone left this message")
+}
+
+test "a link's words may be in either case, but its message has to be in capitals" {
+  tab = open_tab("/?month=may&message=ZELDA&words=zelda")
+  expect words_of(tab, "writer") == "ZELDA" and words_of(tab, "traveler") == "ZELDA"
+  tab.visit("/?month=june&message=hot-meat")
+  expect tab.has_text(css("main"), "Its link is damaged")
+}
+
 test "a link whose words are damaged says so" {
   words = each("O'NEIL", "X", "AL-", "ZO%C3%8B", "WOLFESCHLEGEL")
   expect open_tab("/?month=may&message=HI&words={words}").has_text(css("main"), "is damaged")

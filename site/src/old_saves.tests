@@ -1,7 +1,7 @@
 // What earlier releases saved still opens.
 import test_tabs { open_blank_tab, open_tab }
 import ./helpers { add_word, kept_messages, letters, open_month, open_with, pick_day, stamps_in }
-import ./samples { dear_heart, dear_paint, dear_spoon }
+import ./samples { dear_heart, dear_paint, dear_spoon, heat_heart }
 import ./save_helpers { crash_and_recover, store_best, store_open_month, store_sheets, stored_kept }
 
 with test_tabs
@@ -59,4 +59,24 @@ test "a sheet that an earlier release left delivered keeps its place when a word
   add_word(tab, "DARA")
   expect stamps_in(tab, ".kept li:first-child") == [:delivered, :secret_word]
   expect stamps_in(tab, ".kept li:last-child") == [:delivered, :monday_word, :secret_word]
+}
+
+test "the first release's best and its sheet both stay kept, as a word comes and goes" {
+  tab = open_blank_tab()
+  store_open_month(tab, "february", area: :local)
+  store_sheets(tab, [("february", dear_paint)], area: :local)
+  store_best(tab, "february", heat_heart, area: :local)
+  tab.visit("/")
+  expect kept_messages(tab) == [heat_heart, dear_paint] and tab.is_visible("3 of 36 stamps")
+
+  add_word(tab, "DARA")
+  for control in ["Remove DARA", "Clear"] { tab.click(control) }
+  tab.reload()
+  expect tab.is_visible("February 1895") and letters(tab) == ""
+  expect kept_messages(tab) == [heat_heart, dear_paint, dear_paint]
+  expect [1, 2, 3].map(place => stamps_in(tab, ".kept li:nth-child({place})")) == [
+    [:delivered, :monday_word],
+    [:delivered, :secret_word],
+    [:delivered, :monday_word, :secret_word],
+  ]
 }

@@ -1,7 +1,9 @@
 // What a paste writes, and when it's refused.
 import random
 import test_tabs { css, open_tab }
-import ./helpers { days_with, letters, open_month, pick_day, reaches, type_keys, words_of }
+import ./helpers {
+  days_with, letters, open_month, open_with, pick_day, reaches, type_keys, words_of,
+}
 import ./save_helpers { store_sheets }
 
 with test_tabs
@@ -26,6 +28,22 @@ test "a letter with an accent, pasted or typed, is written as the plain letter" 
   tab.click("Clear")
   type_keys(tab, "café")
   expect letters(tab) == "CAFE"
+}
+
+test "a paste with no letter writes nothing, says nothing, and isn't a step for Undo" {
+  tab = open_with("may", "123!")
+  expect letters(tab) == "" and tab.count(css(".toast")) == 0 and tab.is_disabled("Undo")
+}
+
+test "a letter past the month's end refuses a paste too, and the notice lasts as the sheet does" {
+  tab = open_with("may", "A".repeat(31) + "ß")
+  expect letters(tab) == "" and tab.has_text(css(".toast"), "“ß”")
+  tab.press("right")
+  expect days_with(tab, ".pen") == [2] and tab.has_text(css(".toast"), "“ß”")
+  open_month(tab, "june")
+  expect tab.count(css(".toast")) == 0
+  tab.paste("Calendar", "søß")
+  expect letters(tab) == "" and tab.has_text(css(".toast"), "“ø”")
 }
 
 test "a paste with any other letter writes nothing, and the page says why" {

@@ -6,7 +6,7 @@ import ./helpers {
 }
 import ./rules/calendar { Month }
 import ./samples { dear_spoon, heart }
-import ./save_helpers { stored_kept, stored_sheets }
+import ./save_helpers { store_sheets, stored_kept, stored_sheets }
 
 with test_tabs
 
@@ -105,6 +105,18 @@ test "a loss is told through a space, but not after another letter, a move or a 
   expect line(tab).starts_with("Type a letter") and prospects(tab)[2] == ruled_out
 }
 
+test "keys that come before a month's first result tell of what they lost, and no more" {
+  tab = open_with("march")
+  wait_for_results(tab)
+  store_sheets(tab, [("february", "HEAT")])
+  open_month(tab, "february")
+  expect prospects(tab)[0] == "Checking…"
+  tab.paste("Calendar", "a".repeat(19))
+  wait_for_results(tab)
+  expect prospects(tab) == [possible, ruled_out, ruled_out]
+  expect line(tab) == "That rules out Monday word."
+}
+
 test "a full sheet, a link and an answer say nothing of what's possible" {
   tab = open_with("february", dear_spoon)
   wait_for_results(tab)
@@ -156,6 +168,29 @@ test "a word of mine makes a stamp possible, and the line tells when removing it
   click_and_wait(tab, "Remove DARA")
   expect prospects(tab) == [possible, ruled_out, possible]
   expect line(tab) == "That rules out Monday word."
+}
+
+test "a loss is told each time that it happens, and not for a word that has no part in it" {
+  set_time_limit(120s)
+  (loss, no_news) = ("That rules out Monday word.", "Type a letter for the 26th.")
+  tab = open_with("february", "{heart} S")
+  wait_for_results(tab)
+  type_and_wait(tab, "p")
+  expect line(tab) == loss
+  for tool in ["Undo", "Redo"] { click_and_wait(tab, tool) }
+  expect line(tab) == loss
+
+  add_word(tab, "ZELDA")
+  wait_for_results(tab)
+  expect line(tab) == no_news and prospects(tab)[1] == ruled_out
+  click_and_wait(tab, "Remove ZELDA")
+  expect line(tab) == no_news and prospects(tab)[1] == ruled_out
+
+  add_word(tab, "DARP")
+  wait_for_results(tab)
+  expect prospects(tab) == [possible, possible, possible]
+  click_and_wait(tab, "Remove DARP")
+  expect line(tab) == loss
 }
 
 test "a result for other words is never shown, however soon they change again" {

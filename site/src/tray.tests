@@ -64,6 +64,16 @@ test "there are other ideas, until the sheet has no way on" {
   expect tab.count(css(".idea")) == 0 and tab.has_text(css(".tray"), "No next word was found")
 }
 
+test "a blank March has these ideas, in this order" {
+  tab = open_with("march")
+  click_and_wait(tab, "Ideas")
+  expect ideas(tab).join(" ") == "MOON WITHOUT EVEN FEEL WANT MEAN PART EVER"
+  tab.click("Other ideas")
+  expect ideas(tab).join(" ") == "MADE WEEK HEAD FROM HERE SEEN TOWN GOOD"
+  click_and_wait(tab, "Write down from Monday the 4th")
+  expect ideas(tab).join(" ") == "MAKE TURN GOOD NAME TRUE WEEK COLD DEAR"
+}
+
 test "a word that's typed after an idea doesn't run into it" {
   tab = open_tab("/")
   open_month(tab, "may")

@@ -46,6 +46,26 @@ test "on a phone, a word is added and removed by touch, and the keys give way to
   expect reaches(tab)[..2] == ["Stuck from the start", "Stuck from the start"]
 }
 
+test "the keys come back whichever way the focus leaves the box" {
+  tab = open_tab("/?answer=may")
+  tab.resize(700, 1400)
+  tab.click("Write my own")
+  tab.click(word_box)
+  expect not tab.is_visible(typewriter)
+  tab.press("tab")
+  expect tab.is_visible(typewriter)
+
+  tab.click(word_box)
+  tab.click("How to play")
+  expect tab.is_visible(typewriter)
+  tab.press("escape")
+  expect tab.is_focused(word_box) and not tab.is_visible(typewriter)
+
+  tab.back()
+  tab.click("Write my own")
+  expect tab.is_visible(typewriter)
+}
+
 test "after a word is added, one tap picks a kept message where the keys had been" {
   tab = open_phone(390, 800, month: "february")
   tab.paste("Calendar", "a".repeat(28))
