@@ -1,7 +1,6 @@
 // Asks a worker what's still possible and what to suggest, so that typing never waits for a search.
 // Each answer is kept with its question, and is only given out while that's still the question.
 import worker
-import ./almanac
 import ./game
 import ./links
 import ./rules/advice { Advice, Request, Suggestion, advise }
@@ -12,6 +11,7 @@ import ./rules/prospects { Outlook }
 import ./rules/sheet { Sheet, blank }
 import ./rules/verdict { Stamp }
 import ./rules/vocabulary { Vocabulary }
+import ./saves
 import ./words/english { english }
 
 live letters = game.sheet.without_spaces()
@@ -23,7 +23,7 @@ var assessed: (Sheet, OwnWords, Outlook)? = none
 // This is none until the search is done.
 pub live outlook: Outlook? = if @assessed is some((sheet, own, found))
     and sheet == @letters
-    and own == almanac.own_words {
+    and own == saves.own_words {
   found
 } else {
   none
@@ -64,7 +64,7 @@ var advised: (Request, OwnWords, Advice)? = none
 // This is none until the search is done.
 pub live ideas: Advice? = if @advised is some((asked, own, found))
     and asked == @request
-    and own == almanac.own_words {
+    and own == saves.own_words {
   found
 } else {
   none
@@ -88,7 +88,7 @@ pub fn accept(suggestion: Suggestion) {
 task answer_questions {
   await until not links.has_message
   loop {
-    var known = almanac.own_words
+    var known = saves.own_words
     var helper = await worker.keep(() => vocabulary_with(known)) else {
       // Its script didn't load, which may be mended by the time of the next try.
       await sleep(2s)
@@ -97,8 +97,8 @@ task answer_questions {
 
     loop {
       await until @outlook is none or (@wants_ideas and @ideas is none)
-      if known != almanac.own_words {
-        known = almanac.own_words
+      if known != saves.own_words {
+        known = saves.own_words
         await helper.run((edit words) => { words = vocabulary_with(known) })
       } else if @outlook is none {
         await assess_stamps(edit helper)
@@ -112,11 +112,11 @@ task answer_questions {
 fn vocabulary_with(own: OwnWords) -> Vocabulary { Vocabulary(own.added_to(english())) }
 
 fn assess_stamps(edit helper: worker.Kept<Vocabulary>) {
-  (sheet, own) = (@letters, almanac.own_words)
+  (sheet, own) = (@letters, saves.own_words)
   before = @last_seen
   hint = @latest_hint
   var found = await helper.run(words => Outlook(sheet, before, words, hint: hint))
-  if sheet != @letters or own != almanac.own_words { return }
+  if sheet != @letters or own != saves.own_words { return }
 
   // The worker only has today's words, so it can't see what removing one has lost.
   if @assessed is some((last, old_words, earlier)) and last == before and old_words != own {
@@ -129,7 +129,7 @@ fn assess_stamps(edit helper: worker.Kept<Vocabulary>) {
 }
 
 fn find_ideas(edit helper: worker.Kept<Vocabulary>) {
-  (asked, own) = (@request, almanac.own_words)
+  (asked, own) = (@request, saves.own_words)
   hint = @latest_hint
   found = await helper.run(words => advise(asked, words, hint: hint))
   @advised = (asked, own, found)

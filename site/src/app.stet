@@ -11,6 +11,7 @@ import ./rules/album { Album }
 import ./rules/calendar { Month }
 import ./rules/pen { Direction }
 import ./rules/verdict { Stamp }
+import ./saves
 import ./views/board { Board }
 import ./views/help { Help }
 import ./views/inventor_note { InventorNote }
@@ -25,6 +26,17 @@ with links.Copier = links.BrowserCopier {}
 
 // No other way leads to replacing a kept message.
 claim never uses Album.replace except [game.keep_this_one]
+
+// A sheet or a word is only saved by way of the almanac, which keeps what it delivers.
+claim never uses saves.set_sheet except [almanac.save]
+claim never uses saves.set_own_words except [almanac.add_word, almanac.remove_word]
+
+claim never uses saves.set_kept_texts except [
+  almanac.save,
+  almanac.replace_kept,
+  almanac.add_word,
+  almanac.remove_word,
+]
 
 // A suggestion is only taken once it has been checked against the open sheet and the switches.
 claim never uses game.take_suggestion except [advisor.accept]

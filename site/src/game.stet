@@ -8,13 +8,14 @@ import ./rules/calendar { Month }
 import ./rules/pen { Direction, Keystroke, Pen }
 import ./rules/sheet { Sheet }
 import ./rules/verdict { judge }
+import ./saves
 
 // Undo brings the pen back along with the letters.
 pub data Draft { sheet: Sheet, pen: Pen }
 
 fn Draft.new(take sheet: Sheet) -> Draft { Draft { pen: Pen.at_first_blank(sheet), sheet } }
 
-var draft = Draft(almanac.draft(almanac.last_opened()))
+var draft = Draft(saves.sheet_of(saves.last_opened()))
 pub var history = undo.History<Draft>.new()
 
 // This is a month as it was when another was opened, with the steps that led to it.
@@ -30,7 +31,7 @@ pub live message = if @verdict.is_delivered() { almanac.message_of(@sheet) } els
 // This is the kept message that "Keep this one" would replace, if that's offered.
 pub live replaceable = almanac.album_of(@sheet.month).rival_of(@message)
 
-live saved = almanac.draft(@sheet.month)
+live saved = saves.sheet_of(@sheet.month)
 
 // Whatever changes the sheet also saves it.
 tested claim @saved == @sheet
@@ -39,16 +40,16 @@ tested claim @saved == @sheet
 pub var is_ready = false
 
 task resume {
-  await almanac.wait_for_recovery()
-  start_from(almanac.draft(almanac.last_opened()))
+  await saves.wait_for_recovery()
+  start_from(saves.sheet_of(saves.last_opened()))
   @is_ready = true
 }
 
 pub fn open(month: Month) {
   if month == @sheet.month { return }
   @shelf[@sheet.month] = Shelved { sheet: @sheet, history: @history }
-  start_from(almanac.draft(month))
-  almanac.note_opened(month)
+  start_from(saves.sheet_of(month))
+  saves.note_opened(month)
 
   // If another tab has written on the month since, its old steps would erase that.
   if @shelf.get(month) is some(shelved) and shelved.sheet == @sheet { @history = shelved.history }

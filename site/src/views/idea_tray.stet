@@ -2,11 +2,11 @@
 // that the Mondays could spell. Its switches say which stamps they have to leave possible.
 import icons { Icon }
 import ../advisor
-import ../almanac
 import ../rules/advice { Advice, Request, Suggestion, Topic }
 import ../rules/aim { Aim }
 import ../rules/requests { wanted_word }
 import ../rules/verdict { Stamp }
+import ../saves
 import ./stamps { explain, title }
 
 const ideas_shown = 8
@@ -23,7 +23,7 @@ pub view IdeaTray(on.choose) {
   live pages = @offered.size.ceil_div(ideas_shown)
 
   task start_at_the_best {
-    restart on advisor.request, almanac.own_words
+    restart on advisor.request, saves.own_words
 
     @page = 0
   }

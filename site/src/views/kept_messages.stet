@@ -3,6 +3,7 @@ import icons { Icon }
 import ../almanac
 import ../game
 import ../rules/album { Message }
+import ../saves
 import ./stamps { SmallStamps }
 
 pub view KeptMessages() {
@@ -10,7 +11,7 @@ pub view KeptMessages() {
   missing = messages
     .filter(message => message.sheet == game.sheet)
     .flat_map(message => message.own.list)
-    .filter(word => not almanac.own_words.list.has(word))
+    .filter(word => not saves.own_words.list.has(word))
 
   if not messages.is_empty() {
     <section class="paper kept" aria-labelledby="kept-title">

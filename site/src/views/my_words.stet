@@ -1,11 +1,12 @@
 // The player's own words, with a box to add one.
 import ../almanac
 import ../rules/own_words { Refusal, fewest_letters, most_letters, most_words }
+import ../saves
 
 pub view MyWords() {
   var typed = ""
   var refusal: Refusal? = none
-  live words = almanac.own_words.list.map(word => word.utf8_lossy())
+  live words = saves.own_words.list.map(word => word.utf8_lossy())
 
   fn add() {
     @refusal = almanac.add_word(@typed)
