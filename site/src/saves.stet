@@ -20,6 +20,8 @@ pub fn sheet_of(month: Month) -> Sheet {
   Sheet.decode(month, text) else Sheet(month)
 }
 
+pub live full_sheets = Month.all.map(month => sheet_of(month)).filter(sheet => sheet.is_full())
+
 pub fn set_sheet(sheet: Sheet) {
   @sheets.change(it => it.by_month[sheet.month.name] = sheet.encode())
 }
@@ -42,7 +44,10 @@ pub fn note_opened(month: Month) { @bookmark.set(month.name) }
 // A tab that was asleep may not have heard what another has saved, so it looks before it writes.
 pub fn read_kept_again() { @kept.read_again() }
 
-pub fn read_own_words_again() { @words.read_again() }
+pub fn latest_own_words() -> OwnWords {
+  @words.read_again()
+  @own_words
+}
 
 // What a crash took from :unsent comes back a moment after the page opens, but not to a slot that
 // has been saved by then. Stet doesn't say when that's over, and only answers a call about files

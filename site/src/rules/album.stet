@@ -100,6 +100,17 @@ pub fn Album.new() -> Album {
   Album { by_set: Map() }
 }
 
+// Keeps the first message for each set of stamps.
+pub fn Album.of(messages: [Message]) -> Album {
+  claim every set: StampSet {
+    result.kept_for(set) == messages.first_where(message => message.stamps == set)
+  }
+
+  var album = Album()
+  for message in messages { album.keep_if_first(message) }
+  album
+}
+
 pub fn Album.kept_for(self, set: StampSet) -> Message? { @by_set.get(set) }
 
 // Finds a kept message with the same stamps but another sheet.
@@ -120,6 +131,9 @@ pub fn Album.messages(self) -> List<Message> {
 
   StampSet.all.filter_map(set => @kept_for(set))
 }
+
+// The most stamps go first, so that a message that a new word lifts to another set displaces none.
+pub fn Album.encode(self) -> List<Text> { @messages().reversed().map(message => message.encode()) }
 
 spec fn Album.holds(self, stamp: Stamp) -> Bool {
   any _, message in @by_set { message.stamps.has(stamp) }

@@ -21,6 +21,11 @@ test "an album lists the first message of each set, from the fewest stamps to th
   expect album.stamps() == [:delivered, :monday_word, :secret_word]
 }
 
+test "an album is made of the first of each set, and is saved from the most stamps to the fewest" {
+  album = Album.of(["HEAST", "I", "HEASTI", "HEART"].map(text => delivered(text)))
+  expect album.encode() == ["HEART", "HEAST", "I"].map(text => delivered(text).encode())
+}
+
 test "a message replaces the one with its own stamps, and no other" {
   var album = Album()
   for text in ["I", "HEART"] { album.keep_if_first(delivered(text)) }
