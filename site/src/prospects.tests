@@ -117,6 +117,18 @@ test "keys that come before a month's first result tell of what they lost, and n
   expect line(tab) == "That rules out Monday word."
 }
 
+test "an idea isn't blamed for a stamp that was gone while the page couldn't tell" {
+  set_time_limit(120s)
+  tab = open_with("june")
+  pick_day(tab, 9)
+  type_and_wait(tab, "promisesn")
+  expect prospects(tab)[..2] == ["Can’t tell", "Can’t tell"]
+  click_and_wait(tab, "Ideas")
+  click_and_wait(tab, "Write DO")
+  expect prospects(tab)[..2] == [possible, ruled_out]
+  expect line(tab) == "Type a letter for Monday the 3rd. She’ll skip it."
+}
+
 test "a full sheet, a link and an answer say nothing of what's possible" {
   tab = open_with("february", dear_spoon)
   wait_for_results(tab)
@@ -167,6 +179,16 @@ test "a word of mine makes a stamp possible, and the line tells when removing it
   expect prospects(tab) == [possible, possible, possible]
   click_and_wait(tab, "Remove DARA")
   expect prospects(tab) == [possible, ruled_out, possible]
+  expect line(tab) == "That rules out Monday word."
+}
+
+test "removing a word tells of its loss, even after a glance at another month" {
+  tab = open_with("february", "{heart} PA")
+  add_word(tab, "DARA")
+  wait_for_results(tab)
+  for month in ["march", "february"] { open_month(tab, month) }
+  expect prospects(tab) == [possible, possible, possible]
+  click_and_wait(tab, "Remove DARA")
   expect line(tab) == "That rules out Monday word."
 }
 
