@@ -1,11 +1,11 @@
 // Asks a worker what's still possible and what to suggest, so that typing never waits for a search.
-// Each answer is kept with its question, and is only given out while that's still the question.
 import worker
 import ./game
 import ./links
 import ./rules/advice { Advice, Request, Suggestion, advise }
 import ./rules/aim { Aim }
 import ./rules/calendar { Month }
+import ./rules/losses { Losses }
 import ./rules/own_words { OwnWords }
 import ./rules/prospects { Outlook }
 import ./rules/sheet { Sheet, blank }
@@ -14,38 +14,41 @@ import ./rules/vocabulary { Vocabulary }
 import ./saves
 import ./words/english { english }
 
-live letters = game.sheet.without_spaces()
+// What a search found, with what it was asked and the player's words at the time.
+data Finding<Q, R> { question: Q, own_words: OwnWords, found: R }
+
+// Gives what was found, unless the question or the words have changed since.
+fn current<Q: Equal, R: Copy>(finding: Finding<Q, R>?, question: Q) -> R? {
+  latest = try finding
+  if latest.question != question or latest.own_words != saves.own_words { return none }
+  latest.found
+}
+
+// Spaces have no say in what's possible, so typing one starts no search.
+live unspaced_sheet = game.sheet.without_spaces()
 live month = game.sheet.month
 live pen_place = (game.pen.day, game.pen.direction)
 
-var assessed: (Sheet, OwnWords, Outlook)? = none
+var last_outlook: Finding<Sheet, Outlook>? = none
 
 // This is none until the search is done.
-pub live outlook: Outlook? = if @assessed is some((sheet, own, found))
-    and sheet == @letters
-    and own == saves.own_words {
-  found
-} else {
-  none
-}
+pub live outlook = current(@last_outlook, @unspaced_sheet)
 
-// Losses are counted from the last sheet that had an answer, so that fast typing hides none.
-var last_seen = game.sheet.without_spaces()
-var is_news = false
+var losses = Losses(game.sheet.without_spaces())
 
 // These are the stamps that the latest change ruled out, until the pen moves on.
-pub live lost: List<Stamp> = if @is_news and @outlook is some(found) { found.lost } else { [] }
+pub live lost: List<Stamp> = if @outlook is none { [] } else { @losses.news }
 
 task count_losses_from_each_opening {
   restart on @month, game.is_ready
 
-  @last_seen = @letters
+  @losses = Losses(@unspaced_sheet, outlook: @outlook)
 }
 
 task drop_old_news {
   restart on @pen_place
 
-  @is_news = false
+  @losses.drop_news()
 }
 
 pub var switches = Aim {}
@@ -59,16 +62,10 @@ pub live request = Request {
   topic: if @is_choosing_mondays { :monday_word } else { :next_word },
 }
 
-var advised: (Request, OwnWords, Advice)? = none
+var last_ideas: Finding<Request, Advice>? = none
 
 // This is none until the search is done.
-pub live ideas: Advice? = if @advised is some((asked, own, found))
-    and asked == @request
-    and own == saves.own_words {
-  found
-} else {
-  none
-}
+pub live ideas = current(@last_ideas, @request)
 
 // This has the finished sheet that each month's latest suggestion was leading to.
 var hints = Map<Month, Sheet>()
@@ -82,10 +79,11 @@ pub fn accept(suggestion: Suggestion) {
   // A click may have been aimed at a button that was drawn for an earlier sheet.
   if not (@ideas is some(:offer(offered)) and offered.has(suggestion)) { return }
   @hints[@month] = suggestion.finish
+  @losses.note_new_hint()
   game.take_suggestion(suggestion)
 }
 
-task answer_questions {
+task run_searches {
   await until not links.has_message
   loop {
     var known = saves.own_words
@@ -101,9 +99,9 @@ task answer_questions {
         known = saves.own_words
         await helper.run((edit words) => { words = vocabulary_with(known) })
       } else if @outlook is none {
-        await assess_stamps(edit helper)
+        await fetch_outlook(edit helper)
       } else {
-        await find_ideas(edit helper)
+        await fetch_ideas(edit helper)
       }
     }
   }
@@ -111,26 +109,22 @@ task answer_questions {
 
 fn vocabulary_with(own: OwnWords) -> Vocabulary { Vocabulary(own.added_to(english())) }
 
-fn assess_stamps(edit helper: worker.Kept<Vocabulary>) {
-  (sheet, own) = (@letters, saves.own_words)
-  before = @last_seen
-  hint = @latest_hint
-  var found = await helper.run(words => Outlook(sheet, before, words, hint: hint))
-  if sheet != @letters or own != saves.own_words { return }
+fn fetch_outlook(edit helper: worker.Kept<Vocabulary>) {
+  (sheet, own_words, hint, earlier) = (@unspaced_sheet, saves.own_words, @latest_hint, @losses)
+  (found, counted) = await helper.run(words => {
+    now = Outlook(sheet, words, hint: hint)
+    (now, earlier.after(sheet, now, words, hint: hint))
+  })
 
-  // The worker only has today's words, so it can't see what removing one has lost.
-  if @assessed is some((last, old_words, earlier)) and last == before and old_words != own {
-    found.count_losses_since(earlier)
-  }
-
-  @assessed = (sheet, own, found)
-  @last_seen = sheet
-  @is_news = true
+  // A result that comes too late is dropped, and its losses are counted with the next one's.
+  finding = Finding { question: sheet, own_words, found }
+  if current(finding, @unspaced_sheet) is none { return }
+  @last_outlook = finding
+  @losses = counted
 }
 
-fn find_ideas(edit helper: worker.Kept<Vocabulary>) {
-  (asked, own) = (@request, saves.own_words)
-  hint = @latest_hint
-  found = await helper.run(words => advise(asked, words, hint: hint))
-  @advised = (asked, own, found)
+fn fetch_ideas(edit helper: worker.Kept<Vocabulary>) {
+  (question, own_words, hint) = (@request, saves.own_words, @latest_hint)
+  found = await helper.run(words => advise(question, words, hint: hint))
+  @last_ideas = Finding { question, own_words, found }
 }

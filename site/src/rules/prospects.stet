@@ -105,34 +105,14 @@ fn fits_a_word(pattern: [u8], dictionary: Dictionary) -> Bool {
   dictionary.entries.any((word, _) => fits_pattern(word, pattern))
 }
 
-pub type Outlook {
-  by_stamp: List<Prospect>,
-  // These are ruled out, and weren't on the sheet before.
-  pub readonly lost: List<Stamp>,
-}
+pub type Outlook { by_stamp: List<Prospect> }
 
-pub fn Outlook.new(sheet: Sheet, before: Sheet, words: Vocabulary, hint: Sheet? = none) -> Outlook {
+pub fn Outlook.new(sheet: Sheet, words: Vocabulary, hint: Sheet? = none) -> Outlook {
   claim every stamp: Stamp {
     result.of(stamp).is_sound(sheet, Aim.of(stamp), words.dictionary)
   }
 
-  by_stamp = assess_each(sheet, words, hint)
-  var lost = Stamp.all.filter(stamp => by_stamp[Int(stamp)] is :ruled_out(_))
-  if before == sheet { lost.clear() }
-  if not lost.is_empty() {
-    earlier = assess_each(before, words, hint)
-    lost.retain(stamp => earlier[Int(stamp)] is not :ruled_out(_))
-  }
-
-  Outlook { by_stamp, lost }
-}
-
-pub fn Outlook.count_losses_since(edit self, earlier: Outlook) {
-  claim every stamp: Stamp { @of(stamp) == (old self).of(stamp) }
-
-  @lost = Stamp.all.filter(stamp => {
-    @of(stamp) is :ruled_out(_) and earlier.of(stamp) is not :ruled_out(_)
-  })
+  Outlook { by_stamp: assess_each(sheet, words, hint) }
 }
 
 pub fn Outlook.of(self, stamp: Stamp) -> read Prospect { @by_stamp[Int(stamp)] }

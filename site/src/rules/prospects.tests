@@ -129,14 +129,3 @@ test "a hint counts only if it fits the sheet and earns the stamps" {
   expect assess(sheet_of(:may, "I"), Aim.of(:monday_word), words, hint: hint)
     == :ruled_out(:no_monday_word)
 }
-
-fn lost(before: Str, after: Str) -> List<Stamp> {
-  words = Vocabulary(Dictionary.of("a t hi eat heat aaai"))
-  Outlook(sheet_of(:february, after), sheet_of(:february, before), words).lost
-}
-
-test "a change loses the stamps that it rules out, and not those that were gone" {
-  expect lost("", "HEAT") == [:monday_word, :secret_word]
-  expect lost("HEAT", "HEATT") == [] and lost("HEAT", "HEA") == []
-  expect lost("HEAT", "HEATQ") == [:delivered]
-}
