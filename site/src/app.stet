@@ -4,6 +4,7 @@ import widgets/tabs
 import widgets/toasts
 import ./advisor
 import ./almanac
+import ./focus
 import ./game
 import ./keys
 import ./links
@@ -79,7 +80,7 @@ view Masthead() {
     if @shows_game {
       <span class="tally">"{almanac.stamp_count} of {Month.all.size * Stamp.all.size} stamps"</span>
     }
-    <button class="plain help" on.mousedown.prevent={} on.click={@shows_help = true}>
+    <button class="plain help" on.mousedown={focus.stay_put(event)} on.click={@shows_help = true}>
       <Icon name={icons.circle_question_mark}/><span>"How to play"</span>
     </button>
   </header>
@@ -104,7 +105,7 @@ view Game() {
           is_editable={true}
           on.pick_monday={
             pick(value, :down)
-            Window.focus("calendar")
+            focus.to_calendar()
           }
         />
         <InventorNote/>

@@ -2,6 +2,7 @@
 // focus.
 import widgets/shortcuts
 import widgets/toasts
+import ./focus
 import ./game
 import ./rules/pen { Keystroke, keystrokes_for }
 
@@ -28,19 +29,12 @@ pub fn press(event: KeyEvent) {
   match event.key {
     "Backspace" => game.strike([:backspace])
     "Delete" => game.strike([:delete])
-    key if letter_for(key) is some(letter) => game.strike([letter])
+    key if Keystroke.of_letter_key(key) is some(letter) => game.strike([letter])
     else => return
   }
 
   event.prevent_default()
-  Window.focus("calendar")
-}
-
-fn letter_for(key: Str) -> Keystroke? {
-  // This is a key's name, such as Enter or F1.
-  if key.size > 1 and key.is_ascii() { return none }
-  keystrokes = keystrokes_for(key) catch _ { return none }
-  if keystrokes is [:letter(_)] { keystrokes[0] } else { none }
+  focus.to_calendar()
 }
 
 pub fn press_on_calendar(event: KeyEvent) {
@@ -57,11 +51,14 @@ pub fn press_on_calendar(event: KeyEvent) {
   event.prevent_default()
 }
 
-// Shift makes no difference, since people hold it down to type in capitals.
+// Meta, Ctrl or Alt makes a key one of the browser's shortcuts, unless it's typing an accent.
 fn is_for_the_browser(event: KeyEvent) -> Bool {
-  // Many keyboards type an accent with Option or AltGr, but Alt with a digit's key picks a tab.
-  is_accent = event.alt and not event.key.is_ascii() and not event.code.starts_with("Digit")
-  event.meta or ((event.ctrl or event.alt) and not is_accent)
+  event.meta or ((event.ctrl or event.alt) and not types_an_accent(event))
+}
+
+// Many keyboards type an accent with Option or AltGr, but Alt with a digit's key picks a tab.
+fn types_an_accent(event: KeyEvent) -> Bool {
+  event.alt and not event.key.is_ascii() and not event.code.starts_with("Digit")
 }
 
 pub fn paste(text: Str) {

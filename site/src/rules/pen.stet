@@ -27,6 +27,14 @@ pub fn Keystroke.of(character: Char) -> Keystroke? {
   }
 }
 
+// Gives the letter that a key types, if any. Its accent may be a mark of its own.
+pub fn Keystroke.of_letter_key(key: Str) -> Keystroke? {
+  // This is a key's name, such as Enter or F1.
+  if key.size > 1 and key.is_ascii() { return none }
+  [letter] = key.chars.list().filter(character => unicode.is_letter(character)) else return none
+  Keystroke.of(letter)
+}
+
 // A letter that isn't one from A to Z, even without its accents.
 pub data OtherLetter { letter: Char }
 

@@ -76,6 +76,13 @@ test "every letter key writes its capital, and its neighbors in ASCII write noth
   expect after("", Pen(1), "é") == ("E", 2)
 }
 
+test "a key types its one letter, with or without an accent, and no other key types any" {
+  expect ["e", "E", "é", "e\u{301}"].all(key => Keystroke.of_letter_key(key) == :letter('E'))
+  for key in ["", " ", "7", "ß", "Ж", "\u{301}", "F1", "Dead", "Enter", "éé"] {
+    expect Keystroke.of_letter_key(key) is none
+  }
+}
+
 test "in all of Unicode, a paste writes or refuses each letter, and writes nothing else" {
   for code in 0..0x110000 {
     character = Char.of(u32(code)) else continue

@@ -1,7 +1,7 @@
 // The calendar that the player writes on, with its tools.
-import browser
 import icons { Icon }
 import ../advisor
+import ../focus
 import ../game
 import ../keys
 import ../lexicon
@@ -15,7 +15,6 @@ import ./stamps { names_of }
 
 pub view Board(edit is_traveling: Bool, on.pick: Int) {
   var shows_ideas = false
-  var calendar: HTMLElement? = none
   live has_tray = @shows_ideas and not game.verdict.is_delivered()
 
   task search_only_for_an_open_tray {
@@ -31,23 +30,17 @@ pub view Board(edit is_traveling: Bool, on.pick: Int) {
     @is_traveling = false
   }
 
-  // Window.focus would scroll to the calendar, and take the tray from under the player's finger.
-  fn focus_in_place() {
-    if @calendar is some(calendar) { calendar.focus(prevent_scroll: true) }
-  }
-
   <section class="paper board">
     <MonthHeading month={game.sheet.month} is_delivered={game.verdict.is_delivered()}>
       <Machine is_running={edit @is_traveling}/>
     </MonthHeading>
     <div
-      id="calendar"
+      id={focus.calendar_id}
       role="application"
       aria-label="Calendar"
       aria-describedby="pen"
       tabindex="0"
       autofocus
-      on.mount={@calendar = element}
       on.keydown={keys.press_on_calendar(event)}
     >
       <MonthGrid
@@ -58,8 +51,7 @@ pub view Board(edit is_traveling: Bool, on.pick: Int) {
         on.pick={on.pick(value)}
       />
     </div>
-    // A click on a tool leaves the focus where it was, or the next Space would press it again.
-    <footer role="presentation" on.mousedown.prevent={}>
+    <footer role="presentation" on.mousedown={focus.stay_put(event)}>
       <PenNote/>
       <button
         class="small"
@@ -87,7 +79,7 @@ pub view Board(edit is_traveling: Bool, on.pick: Int) {
         <Icon name={icons.eraser}/>"Clear"
       </button>
     </footer>
-    if @has_tray { <IdeaTray on.choose={focus_in_place()}/> }
+    if @has_tray { <IdeaTray/> }
   </section>
 }
 

@@ -2,6 +2,7 @@
 // that the Mondays could spell. Its switches say which stamps they have to leave possible.
 import icons { Icon }
 import ../advisor
+import ../focus
 import ../rules/advice { Advice, Request, Suggestion, Topic }
 import ../rules/aim { Aim }
 import ../rules/requests { wanted_word }
@@ -16,7 +17,7 @@ table describe(topic: Topic) -> Str {
   :monday_word => "Words that the Mondays could spell"
 }
 
-pub view IdeaTray(on.choose) {
+pub view IdeaTray() {
   var page = 0
   live topic = advisor.request.topic
   live offered: List<Suggestion> = if advisor.ideas is some(:offer(found)) { found } else { [] }
@@ -29,7 +30,7 @@ pub view IdeaTray(on.choose) {
   }
 
   <div class="tray" role="group" aria-label={describe(@topic)}>
-    <div class="aims" role="group" aria-label="Aim for" on.mousedown.prevent={}>
+    <div class="aims" role="group" aria-label="Aim for" on.mousedown={focus.stay_put(event)}>
       <Switch
         stamp={:monday_word}
         is_on={advisor.switches.monday_word}
@@ -47,14 +48,14 @@ pub view IdeaTray(on.choose) {
         <p role="status">{why_none(found, advisor.request)}</p>
       }
       for index, suggestion in @offered if index / ideas_shown == @page key index {
-        <IdeaButton suggestion={suggestion} topic={@topic} on.choose={on.choose()}/>
+        <IdeaButton suggestion={suggestion} topic={@topic}/>
       }
     </div>
     <button
       class="ghost icon more"
       aria-label="Other ideas"
       disabled={@pages < 2}
-      on.mousedown.prevent={}
+      on.mousedown={focus.stay_put(event)}
       on.click={@page = (@page + 1) % @pages}
     >
       <Icon name={icons.refresh_cw}/>
@@ -82,7 +83,7 @@ view Switch(stamp: Stamp, is_on: Bool, on.flip: Bool) {
   </label>
 }
 
-view IdeaButton(suggestion: Suggestion, topic: Topic, on.choose) {
+view IdeaButton(suggestion: Suggestion, topic: Topic) {
   word = suggestion.word
 
   // The buttons are drawn afresh for each sheet, and quick presses on one place should all count.
@@ -95,7 +96,7 @@ view IdeaButton(suggestion: Suggestion, topic: Topic, on.choose) {
     title={if suggestion.has_key { "This completes her word" } else { none }}
     on.click={
       advisor.accept(suggestion)
-      on.choose()
+      focus.to_calendar_without_scrolling()
     }
   >
     <span class="mine" style.--letters={word.size}>{word}</span>

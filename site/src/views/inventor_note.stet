@@ -1,6 +1,7 @@
 // The inventor's request for this month, which gives way to her reply once a message is delivered.
 import icons { Icon }
 import ../advisor
+import ../focus
 import ../game
 import ../links
 import ../rules/calendar { Month }
@@ -26,13 +27,13 @@ pub view InventorNote() {
       is_unfinished={not game.sheet.is_full()}
       outlook={advisor.outlook}
     />
-    <div class="actions" role="presentation" on.mousedown.prevent={}>
+    <div class="actions" role="presentation" on.mousedown={focus.stay_put(event)}>
       if game.verdict.is_delivered() and month.next() is some(next) {
         <button
           class="primary small"
           on.click={
             game.open(next)
-            Window.focus("calendar")
+            focus.to_calendar()
           }
         >
           "On to {next.title}" <Icon name={icons.arrow_right}/>

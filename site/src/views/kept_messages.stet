@@ -1,6 +1,7 @@
 // The open month's kept messages. They come last on the page, so that they move nothing else.
 import icons { Icon }
 import ../almanac
+import ../focus
 import ../game
 import ../rules/album { Message }
 import ../saves
@@ -28,7 +29,7 @@ pub view KeptMessages() {
             aria-describedby="offer"
             on.click={
               game.keep_this_one()
-              Window.focus("calendar")
+              focus.to_calendar()
             }
           >
             <Icon name={icons.bookmark}/>"Keep this one"
@@ -51,7 +52,7 @@ view KeptMessage(message: Message) {
     aria-current={message.sheet == game.sheet}
     on.click={
       game.bring_back(message)
-      Window.focus("calendar")
+      focus.to_calendar()
     }
   >
     <span class="text">{message.words.join(" ")}</span>

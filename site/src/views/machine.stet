@@ -1,9 +1,10 @@
 // The time machine, which is one large button. It does nothing except skip Mondays.
+import ../focus
 
 pub view Machine(edit is_running: Bool) {
   <button
     class="plain machine"
-    on.mousedown.prevent={}
+    on.mousedown={focus.stay_put(event)}
     class.running={@is_running}
     on.click={@is_running = not @is_running}
   >

@@ -1,5 +1,6 @@
 // The player's own words, with a box to add one.
 import ../almanac
+import ../focus
 import ../rules/own_words { Refusal, fewest_letters, most_letters, most_words }
 import ../saves
 
@@ -19,7 +20,6 @@ pub view MyWords() {
     @refusal = none
   }
 
-  // A click on a button leaves the focus where it was, as one on the calendar's tools does.
   <section class="paper my-words" aria-labelledby="my-words-title" tabindex="-1">
     <header>
       <h2 id="my-words-title" class="caption">"My words"</h2>
@@ -35,7 +35,7 @@ pub view MyWords() {
           value={edit @typed}
           on.input={@refusal = none}
         />
-        <button class="small" on.mousedown.prevent={}>"Add"</button>
+        <button class="small" on.mousedown={focus.stay_put(event)}>"Add"</button>
       </form>
       <p id="new-word-note" role="status">
         if @refusal is some(reason) {
@@ -55,7 +55,7 @@ pub view MyWords() {
             <button
               class="ghost small"
               aria-label="Remove {word}"
-              on.mousedown.prevent={}
+              on.mousedown={focus.stay_put(event)}
               on.click={remove(word)}
             >
               "Remove"

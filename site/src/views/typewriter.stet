@@ -1,6 +1,7 @@
 // Keys for a touch screen. The calendar isn't a text field, so the device's own never appear.
 import icons { Icon }
 import page
+import ../focus
 import ../game
 import ../rules/sheet { Letter }
 
@@ -16,13 +17,12 @@ pub action stay_away_for_this_press() {
 }
 
 pub view Typewriter() {
-  // A click leaves the focus where it was, or a real keyboard's Space would press that key again.
   <div
     class="typewriter"
     class.away={stay_away_for_this_press.running}
     role="group"
     aria-label="Typewriter"
-    on.mousedown.prevent={}
+    on.mousedown={focus.stay_put(event)}
   >
     <div class="keys"><LetterKeys letters="QWERTYUIOP"/></div>
     <div class="keys"><LetterKeys letters="ASDFGHJKL"/></div>
