@@ -53,7 +53,6 @@ view Page() {
     class="page light"
     on.keydown={if @is_writing and not event.in_text_field { keys.press(event) }}
     on.paste={if @is_writing and not event.in_text_field { keys.paste(event.text) }}
-    on.mousedown={typewriter.stay_away_for_this_press()}
   >
     <Masthead/>
     if links.received is some(received) {
@@ -88,6 +87,7 @@ view Masthead() {
 
 view Game() {
   var is_traveling = false
+  var is_typing_a_word = false
 
   fn pick(day: Int, direction: Direction) {
     game.place_pen(day, direction)
@@ -110,9 +110,9 @@ view Game() {
         />
         <InventorNote/>
       </div>
-      <MyWords/>
+      <MyWords is_typing={edit @is_typing_a_word}/>
       <KeptMessages/>
     </tabs.Panel>
   </main>
-  <Typewriter/>
+  <Typewriter is_typing_a_word={@is_typing_a_word}/>
 }

@@ -4,7 +4,8 @@ import ../focus
 import ../rules/own_words { Refusal, fewest_letters, most_letters, most_words }
 import ../saves
 
-pub view MyWords() {
+// `is_typing` is true while the box has the focus.
+pub view MyWords(edit is_typing: Bool) {
   var typed = ""
   var refusal: Refusal? = none
   live words = saves.own_words.list.map(word => word.utf8_lossy())
@@ -34,6 +35,8 @@ pub view MyWords() {
           spellcheck="false"
           value={edit @typed}
           on.input={@refusal = none}
+          on.focus={@is_typing = true}
+          on.blur={@is_typing = false}
         />
         <button class="small" on.mousedown={focus.stay_put(event)}>"Add"</button>
       </form>

@@ -14,8 +14,7 @@
   .typewriter { display: grid }
 }
 
-/* These keys write on the calendar, so they give way to the device's own while a word is typed. */
-:global(.page:has(#new-word:focus)) .typewriter, .away { visibility: hidden }
+.away { visibility: hidden }
 
 .keys { display: flex; gap: 3px; justify-content: center }
 

@@ -1,25 +1,30 @@
 // Keys for a touch screen. The calendar isn't a text field, so the device's own never appear.
 import icons { Icon }
-import page
 import ../focus
 import ../game
 import ../rules/sheet { Letter }
 
-// A press outside the box of My words takes its focus. If the keys came back then, the press would
-// end on one of them, and what it began on would get no click.
-pub action stay_away_for_this_press() {
-  restart if running
+// These keys write on the calendar, so they give way to the device's own while a word is typed.
+pub view Typewriter(is_typing_a_word: Bool) {
+  var is_mid_press = false
 
-  if page.exists("#new-word:focus") {
-    // A disabled button swallows its mouseup, and a drag or a menu has none.
-    await Window.wait_for(["mouseup", "pointerup", "pointercancel", "contextmenu"])
+  // A press outside the word's box takes its focus. If the keys came back then, the press would end
+  // on one of them, and what it began on would get no click.
+  task outlast_the_press {
+    loop {
+      await Window.wait_for(["mousedown"])
+      if not is_typing_a_word { continue }
+      @is_mid_press = true
+
+      // A disabled button swallows its mouseup, and a drag or a menu has none.
+      await Window.wait_for(["mouseup", "pointerup", "pointercancel", "contextmenu"])
+      @is_mid_press = false
+    }
   }
-}
 
-pub view Typewriter() {
   <div
     class="typewriter"
-    class.away={stay_away_for_this_press.running}
+    class.away={is_typing_a_word or @is_mid_press}
     role="group"
     aria-label="Typewriter"
     on.mousedown={focus.stay_put(event)}
