@@ -1,7 +1,7 @@
 // What the Ideas tray offers: next words or Monday words, each of which keeps to the aim.
 import ./aim { Aim }
 import ./dictionary { Dictionary }
-import ./ideas { Lead, find_ideas }
+import ./leads { Lead, find_leads }
 import ./monday_words { find_monday_words }
 import ./prospects { Obstacle, Prospect, assess, is_finish }
 import ./sheet { Sheet, blank }
@@ -68,7 +68,7 @@ pub fn advise(request: Request, words: Vocabulary, hint: Sheet? = none) -> Advic
   if sheet.is_full() { return :offer([]) }
 
   found = match request.topic {
-    :next_word => find_ideas(sheet, aim, words, most_suggestions)
+    :next_word => find_leads(sheet, aim, words, most_suggestions)
       .map(lead => suggest_next_word(lead, sheet, dictionary))
     :monday_word => find_monday_words(sheet, aim, words, most_suggestions)
       .map(finish => suggest_monday_word(finish, sheet))

@@ -1,14 +1,17 @@
 import random
 import ../words/english { english }
+import ./aim { Aim }
 import ./calendar { Month }
+import ./leads { Lead, find_leads }
 import ./requests { sample_answer }
 import ./samples { sheet_of }
 import ./verdict { judge }
+import ./vocabulary { Vocabulary }
 import ./worlds { World, every_aim, is_words, stamp_world }
 
 // These are the ideas with both switches off.
 fn plain_ideas(sheet: Sheet, words: Vocabulary, limit: Int) -> List<Idea> {
-  find_ideas(sheet, Aim {}, words, limit).map(lead => lead.idea)
+  find_leads(sheet, Aim {}, words, limit).map(lead => lead.idea)
 }
 
 // February has 28 days, and its last Monday is the 25th.
@@ -244,11 +247,11 @@ test "in a small world, the ideas for an aim are just the next words of the ways
   words = Vocabulary(world.dictionary())
   for aim in every_aim {
     possible = words_toward(world, aim)
-    leads = find_ideas(world.sheet.without_spaces(), aim, words, 99)
+    leads = find_leads(world.sheet.without_spaces(), aim, words, 99)
     ideas = leads.map(lead => (lead.idea.first_day, lead.idea.word.utf8_lossy()))
     expect ideas.all(idea => possible.has(idea))
     expect possible.all(((_, word)) => ideas.count(idea => idea.1 == word) == 1)
-    expect find_ideas(world.sheet, aim, words, 99).is_empty() == possible.is_empty()
+    expect find_leads(world.sheet, aim, words, 99).is_empty() == possible.is_empty()
 
     keys = leads.count(lead => lead.has_key)
     expect leads[..keys].all(lead => lead.has_key) and (aim.secret_word or keys == 0)
@@ -258,7 +261,7 @@ test "in a small world, the ideas for an aim are just the next words of the ways
 // July's last Monday is the 29th, and she asks for TEA.
 fn keys_in_july(start: Str, listed: Str) -> List<Text> {
   sheet = sheet_of(:july, start + "I".repeat(19 - start.size) + "I-")
-  find_ideas(sheet, Aim { secret_word: true }, Vocabulary(Dictionary.of(listed)), 99)
+  find_leads(sheet, Aim { secret_word: true }, Vocabulary(Dictionary.of(listed)), 99)
     .map(lead => "{lead.idea.word.utf8_lossy()}{if lead.has_key { "!" } else { "" }}")
 }
 
@@ -272,7 +275,7 @@ test "an idea has a key if it completes her word where she can read it, for the 
 
 test "once she has her word, no steps are wasted on looking for a key" {
   sheet = sheet_of(:february, "HEARTH-")
-  expect find_ideas(sheet, Aim { secret_word: true }, Vocabulary(english()), 40).size == 40
+  expect find_leads(sheet, Aim { secret_word: true }, Vocabulary(english()), 40).size == 40
 }
 
 test "the next word of a finished sheet is an idea, and keeps to the writer's spaces" {

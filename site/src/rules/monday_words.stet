@@ -1,7 +1,7 @@
 // Suggests a word for the Mondays to spell.
 import ./aim { Aim }
-import ./ideas { scatter }
 import ./prospects { checked_finish, is_finish, max_steps_for_ideas }
+import ./scatter { scatter }
 import ./search { Search, has_few_blanks }
 import ./sheet { Sheet, alphabet }
 import ./track { Track }
