@@ -1,4 +1,3 @@
-import random
 import ../words/english { english }
 import ./aim { Aim }
 import ./calendar { Month }
@@ -7,7 +6,9 @@ import ./requests { sample_answer }
 import ./samples { sheet_of }
 import ./verdict { judge }
 import ./vocabulary { Vocabulary }
-import ./worlds { World, every_aim, is_words, stamp_world }
+import ./worlds {
+  World, carelessly_spaced_world, every_aim, is_words, stamp_world, two_letter_world,
+}
 
 // These are the ideas with both switches off.
 fn plain_ideas(sheet: Sheet, words: Vocabulary, limit: Int) -> List<Idea> {
@@ -99,47 +100,12 @@ test "an idea shows her words on its own days, and marks one that she hasn't fin
     == ["A: A", "AT: A", "HOE: HE…"]
 }
 
-// A small world has a few words of As and Bs, and only its last days are open. The days before
-// those are one long word of Zs for each reader, which is too long to be written again.
-const open_days = 7
-
-fn small_world(seed: u64) -> World {
-  var rng = random.new(seed)
-  month = Month.all[rng.below(12)]
-  filler = "Z".repeat(month.days - open_days)
-  var words: List<Text> = [filler, without_mondays(filler, month)]
-  for _ in 0..3 + rng.below(5) {
-    var word = ""
-    for _ in 0..1 + rng.below(4) { word.push("AB"[rng.below(2)]) }
-    words.push(word)
-  }
-
-  var text = filler
-  for _ in 0..open_days { text.push("AB___"[rng.below(5)]) }
-  World { words, sheet: sheet_of(month, text) }
-}
-
-fn without_mondays(text: Str, month: Month) -> Text {
-  var kept = ""
-  for index, letter in text.bytes {
-    if (index + 1 - month.first_monday) % 7 != 0 { kept.push(letter) }
-  }
-
-  kept
-}
-
-fn fillings(text: Str) -> List<Text> {
-  (before, some(after)) = text.cut('_') else return [text]
-  ["A", "B"].flat_map(letter => fillings("{before}{letter}{after}"))
-}
-
-// This tries every way to deliver the month, and gives each word that covers the first blank day.
-fn possible_ideas(world: World) -> List<(Int, Text)> {
-  written = world.sheet.text_for(:writer).utf8_lossy()
-  gap = written.find('_') else return []
+// This is the slow model. It gives each word that covers the first blank day in one of the texts,
+// with the day that it begins on.
+fn next_words_in(texts: [Text], world: World) -> List<(Int, Text)> {
+  gap = world.sheet.cells.find(blank) else return []
   var possible = List<(Int, Text)>()
-  for text in fillings(written) {
-    if not is_words(without_mondays(text, world.sheet.month), world.words) { continue }
+  for text in texts {
     for start in 0..=gap {
       for word in world.words {
         rest = text[start..].strip_prefix(word) else continue
@@ -155,12 +121,16 @@ fn possible_ideas(world: World) -> List<(Int, Text)> {
   possible
 }
 
+fn possible_ideas(world: World) -> List<(Int, Text)> {
+  next_words_in(world.fillings_she_can_read(), world)
+}
+
 test "in a small world, the ideas are just the words that some delivered month has next" (
   seed: u64,
 ) {
-  world = small_world(seed)
+  world = two_letter_world(seed)
   possible = possible_ideas(world)
-  ideas = plain_ideas(world.sheet, Vocabulary(Dictionary.of(world.words.join(" "))), 99)
+  ideas = plain_ideas(world.sheet, Vocabulary(world.dictionary()), 99)
     .map(idea => (idea.first_day, idea.word.utf8_lossy()))
   expect ideas.all(idea => possible.has(idea))
   expect possible.all(((_, word)) => ideas.count(idea => idea.1 == word) == 1)
@@ -168,30 +138,15 @@ test "in a small world, the ideas are just the words that some delivered month h
 
 test "plenty of small worlds have ideas, and plenty have none" {
   with_ideas = List
-    .filled_by(100, seed => small_world(u64(seed)))
+    .filled_by(100, seed => two_letter_world(u64(seed)))
     .count(world => not possible_ideas(world).is_empty())
   expect 25 <= with_ideas <= 75
-}
-
-// This ends a small world's month with some of its own words, which stop short as if half written.
-// The spaces go anywhere, so they often disagree with those words.
-fn carelessly_spaced_world(seed: u64) -> World {
-  var world = small_world(seed), rng = random.new(~seed), ending = ""
-  while ending.size < open_days { ending += world.words[2 + rng.below(world.words.size - 2)] }
-  written = rng.below(open_days)
-  for index in 0..open_days {
-    cell = if index < written { Letter(ending[index]) } else { blank }
-    day = world.sheet.month.days - open_days + 1 + index
-    world.sheet.set(day, cell, follows_space: rng.below(2) == 0)
-  }
-
-  world
 }
 
 test "wherever the spaces are, there's an idea just when the month can be finished" (seed: u64) {
   world = carelessly_spaced_world(seed)
   possible = possible_ideas(world)
-  ideas = plain_ideas(world.sheet, Vocabulary(Dictionary.of(world.words.join(" "))), 99)
+  ideas = plain_ideas(world.sheet, Vocabulary(world.dictionary()), 99)
   expect ideas.is_empty() == possible.is_empty()
   expect ideas.all(idea => possible.has((idea.first_day, idea.word.utf8_lossy())))
 }
@@ -215,38 +170,15 @@ test "on the way through each month's answer, every idea shows what she then rea
   }
 }
 
-// This gives each word that covers the first blank day in some way to meet the aim.
-fn words_toward(world: World, aim: Aim) -> List<(Int, Text)> {
-  gap = world.sheet.cells.find(blank) else return []
-  var possible = Set<(Int, Text)>()
-  for delivery in world.deliveries() {
-    if not delivery.meets(aim) { continue }
-    text = delivery.sheet.text_for(:writer).utf8_lossy()
-    for start in 0..=gap {
-      for word in world.words {
-        rest = text[start..].strip_prefix(word) else continue
-        if start + word.size > gap
-            and is_words(text[..start], world.words)
-            and is_words(rest, world.words) {
-          possible.add((start + 1, word))
-        }
-      }
-    }
-  }
-
-  var all = List<(Int, Text)>()
-  for found in possible { all.push(found) }
-  all
-}
-
 test "in a small world, the ideas for an aim are just the next words of the ways to meet it" (
   seed: u64,
 ) {
   set_time_limit(120s)
   world = stamp_world(seed)
-  words = Vocabulary(world.dictionary())
+  (words, deliveries) = (Vocabulary(world.dictionary()), world.deliveries())
   for aim in every_aim {
-    possible = words_toward(world, aim)
+    ways = deliveries.filter(delivery => delivery.meets(aim))
+    possible = next_words_in(ways.map(way => way.sheet.text_for(:writer).utf8_lossy()), world)
     leads = find_leads(world.sheet.without_spaces(), aim, words, 99)
     ideas = leads.map(lead => (lead.idea.first_day, lead.idea.word.utf8_lossy()))
     expect ideas.all(idea => possible.has(idea))
