@@ -4,8 +4,8 @@ import random
 import test_tabs { BrowserTab, css, open_tab, wait }
 import ./helpers { days_with, letters, open_month, reaches, type_keys, words_of }
 import ./rules/calendar { Month, Reader }
+import ./rules/puzzles { sample_answer }
 import ./rules/reading { Reading }
-import ./rules/requests { sample_answer }
 import ./rules/samples { sheet_of }
 import ./rules/sheet { Cell, Sheet, blank }
 import ./rules/verdict { Stamp, Verdict, judge }

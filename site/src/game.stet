@@ -15,7 +15,7 @@ pub data Draft { sheet: Sheet, pen: Pen }
 
 fn Draft.new(take sheet: Sheet) -> Draft { Draft { pen: Pen.at_first_blank(sheet), sheet } }
 
-var draft = Draft(saves.sheet_of(saves.last_opened()))
+var draft = Draft(saves.sheet_in(saves.last_opened()))
 pub var history = undo.History<Draft>.new()
 
 // This is a month as it was when another was opened, with the steps that led to it.
@@ -31,7 +31,7 @@ pub live message = if @verdict.is_delivered() { almanac.message_of(@sheet) } els
 // This is the kept message that "Keep this one" would replace, if that's offered.
 pub live replaceable = almanac.album_of(@sheet.month).rival_of(@message)
 
-live saved = saves.sheet_of(@sheet.month)
+live saved = saves.sheet_in(@sheet.month)
 
 // Whatever changes the sheet also saves it.
 tested claim @saved == @sheet
@@ -41,14 +41,14 @@ pub var is_ready = false
 
 task resume {
   await saves.wait_for_recovery()
-  start_from(saves.sheet_of(saves.last_opened()))
+  start_from(saves.sheet_in(saves.last_opened()))
   @is_ready = true
 }
 
 pub fn open(month: Month) {
   if month == @sheet.month { return }
   @shelf[@sheet.month] = Shelved { sheet: @sheet, history: @history }
-  start_from(saves.sheet_of(month))
+  start_from(saves.sheet_in(month))
   saves.note_opened(month)
 
   // If another tab has written on the month since, its old steps would erase that.

@@ -1,7 +1,7 @@
 // Which keys the page takes, and which it leaves to the browser.
 import test_tabs { BrowserTab, open_tab }
 import ./helpers { days_with, letters, open_month, pick_day, words_of }
-import ./save_helpers { stored_sheets }
+import ./save_helpers { forget_sheets, stored_sheets }
 
 with test_tabs
 
@@ -26,7 +26,7 @@ test "Alt with the left arrow is the browser's Back, and doesn't move the pen" {
 
 // This presses a key on the N of a fresh HELLO FRIEND, and gives what's saved and the pen's day.
 fn after_pressing(tab: BrowserTab, key: Str) -> (Text?, List<Int>) {
-  tab.store(:unsent, "drafts", none)
+  forget_sheets(tab)
   pick_day(tab, 10)
   tab.press(key)
   (stored_sheets(tab), days_with(tab, ".pen"))

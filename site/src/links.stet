@@ -5,7 +5,7 @@ import widgets/toasts
 import ./rules/album { Message }
 import ./rules/calendar { Month }
 import ./rules/own_words { OwnWords }
-import ./rules/requests { sample_answer }
+import ./rules/puzzles { sample_answer }
 import ./rules/sheet { Sheet }
 
 // An answer has a link of its own, since a friend may send the very same words.

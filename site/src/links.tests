@@ -4,7 +4,7 @@ import ./helpers {
   days_with, kept_messages, letters, open_month, open_with, reaches, stamps_in, type_keys, words_of,
   write_in,
 }
-import ./rules/requests { sample_answer }
+import ./rules/puzzles { sample_answer }
 import ./samples { dear_blake }
 
 with test_tabs

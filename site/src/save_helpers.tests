@@ -20,6 +20,8 @@ pub fn store_sheets(tab: BrowserTab, sheets: [(Str, Str)], area: TabStorageArea 
   tab.store(area, "drafts", sheets_json(sheets))
 }
 
+pub fn forget_sheets(tab: BrowserTab) { tab.store(:unsent, "drafts", none) }
+
 pub fn stored_sheets(tab: BrowserTab) -> Text? { tab.stored(:unsent, "drafts") }
 
 pub fn store_best(tab: BrowserTab, month: Str, sheet: Str, area: TabStorageArea = :unsent) {

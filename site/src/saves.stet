@@ -14,13 +14,13 @@ live words = storage.slot("words", "", area: :unsent)
 live bookmark = storage.slot("month", old_saves.bookmark, area: :unsent)
 
 // January begins with a greeting, to show how the game goes.
-pub fn sheet_of(month: Month) -> Sheet {
+pub fn sheet_in(month: Month) -> Sheet {
   text = @sheets.value.by_month.get(month.name)
     else if month == :january { "HELLO-FRIEND" } else { "" }
   Sheet.decode(month, text) else Sheet(month)
 }
 
-pub live full_sheets = Month.all.map(month => sheet_of(month)).filter(sheet => sheet.is_full())
+pub live full_sheets = Month.all.map(month => sheet_in(month)).filter(sheet => sheet.is_full())
 
 pub fn set_sheet(sheet: Sheet) {
   @sheets.change(it => it.by_month[sheet.month.name] = sheet.encode())

@@ -11,6 +11,7 @@ const most_suggestions = 40
 
 pub type Topic = next_word | monday_word
 
+// What the tray asks for.
 pub data Request { sheet: Sheet, switches: Aim, topic: Topic }
 
 // A Monday word is always meant to earn its stamp, whatever the switches say.

@@ -1,6 +1,6 @@
 // Where her word could go. Unless a Monday's letter splits it, the writer has written it out.
 import ./calendar { Month }
-import ./requests { wanted_word }
+import ./puzzles { wanted_word }
 import ./sheet { Sheet }
 
 part proofs/hiding

@@ -2,7 +2,7 @@ import ../words/english { english }
 import ./aim { Aim }
 import ./calendar { Month }
 import ./leads { Lead, find_leads }
-import ./requests { sample_answer }
+import ./puzzles { sample_answer }
 import ./samples { sheet_of }
 import ./verdict { judge }
 import ./vocabulary { Vocabulary }

@@ -5,8 +5,8 @@ import ./division { Taste }
 import ./hiding { HidingPlace, hiding_places }
 import ./ideas { Idea }
 import ./prospects { checked_finish, is_finish, max_steps_for_ideas }
+import ./puzzles { wanted_word }
 import ./reading { Reading }
-import ./requests { wanted_word }
 import ./search { Search }
 import ./sheet { Sheet, blank }
 import ./stems { ideas_from, stems_between }

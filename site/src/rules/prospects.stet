@@ -4,7 +4,7 @@ import ./calendar { Reader }
 import ./dictionary { Dictionary }
 import ./hiding { can_hide, hiding_places, has_a_place, reads_at, stays_written_out }
 import ./patterns { could_be_words, fits_pattern }
-import ./requests { wanted_word }
+import ./puzzles { wanted_word }
 import ./search { Search }
 import ./sheet { Sheet, blank }
 import ./verdict { Stamp, judge }

@@ -1,7 +1,7 @@
 import random
 import ../words/english { english }
 import ./calendar { Month }
-import ./requests { sample_answer }
+import ./puzzles { sample_answer }
 import ./samples { sheet_of, typed_in_order }
 import ./sheet { Letter, alphabet, blank }
 import ./trie { root }

@@ -2,7 +2,7 @@
 import ./aim { Aim }
 import ./hiding { hiding_places }
 import ./patterns { fits_pattern }
-import ./requests { wanted_word }
+import ./puzzles { wanted_word }
 import ./sheet { Sheet, alphabet, blank }
 import ./vocabulary { Vocabulary }
 import ./walk { Outcome, Walk }

@@ -2,8 +2,8 @@
 import ./calendar { Reader }
 import ./dictionary { Dictionary }
 import ./division { Taste, includes, is_division, is_rival, keeps_to }
+import ./puzzles { wanted_word }
 import ./reading { Reading, divides_completely }
-import ./requests { wanted_word }
 import ./sheet { Sheet, blank }
 
 pub type Stamp = delivered | monday_word | secret_word

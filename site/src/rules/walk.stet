@@ -4,7 +4,7 @@
 // only has to back up where they disagree.
 import ./aim { Aim }
 import ./patterns { PatternIndex }
-import ./requests { wanted_word }
+import ./puzzles { wanted_word }
 import ./sheet { Sheet, blank }
 import ./track { Track }
 import ./trie { Trie, root }

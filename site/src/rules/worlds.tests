@@ -4,7 +4,7 @@ import random
 import ./aim { Aim }
 import ./calendar { Month, Reader }
 import ./dictionary { Dictionary }
-import ./requests { wanted_word }
+import ./puzzles { wanted_word }
 import ./samples { sheet_of }
 import ./sheet { Cell, Letter, Sheet, blank }
 import ./verdict { Stamp, judge }

@@ -5,7 +5,7 @@ import ../advisor
 import ../focus
 import ../rules/advice { Advice, Request, Suggestion, Topic }
 import ../rules/aim { Aim }
-import ../rules/requests { wanted_word }
+import ../rules/puzzles { wanted_word }
 import ../rules/verdict { Stamp }
 import ../saves
 import ./stamps { explain, title }

@@ -1,11 +1,11 @@
-// The inventor's request for this month, which gives way to her reply once a message is delivered.
+// The inventor's note for this month, which gives way to her reply once a message is delivered.
 import icons { Icon }
 import ../advisor
 import ../focus
 import ../game
 import ../links
 import ../rules/calendar { Month }
-import ../rules/requests { wanted_word }
+import ../rules/puzzles { wanted_word }
 import ../story
 import ./stamps { Stamps }
 
@@ -13,7 +13,7 @@ pub view InventorNote() {
   month = game.sheet.month
 
   <section class="paper note" aria-label="From the inventor">
-    <p class="message" role="status"><Message month={month}/></p>
+    <p class="message" role="status"><NoteText month={month}/></p>
     if game.verdict.secret == :hidden and not game.verdict.is_delivered() {
       <p class="aside">"She can read {wanted_word(month)}. Now finish the month."</p>
     } else if game.verdict.secret == :given_away {
@@ -51,7 +51,7 @@ pub view InventorNote() {
   </section>
 }
 
-view Message(month: Month) {
+view NoteText(month: Month) {
   if game.verdict.earns(:secret_word) {
     "“" <b>{wanted_word(month)}</b> "! {story.thanks(month)}”"
   } else if game.verdict.is_delivered() {

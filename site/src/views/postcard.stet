@@ -1,7 +1,7 @@
 // A message that came in a link. It can be read and folded, but it never touches the player's own.
 import ../lexicon
+import ../rules/puzzles { wanted_word }
 import ../rules/sheet { Sheet }
-import ../rules/requests { wanted_word }
 import ../rules/verdict { judge }
 import ./machine { Machine }
 import ./month_grid { MonthGrid }

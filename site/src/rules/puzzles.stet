@@ -1,4 +1,4 @@
-// Each month, the inventor asks to read one word that her friend never wrote.
+// Each month's puzzle: the word that the inventor wants to read, and one answer that hides it.
 import ./calendar { Month }
 
 pub table wanted_word(month: Month) -> Str {
