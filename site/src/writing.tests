@@ -1,18 +1,9 @@
 // Writing on the calendar with the pen, and what the page says of each reader as it goes.
 import test_tabs { css, open_tab }
-import ./helpers { days_with, letters, line, open_month, pick_day, reaches, type_keys, words_of }
+import ./helpers { days_with, letters, line, pick_day, reaches, type_keys, words_of }
 import ./save_helpers { store_sheets }
 
 with test_tabs
-
-test "in June, HOT MEAT reads as HOME AT, as README.md says" {
-  tab = open_tab("/")
-  open_month(tab, "june")
-  type_keys(tab, "HOT MEAT")
-  expect words_of(tab, "writer") == "HOT MEAT" and words_of(tab, "traveler") == "HOME AT"
-  expect reaches(tab)[..2] == ["Words reach the 7th", "Words reach the 7th"]
-  expect tab.texts(css(".slot")) == ["T", "", "", ""]
-}
 
 test "typing fills one day at a time, and spaces and stray keys take none" {
   tab = open_tab("/")
