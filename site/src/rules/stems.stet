@@ -51,7 +51,11 @@ pub fn ideas_from(stems: [Stem], sheet: Sheet, trie: Trie) -> List<Idea> {
   var candidates = List<Candidate>()
   for stem in stems { grow(stem, sheet, trie, edit candidates) }
   candidates.sort_by(candidate => candidate.rank)
-  candidates.map(candidate => candidate.idea)
+
+  // There may be thousands, and `map` would copy each one.
+  var ideas = List<Idea>()
+  for candidate in take candidates { ideas.push(take candidate.idea) }
+  ideas
 }
 
 // Extends a stem by every letter that leaves the traveler something to read.
